@@ -1,0 +1,228 @@
+// Parses messages in ICU MessageFormat with tags. Each part keeps its exact spelling, so writing a
+// parsed message gives back the same text.
+import scan
+
+pub type Part =
+  | wording(Text)   // plain text, which a translator would replace
+  | escape(Escape)  // text that's spelled differently from how it's shown, such as '' or '{'
+  | value(Text)     // a placeholder, such as {name} or #
+  | tag(Text)       // an opening or closing tag, with its attributes
+  | choice(Choice)  // a plural, selectordinal or select
+
+pub data Escape { spelling: Text, shown: Text }
+
+// In "{n, plural, one {a} other {b} }", the head is "{n, plural," and the tail is " }".
+pub data Choice { head: Text, branches: List<Branch>, tail: Text }
+
+// The selector includes the white space around it, as in " one ".
+pub data Branch { selector: Text, parts: List<Part> }
+
+const blank = ascii_set(" \t\r\n")
+const digits = ascii_set("0123456789")
+const plural_categories: List<Text> = ["zero", "one", "two", "few", "many", "other"]
+
+// These tags have no closing tag, and show no text.
+const void_tags: List<Text> = ["br", "hr", "wbr"]
+
+pub fn parse(text: Str) -> List<Part> {
+  var input = scan.new(text)
+  parts = parse_parts(edit input, false) catch TooDeep(_) {
+    fail input.error("the branches are nested too deeply")
+  }
+
+  if not input.is_at_end() { fail input.error("this \} has nothing to close") }
+  parts
+}
+
+pub fn write(parts: [Part]) -> Text {
+  var text = ""
+  for part in parts {
+    match part {
+      :wording(spelling) | :value(spelling) | :tag(spelling) => text.add(spelling)
+      :escape(escape) => text.add(escape.spelling)
+      :choice(choice) => {
+        text.add(choice.head)
+        for branch in choice.branches { text.add("{branch.selector}\{{write(branch.parts)}\}") }
+        text.add(choice.tail)
+      }
+    }
+  }
+
+  text
+}
+
+// Reads up to the end of the message, or the brace that ends the branch.
+fn parse_parts(edit input: scan.Scanner, is_in_plural: Bool) -> List<Part> {
+  max_depth 200  // This only protects the stack. Real messages have two or three levels.
+
+  var parts = List<Part>()
+  while input.peek() is some(c) and c != '}' {
+    syntax = match c {
+      '{' => some(parse_argument(edit input, is_in_plural))
+      '#' if is_in_plural and input.eat("#") => some(Part.value("#"))
+      '\'' => parse_quote(edit input, is_in_plural)
+      '<' => parse_tag(edit input)
+      else => none
+    }
+
+    if syntax is some(part) {
+      parts.push(part)
+    } else {
+      _ = input.next()
+      add_wording(edit parts, c)
+    }
+  }
+
+  parts
+}
+
+fn add_wording(edit parts: List<Part>, c: Char) {
+  if not parts.is_empty() and edit parts[parts.size - 1] is :wording(text) {
+    text.push_char(c)
+  } else {
+    parts.push(:wording("{c}"))
+  }
+}
+
+fn parse_argument(edit input: scan.Scanner, is_in_plural: Bool) -> Part {
+  start = input.offset()
+  input.expect_token("\{")
+  _ = parse_name(edit input, "the name of a placeholder")
+  if input.eat_token(",") {
+    kind = parse_name(edit input, "a type, such as number or plural")
+    if kind == "plural" or kind == "selectordinal" or kind == "select" {
+      input.expect_token(",")
+      return :choice(parse_choice(edit input, start, kind != "select", is_in_plural))
+    }
+
+    if input.eat_token(",") { skip_style(edit input) }
+  }
+
+  if not input.eat_token("}") { fail input.error("expected \} to end the placeholder") }
+  :value(input.text_since(start))
+}
+
+fn parse_name(edit input: scan.Scanner, expected: Str) -> Text {
+  input.skip_while(blank)
+  name = input.eat_chars_while(c => not c.is_space() and c is not '{' | '}' | ',' | '\'' | '<')
+  if name.is_empty() { fail input.error("expected {expected}") }
+  name
+}
+
+// Skips a style such as `::currency/KRW` or `h 'o''clock'`. It stops at an opening brace too, so
+// that the branches of a misspelled plural are refused instead of passing as a style.
+fn skip_style(edit input: scan.Scanner) {
+  var is_quoted = false
+  while input.peek() is some(c) and (is_quoted or c is not '{' | '}') {
+    if c == '\'' { is_quoted = not is_quoted }
+    _ = input.next()
+  }
+}
+
+// `start` is where the choice's opening brace is.
+fn parse_choice(
+  edit input: scan.Scanner,
+  start: Size,
+  is_plural: Bool,
+  is_in_plural: Bool,
+) -> Choice {
+  if is_plural { skip_offset(edit input) }
+  head: Text = input.text_since(start)
+  var branches = List<Branch>(), names = Set<Text>(), end = input.offset()
+  while not input.eat_token("}") {
+    name_start = input.offset()
+    name = parse_name(edit input, "a selector, or \} to end the branches")
+    if is_plural and not is_plural_selector(name) {
+      fail input.error_at(name_start, "expected zero, one, two, few, many, other or =NUMBER")
+    }
+
+    if names.has(name) {
+      fail input.error_at(name_start, "the branch {name} appears twice")
+    }
+
+    names.add(name)
+    input.skip_while(blank)
+    selector: Text = input.text_since(end)
+    input.expect_token("\{")
+    parts = parse_parts(edit input, is_plural or is_in_plural)
+    if not input.eat("}") { fail input.error("expected \} to end the branch") }
+    branches.push(Branch { selector, parts })
+    end = input.offset()
+  }
+
+  if not names.has("other") { fail input.error_at(start, "the branch other is missing") }
+  Choice { head, branches, tail: input.text_since(end) }
+}
+
+fn skip_offset(edit input: scan.Scanner) {
+  var ahead = input
+  if not ahead.eat_token("offset:") { return }
+  if ahead.eat_word(digits).is_empty() { fail ahead.error("expected a number after offset:") }
+  input = ahead
+}
+
+fn is_plural_selector(name: Str) -> Bool {
+  if name.strip_prefix("=") is some(number) { return number.to_float() is not none }
+  plural_categories.has(name)
+}
+
+// Returns none for an apostrophe that's just an apostrophe, as in "don't".
+fn parse_quote(edit input: scan.Scanner, is_in_plural: Bool) -> Part? {
+  start = input.offset()
+  if input.eat("''") { return :escape(Escape { spelling: "''", shown: "'" }) }
+  var ahead = input, shown = ""
+  _ = ahead.next()
+  first = try ahead.peek()
+  if not (first is '{' | '}' | '<' | '>' or (first == '#' and is_in_plural)) { return none }
+  loop {
+    shown.add(ahead.eat_until('\''))
+    if ahead.eat("''") {
+      shown.push('\'')
+    } else if ahead.eat("'") {
+      break
+    } else {
+      fail input.error("this apostrophe starts a quote that isn't closed, so write '' to show it")
+    }
+  }
+
+  input = ahead
+  :escape(Escape { spelling: input.text_since(start), shown })
+}
+
+// Returns none for a less-than sign, as in "<5 min". A numbered tag, such as <0>, has no
+// attributes.
+fn parse_tag(edit input: scan.Scanner) -> Part? {
+  start = input.offset()
+  var ahead = input
+  _ = ahead.eat("</") or ahead.eat("<")
+  name = ahead.eat_chars_while(c => c is 'a'..='z' | 'A'..='Z' | '0'..='9' | '-' | '_')
+  first = try name.get(0)
+  if first.is_letter() {
+    if not skip_attributes(edit ahead) { fail input.error("this tag has no closing >") }
+  } else if not (ahead.eat_token(">") or ahead.eat_token("/>")) {
+    return none
+  }
+
+  input = ahead
+  spelling = input.text_since(start)
+
+  // A tag such as <price/> stands for a component, which may show any text.
+  is_component = spelling.ends_with("/>") and not void_tags.has(name.lower_ascii())
+  if is_component { :value(spelling) } else { :tag(spelling) }
+}
+
+// Skips to just past the > that ends a tag, and returns false if there's none.
+fn skip_attributes(edit input: scan.Scanner) -> Bool {
+  var quote: Char? = none
+  while input.next() is some(c) {
+    if quote is not none {
+      if quote == c { quote = none }
+    } else if c is '"' | '\'' {
+      quote = c
+    } else if c is '<' | '>' {
+      return c == '>'
+    }
+  }
+
+  false
+}

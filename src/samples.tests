@@ -1,0 +1,54 @@
+// Generated messages for the tests. Nothing here calls the program's own code.
+
+// Pieces of syntax, for text that's often malformed.
+pub table Scrap | text: Str {
+  letters       | "ab"
+  digit         | "1"
+  space         | " "
+  apostrophe    | "'"
+  quotation     | "\""
+  open_brace    | `{`
+  close_brace   | `}`
+  less_than     | "<"
+  greater_than  | ">"
+  slash         | "/"
+  number_sign   | "#"
+  plural_start  | `{n, plural, other {`
+  plural_end    | `}}`
+}
+
+// The pieces of a well-formed message. `shown` has a * where a value goes.
+pub table Piece | source: Str     | shown: Str {
+  cart          | "Your cart "    | "Your cart "
+  ships         | " ships today"  | " ships today"
+  consonants    | "nth"           | "nth"
+  comma         | ", "            | ", "
+  dots          | "..."           | "..."
+  foreign       | "café 서울"     | "café 서울"
+  line_break    | "\n"            | "\n"
+  apostrophe    | "it's"          | "it's"
+  doubled       | " '' "          | " ' "
+  quoted        | ` '{a}' `       | ` {a} `
+  person        | `{person}`      | "*"
+  price         | `{p, number}`   | "*"
+  bold          | "<b>"           | ""
+  link          | `<a href="to">` | ""
+  component     | "<icon/>"       | "*"
+}
+
+pub type Item =
+  | piece(Piece)
+  | plural(one: Sample, other: Sample)
+  | select(her: Sample, other: Sample)
+
+pub data Sample { items: List<Item> }
+
+pub fn Sample.source(self) -> Text {
+  @items
+    .map(item => match item {
+      :piece(piece) => "{piece.source}"
+      :plural(one, other) => "\{n, plural, one \{{one.source()}\} other \{#{other.source()}\}\}"
+      :select(her, other) => "\{g,select,her\{{her.source()}\}other\{{other.source()}\} \}"
+    })
+    .join("")
+}
