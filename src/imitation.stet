@@ -1,0 +1,93 @@
+// Turns an English message into the imitation language.
+import ./alphabet
+import ./message { Branch, Choice, Part }
+
+// How much longer the wording gets, as a percentage.
+pub type Growth = Int where 0 <= it <= 1000
+
+// The marks go around the whole message, so they're shown once whichever branches are chosen.
+pub fn with_marks(id: Str, parts: [Part]) -> Text {
+  "{alphabet.opening_mark}{id}{alphabet.id_end}{message.write(parts)}{alphabet.closing_mark}"
+}
+
+// Accents and lengthens the wording of a message or a branch. Each branch grows by itself, so any
+// combination of branches has grown enough too.
+pub fn imitate(parts: [Part], growth: Growth) -> List<Part> {
+  var stretcher = Stretcher.new(parts, growth), imitated = List<Part>()
+  for part in parts {
+    imitated.push(match part {
+      :wording(text) => :wording(stretcher.stretch(text))
+      :choice(choice) => :choice(imitate_choice(choice, growth))
+      :escape(_) | :value(_) | :tag(_) => part
+    })
+  }
+
+  if stretcher.owed > 0 {
+    imitated.push(:wording("{alphabet.padding}".repeat(stretcher.owed)))
+  }
+
+  imitated
+}
+
+fn imitate_choice(choice: Choice, growth: Growth) -> Choice {
+  var branches = List<Branch>()
+  for branch in choice.branches {
+    branches.push(Branch { selector: branch.selector, parts: imitate(branch.parts, growth) })
+  }
+
+  Choice { head: choice.head, branches, tail: choice.tail }
+}
+
+// The characters that a part shows, leaving out values and what's in branches.
+fn own_length(part: Part) -> Int {
+  match part {
+    :wording(text) => text.char_count()
+    :escape(escape) => escape.shown.char_count()
+    :value(_) | :tag(_) | :choice(_) => 0
+  }
+}
+
+// Spreads one branch's extra characters evenly over its vowels, or its letters if it has no vowel.
+type Stretcher {
+  has_vowels: Bool,
+  extra: Size,   // the characters to add in all
+  places: Size,  // the letters that may be repeated
+  owed: Size,    // the characters still to add
+  places_left: Size,
+}
+
+fn Stretcher.new(parts: [Part], growth: Growth) -> Stretcher {
+  extra = (parts.sum(part => own_length(part)) * growth).ceil_div(100)
+  has_vowels = count_places(parts, true) > 0
+  places = count_places(parts, has_vowels)
+  Stretcher { has_vowels, extra, places, owed: extra, places_left: places }
+}
+
+fn Stretcher.stretch(edit self, text: Str) -> Text {
+  var stretched = ""
+  for c in text.chars {
+    repeats = if can_repeat(c, @has_vowels) { @next_share() } else { 0 }
+    for _ in 0..=repeats { stretched.push_char(alphabet.accented(c)) }
+  }
+
+  stretched
+}
+
+// Returns how many characters to add at the next place.
+fn Stretcher.next_share(edit self) -> Size {
+  @places_left -= 1
+  owed_after = @extra * @places_left / @places
+  replace(edit @owed, owed_after) - owed_after
+}
+
+fn count_places(parts: [Part], has_vowels: Bool) -> Int {
+  parts.sum(part => {
+    :wording(text) = part else return 0
+    text.char_list().count(c => can_repeat(c, has_vowels))
+  })
+}
+
+fn can_repeat(c: Char, has_vowels: Bool) -> Bool {
+  letter = c.lower_ascii()
+  if has_vowels { letter is 'a' | 'e' | 'i' | 'o' | 'u' } else { letter is 'a'..='z' }
+}

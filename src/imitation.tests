@@ -1,0 +1,76 @@
+import messages
+import ./rendering { render }
+import ./samples
+
+fn imitated(source: Str, growth: Growth = 40) -> Text {
+  with_marks("id0", imitate(message.parse(source), growth))
+}
+
+// Lists a message's syntax in order, as the parser reads it.
+fn syntax_of(parts: [Part]) -> List<Text> {
+  parts.flat_map(part => match part {
+    :wording(_) => List<Text>()
+    :choice(choice) => {
+      branches = choice.branches.flat_map(branch => [branch.selector] + syntax_of(branch.parts))
+      [choice.head] + branches + [choice.tail]
+    }
+    else => [message.write([part])]
+  })
+}
+
+test "words get accents and longer vowels" {
+  expect imitated("Add to cart") == "⟦id0·ȦȦȦḋḋ ṫǒǒǒ ċȧȧṙṫ⟧"
+  expect imitated("Add to cart", 0) == "⟦id0·Ȧḋḋ ṫǒ ċȧṙṫ⟧"
+  expect imitated("Save", 100) == "⟦id0·Ṡȧȧȧṽẽẽẽ⟧"
+}
+
+test "a branch with no vowels repeats its letters, and one with no letters is padded" {
+  expect imitated(`item{n, plural, one {} other {s}}`)
+    == `⟦id0·ǐǐṫẽẽṁ{n, plural, one {} other {ṡṡ}}⟧`
+  expect imitated(`{a} / {b}`) == `⟦id0·{a} / {b}~~⟧`
+  expect imitated("장바구니") == "⟦id0·장바구니~~⟧"
+  expect imitated("") == "⟦id0·⟧"
+}
+
+test "placeholders, selectors, tags and quotes are left alone" {
+  expect imitated(`<a href="go">Hi</a> {name} '{x}' {g, select, male {he} other {it}}`)
+    == `⟦id0·<a href="go">Ḣǐǐǐǐǐ</a> {name} '{x}' {g, select, male {ḣẽẽ} other {ǐǐṫ}}⟧`
+}
+
+test "whichever branches are chosen, the text has grown and has one pair of marks" (
+  sample: samples.Sample,
+  picks: List<u8>,
+  growth: Growth,
+) {
+  english = render(sample.source(), picks, "")
+  shown = render(imitated(sample.source(), growth), picks, "")
+  inside = shown.strip_prefix("⟦id0·")?.strip_suffix("⟧") else panic("a mark is missing")
+  expect not inside.contains("⟦") and not inside.contains("⟧")
+  expect inside.char_count() * 100 >= english.char_count() * (100 + growth)
+}
+
+test "a written imitation has the syntax of its source" (sample: samples.Sample, growth: Growth) {
+  expect syntax_of(message.parse(imitated(sample.source(), growth)))
+    == syntax_of(message.parse(sample.source()))
+}
+
+test "so does that of any odd text that's accepted" (scraps: List<samples.Scrap>) {
+  source = scraps.map(scrap => scrap.text).join("")
+  parts = message.parse(source) catch _ { return }
+  expect syntax_of(message.parse(imitated(source))) == syntax_of(parts)
+}
+
+// The library's compiled form of a message has its syntax in braces, and its wording outside them.
+fn syntax_by_library(source: Str) -> List<Text> {
+  code = messages.Wording.parse(source).code
+  code.split('{').list()[1..].map(step => "{step.cut('}').0}")
+}
+
+test "another ICU parser finds the same syntax in the imitation" {
+  source = each(
+    `<b>{name}</b>, it''s {d, date, short} and '{'quoted'}'`,
+    `{n, plural, offset:1 =0 {No one} one {You and <i>#</i> more} other {'#'# others}}`,
+    `{g, select, her {{n, selectordinal, one {#st} other {#th}}} other {Ann's}}`,
+  )
+  expect syntax_by_library(imitated(source)) == syntax_by_library(source)
+}
