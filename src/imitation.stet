@@ -1,5 +1,6 @@
 // Turns an English message into the imitation language.
 import ./alphabet
+import ./imitation_rules as rules
 import ./message { Branch, Choice, Part }
 
 // How much longer the wording gets, as a percentage.
@@ -7,14 +8,26 @@ pub type Growth = Int where 0 <= it <= 1000
 
 // The marks go around the whole message, so they're shown once whichever branches are chosen.
 pub fn with_marks(id: Str, parts: [Part]) -> Text {
+  claim result.starts_with("⟦{id}·") and result.ends_with("⟧")
+
   "{alphabet.opening_mark}{id}{alphabet.id_end}{message.write(parts)}{alphabet.closing_mark}"
 }
 
 // Accents and lengthens the wording of a message or a branch. Each branch grows by itself, so any
 // combination of branches has grown enough too.
 pub fn imitate(parts: [Part], growth: Growth) -> List<Part> {
+  claim rules.keeps_syntax(parts, result)
+  claim rules.has_grown(parts, result, growth)
+
   var stretcher = Stretcher.new(parts, growth), imitated = List<Part>()
-  for part in parts {
+  spec extra = stretcher.owed
+  for at, part in parts {
+    invariant imitated.size == at
+    invariant every i in 0..at { rules.keeps_part(parts[i], imitated[i]) }
+    invariant every i in 0..at { rules.part_has_grown(parts[i], imitated[i], growth) }
+    invariant rules.branch_length(imitated) + stretcher.owed
+      == rules.branch_length(parts[..at]) + extra
+
     imitated.push(match part {
       :wording(text) => :wording(stretcher.stretch(text))
       :choice(choice) => :choice(imitate_choice(choice, growth))
@@ -30,6 +43,9 @@ pub fn imitate(parts: [Part], growth: Growth) -> List<Part> {
 }
 
 fn imitate_choice(choice: Choice, growth: Growth) -> Choice {
+  claim rules.keeps_choice(choice, result)
+  claim rules.choice_has_grown(choice, result, growth)
+
   var branches = List<Branch>()
   for branch in choice.branches {
     branches.push(Branch { selector: branch.selector, parts: imitate(branch.parts, growth) })
@@ -57,6 +73,8 @@ type Stretcher {
 }
 
 fn Stretcher.new(parts: [Part], growth: Growth) -> Stretcher {
+  claim result.owed == (rules.branch_length(parts) * growth).ceil_div(100)
+
   extra = (parts.sum(part => own_length(part)) * growth).ceil_div(100)
   has_vowels = count_places(parts, true) > 0
   places = count_places(parts, has_vowels)
@@ -64,10 +82,19 @@ fn Stretcher.new(parts: [Part], growth: Growth) -> Stretcher {
 }
 
 fn Stretcher.stretch(edit self, text: Str) -> Text {
+  claim result.char_count() + @owed == text.char_count() + old @owed
+
   var stretched = ""
   for c in text.chars {
+    invariant stretched.char_count() + _rest.char_count() + @owed == text.char_count() + old @owed
+
     repeats = if can_repeat(c, @has_vowels) { @next_share() } else { 0 }
-    for _ in 0..=repeats { stretched.push_char(alphabet.accented(c)) }
+    spec length = stretched.char_count()
+    for copies in 0..repeats + 1 {
+      invariant stretched.char_count() == length + copies
+
+      stretched.push_char(alphabet.accented(c))
+    }
   }
 
   stretched
