@@ -22,3 +22,5 @@ pub fn accented(c: Char) -> Char {
     else => c
   }
 }
+
+pub fn is_mark(c: Char) -> Bool { c == opening_mark or c == closing_mark }

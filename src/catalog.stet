@@ -1,0 +1,89 @@
+// A catalog is a JSON object whose strings are messages. They may be in nested objects and lists.
+import fnv
+import json
+import splitmix
+import ./alphabet
+import ./imitation { Growth }
+import ./message { Part }
+
+pub data Entry {
+  key: Text,  // the path to the message, such as cart.items
+  id: Text,   // what its opening mark shows
+  english: List<Part>,
+  imitated: List<Part>,
+}
+
+// Has a line for each thing that's wrong, so that they can all be mended at once.
+pub data Invalid { problems: List<Text> }
+
+// These are digits and letters that are hard to confuse, in one case so that either case matches.
+const id_characters = "0123456789abcdefghjkmnpqrstvwxyz"
+const shortest_id = 3
+
+// Returns the catalog's JSON with every message imitated, and all else as it was.
+pub fn imitate(source: [u8], growth: Growth) -> Text {
+  var tree = parse_json(source)
+  each_entry(edit tree, growth, (entry, edit text) => {
+    text = imitation.with_marks(entry.id, entry.imitated)
+  })
+
+  json.pretty(tree.json()) + "\n"
+}
+
+fn parse_json(source: [u8]) -> json.Tree {
+  tree = json.parse(source).tree() catch e { fail Invalid { problems: ["{e}"] } }
+  if tree is not :object(_) {
+    fail Invalid { problems: ["a catalog has to be a JSON object"] }
+  }
+
+  tree
+}
+
+// Passes `visit` each message's entry, and its text in the tree.
+fn each_entry(edit tree: json.Tree, growth: Growth, visit: fn(Entry, edit Text)) {
+  var ids = Set<Text>(), problems = List<Text>()
+  each_message(edit tree, none, (key, edit text) => {
+    english = message.parse(text) catch e {
+      problems.push("{key}: line {e.line}, column {e.column} of the message: {e.message}")
+      return
+    }
+
+    if text.chars.any(c => alphabet.is_mark(c)) {
+      problems.push("{key}: the message already has a boundary mark, ⟦ or ⟧")
+      return
+    }
+
+    id = new_id(key, edit ids)
+    visit(Entry { key, id, imitated: imitation.imitate(english, growth), english }, edit text)
+  })
+
+  if not problems.is_empty() { fail Invalid { problems } }
+}
+
+fn each_message(edit tree: json.Tree, key: Str?, visit: fn(Str, edit Text)) {
+  prefix: Text = if key is some(parent) { "{parent}." } else { "" }
+  match edit tree {
+    :text(text) => visit(key else panic("the root is an object"), edit text)
+    :list(items) => for index, edit item in items {
+      each_message(edit item, "{prefix}{index}", visit)
+    }
+    :object(fields) => fields.edit_each((name, edit value) => {
+      // As in an ARB file, a name that starts with @ holds notes for translators.
+      if not name.starts_with("@") { each_message(edit value, "{prefix}{name}", visit) }
+    })
+    :null | :bool(_) | :number(_) => {}
+  }
+}
+
+// An id comes from its key, so editing other messages seldom changes it. If it's taken, it grows.
+fn new_id(key: Str, edit taken: Set<Text>) -> Text {
+  claim not (old taken).has(result) and taken.has(result) and taken.has_all(old taken)
+
+  var state = fnv.hash_64(key), id = ""
+  while id.size < shortest_id or taken.has(id) {
+    id.push_char(Char(id_characters[Int(splitmix.next(edit state) % 32)]))
+  }
+
+  taken.add(id)
+  id
+}

@@ -1,0 +1,35 @@
+fn problems(source: Str) -> List<Text> {
+  _ = imitate(source, 40) catch e { return e.problems }
+  []
+}
+
+fn imitated_at(source: Str, name: Str) -> Text { json.parse(imitate(source, 40)).at(name).text() }
+
+test "a catalog keeps its shape, its order and whatever isn't a message" {
+  source = `{"z": "Hi", "@z": {"note": "Hi {"}, "a": {"list": ["Go", 1.50, null], "on": true}}`
+  expect json.parse(imitate(source, 40)).json()
+    == `{"z":"⟦kgz·Ḣǐǐ⟧","@z":{"note":"Hi {"},"a":{"list":["⟦nrp·Ǧǒǒ⟧",1.50,null],"on":true}}`
+}
+
+test "a message keeps its id when others are added" {
+  expect imitated_at(`{"save": "Save"}`, "save")
+    == imitated_at(`{"a": "A", "save": "Save"}`, "save")
+}
+
+test "messages have different ids, even with one key or more keys than short ids" {
+  var ids = Set<Text>()
+  for number in 0..40_000 { _ = new_id("key.{number / 2}", edit ids) }
+  expect ids.size == 40_000
+  expect ids.count(id => id.size > 5) < 400
+}
+
+test "every broken message is named" {
+  expect problems(`{"a": {"b": "Hi {name"}, "ok": "Fine", "c": ["", "'⟧'"]}`) == [
+    `a.b: line 1, column 9 of the message: expected } to end the placeholder`,
+    "c.1: the message already has a boundary mark, ⟦ or ⟧",
+  ]
+}
+
+test "a file that isn't one JSON object with distinct names is refused" {
+  expect problems(each("", "[]", `"Hi"`, `{"a": }`, `{"a": "x", "a": "y"}`)).size == 1
+}
