@@ -1,5 +1,6 @@
 // A catalog is a JSON object whose strings are messages. They may be in nested objects and lists.
 import fnv
+import html
 import json
 import splitmix
 import ./alphabet
@@ -48,7 +49,7 @@ fn each_entry(edit tree: json.Tree, growth: Growth, visit: fn(Entry, edit Text))
       return
     }
 
-    if text.chars.any(c => alphabet.is_mark(c)) {
+    if html.unescape(text).chars.any(c => alphabet.is_mark(c)) {
       problems.push("{key}: the message already has a boundary mark, ⟦ or ⟧")
       return
     }

@@ -30,6 +30,8 @@ test "every broken message is named" {
   ]
 }
 
+test "a mark is refused even as an entity" { expect problems(`{"a": "&#10215;"}`).size == 1 }
+
 test "a file that isn't one JSON object with distinct names is refused" {
   expect problems(each("", "[]", `"Hi"`, `{"a": }`, `{"a": "x", "a": "y"}`)).size == 1
 }

@@ -1,11 +1,12 @@
 // Parses messages in ICU MessageFormat with tags. Each part keeps its exact spelling, so writing a
 // parsed message gives back the same text.
+import html
 import scan
 
 pub type Part =
   | wording(Text)   // plain text, which a translator would replace
-  | escape(Escape)  // text that's spelled differently from how it's shown, such as '' or '{'
-  | value(Text)     // a placeholder, such as {name} or #
+  | escape(Escape)  // text that's spelled differently from how it's shown, such as '' or &amp;
+  | value(Text)     // a placeholder, such as {name}, # or %s
   | tag(Text)       // an opening or closing tag, with its attributes
   | choice(Choice)  // a plural, selectordinal or select
 
@@ -55,13 +56,15 @@ pub fn write(parts: [Part]) -> Text {
 fn parse_parts(edit input: scan.Scanner, is_in_plural: Bool) -> List<Part> {
   max_depth 200  // This only protects the stack. Real messages have two or three levels.
 
-  var parts = List<Part>()
+  var parts = List<Part>(), previous: Char? = none
   while input.peek() is some(c) and c != '}' {
     syntax = match c {
       '{' => some(parse_argument(edit input, is_in_plural))
       '#' if is_in_plural and input.eat("#") => some(Part.value("#"))
       '\'' => parse_quote(edit input, is_in_plural)
       '<' => parse_tag(edit input)
+      '&' => parse_entity(edit input)
+      '%' => parse_printf(edit input, previous is some(before) and before.is_digit())
       else => none
     }
 
@@ -71,6 +74,8 @@ fn parse_parts(edit input: scan.Scanner, is_in_plural: Bool) -> List<Part> {
       _ = input.next()
       add_wording(edit parts, c)
     }
+
+    previous = c
   }
 
   parts
@@ -225,4 +230,32 @@ fn skip_attributes(edit input: scan.Scanner) -> Bool {
   }
 
   false
+}
+
+// Returns none for an ampersand that starts no HTML entity, as in "Q&A".
+fn parse_entity(edit input: scan.Scanner) -> Part? {
+  var ahead = input
+  _ = ahead.next()
+  _ = ahead.eat_chars_while(c => c is 'a'..='z' | 'A'..='Z' | '0'..='9' | '#')
+  if not ahead.eat(";") { return none }
+  spelling = ahead.text_since(input.offset())
+  shown = html.unescape(spelling)
+  if shown == spelling { return none }
+  escape = Escape { spelling, shown }
+  input = ahead
+  :escape(escape)
+}
+
+// Older messages have placeholders such as %s, %1$d and %.2f, which accents would break. Returns
+// none for a percent sign, as in "20% sale" or "20%sale".
+fn parse_printf(edit input: scan.Scanner, follows_digit: Bool) -> Part? {
+  start = input.offset()
+  var ahead = input
+  _ = ahead.next()
+  _ = ahead.eat_chars_while(c => c is '0'..='9' | '$' | '.')
+  conversion = try ahead.next()
+  if conversion is not 's' | 'd' | 'i' | 'u' | 'f' | '@' | '%' { return none }
+  if follows_digit and ahead.peek() is some('a'..='z') { return none }
+  input = ahead
+  :value(input.text_since(start))
 }

@@ -42,6 +42,21 @@ test "quoted text is an escape" {
   expect parse("'<b>'") == [escaped("'<b>'", "<b>")]
 }
 
+test "an HTML entity is an escape" {
+  expect parse("a&nbsp;b") == [:wording("a"), escaped("&nbsp;", "\u{a0}"), :wording("b")]
+  expect parse("&#39;") == [escaped("&#39;", "'")]
+}
+
+test "a printf placeholder is a value" {
+  spelling = each("%s", "%d", "%1$s", "%.2f", "%02d", "%@", "%%")
+  expect parse("x{spelling}y") == [:wording("x"), :value(spelling), :wording("y")]
+}
+
+test "other ampersands and percent signs are wording" {
+  text = each("Q&A", "Q&A; more", "20% sale", "20%sale", "100%", "%off")
+  expect parse(text) == [:wording(text)]
+}
+
 test "a broken message is refused, with the place and the reason" {
   expect refusal(`Hi {name`) == `9: expected } to end the placeholder`
   expect refusal(`Hi {{name}}`) == "5: expected the name of a placeholder"

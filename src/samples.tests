@@ -13,6 +13,10 @@ pub table Scrap | text: Str {
   greater_than  | ">"
   slash         | "/"
   number_sign   | "#"
+  percent       | "%"
+  conversion    | "s"
+  entity_start  | "&amp"
+  semicolon     | ";"
   plural_start  | `{n, plural, other {`
   plural_end    | `}}`
 }
@@ -29,6 +33,8 @@ pub table Piece | source: Str     | shown: Str {
   apostrophe    | "it's"          | "it's"
   doubled       | " '' "          | " ' "
   quoted        | ` '{a}' `       | ` {a} `
+  entity        | "&amp;"         | "&"
+  printf        | "%1$s"          | "*"
   person        | `{person}`      | "*"
   price         | `{p, number}`   | "*"
   bold          | "<b>"           | ""
