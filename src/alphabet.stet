@@ -24,3 +24,6 @@ pub fn accented(c: Char) -> Char {
 }
 
 pub fn is_mark(c: Char) -> Bool { c == opening_mark or c == closing_mark }
+
+// `c` has to be folded to lower case, as a screen's cells are.
+pub fn is_accented(c: Char) -> Bool { lower_case.has(c) }

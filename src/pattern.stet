@@ -1,0 +1,104 @@
+// Recognizes every text that a message can show. It follows all branches and all lengths of a value
+// at once, as a regular expression engine does, so the work doesn't multiply with each choice.
+import unicode
+import ./message { Choice, Part }
+import ./screen
+
+type Step =
+  | char(Char)
+  | value       // any text, or none
+  | fork(Size)  // go on, and also go to that step
+  | jump(Size)
+
+pub type Pattern { steps: List<Step> }
+
+// The steps that the text so far could have led to. One past the last step means that it's
+// complete.
+pub type Progress { steps: Set<Size> }
+
+pub fn Pattern.new(parts: [Part]) -> Pattern {
+  var pattern = Pattern { steps: [] }
+  pattern.add_parts(parts)
+  pattern
+}
+
+fn Pattern.add_parts(edit self, parts: [Part]) {
+  for part in parts {
+    match part {
+      :wording(text) => @add_text(text)
+      :escape(escape) => @add_text(escape.shown)
+      :value(_) => @steps.push(:value)
+      :tag(_) => {}
+      :choice(choice) => @add_choice(choice)
+    }
+  }
+}
+
+fn Pattern.add_text(edit self, text: Str) {
+  for c in unicode.nfc(text).chars { @steps.push(:char(screen.comparable(c) else continue)) }
+}
+
+fn Pattern.add_choice(edit self, choice: Choice) {
+  var exits = List<Size>()
+  for index, branch in choice.branches {
+    if index == choice.branches.size - 1 {
+      @add_parts(branch.parts)
+    } else {
+      // The targets of the fork and the jump are filled in once they're known.
+      fork = @steps.size
+      @steps.push(:fork(0))
+      @add_parts(branch.parts)
+      exits.push(@steps.size)
+      @steps.push(:jump(0))
+      @steps[fork] = :fork(@steps.size)
+    }
+  }
+
+  for exit in exits { @steps[exit] = :jump(@steps.size) }
+}
+
+pub fn Pattern.start(self) -> Progress { @reach([0]) }
+
+// Reads a character of the message's own wording, or one of a value if `may_be_value`.
+pub fn Pattern.after_char(self, progress: Progress, c: Char, may_be_value: Bool) -> Progress {
+  @reach(progress.steps.filter_map(at => match try @steps.get(at) {
+    :char(wanted) if wanted == c => some(at + 1)
+    :value if may_be_value => some(at)
+    else => none
+  }))
+}
+
+// Reads something that can only be a value.
+pub fn Pattern.after_value(self, progress: Progress) -> Progress {
+  @reach(progress.steps.filter_map(at => if @steps.get(at) is some(:value) {
+    some(at)
+  } else {
+    none
+  }))
+}
+
+// Returns whether the message's own wording could go on with `c`.
+pub fn Pattern.expects(self, progress: Progress, c: Char) -> Bool {
+  progress.steps.any(at => @steps.get(at) is some(:char(wanted)) and wanted == c)
+}
+
+pub fn Pattern.is_complete(self, progress: Progress) -> Bool { progress.steps.has(@steps.size) }
+
+pub fn Progress.has_failed(self) -> Bool { @steps.is_empty() }
+
+// Adds the steps that can be reached without reading anything.
+fn Pattern.reach(self, take pending: List<Size>) -> Progress {
+  var steps = Set<Size>()
+  while pending.pop() is some(at) {
+    if steps.has(at) { continue }
+    steps.add(at)
+    match @steps.get(at) else continue {
+      :char(_) => {}
+      :value => pending.push(at + 1)
+      :fork(other) => pending.extend([at + 1, other])
+      :jump(target) => pending.push(target)
+    }
+  }
+
+  Progress { steps }
+}
