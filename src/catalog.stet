@@ -31,6 +31,11 @@ pub fn imitate(source: [u8], growth: Growth) -> Text {
   json.pretty(tree.json()) + "\n"
 }
 
+pub fn read_entries(source: [u8], growth: Growth, visit: fn(Entry)) {
+  var tree = parse_json(source)
+  each_entry(edit tree, growth, (entry, edit _text) => visit(entry))
+}
+
 fn parse_json(source: [u8]) -> json.Tree {
   tree = json.parse(source).tree() catch e { fail Invalid { problems: ["{e}"] } }
   if tree is not :object(_) {

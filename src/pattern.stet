@@ -16,6 +16,9 @@ pub type Pattern { steps: List<Step> }
 // complete.
 pub type Progress { steps: Set<Size> }
 
+// Where in a value a character could be.
+pub type InValue = anywhere | only_last | nowhere
+
 pub fn Pattern.new(parts: [Part]) -> Pattern {
   var pattern = Pattern { steps: [] }
   pattern.add_parts(parts)
@@ -59,11 +62,12 @@ fn Pattern.add_choice(edit self, choice: Choice) {
 
 pub fn Pattern.start(self) -> Progress { @reach([0]) }
 
-// Reads a character of the message's own wording, or one of a value if `may_be_value`.
-pub fn Pattern.after_char(self, progress: Progress, c: Char, may_be_value: Bool) -> Progress {
+// Reads a character of the message's own wording, or of a value.
+pub fn Pattern.after_char(self, progress: Progress, c: Char, in_value: InValue) -> Progress {
   @reach(progress.steps.filter_map(at => match try @steps.get(at) {
     :char(wanted) if wanted == c => some(at + 1)
-    :value if may_be_value => some(at)
+    :value if in_value == :anywhere => some(at)
+    :value if in_value == :only_last => some(at + 1)
     else => none
   }))
 }

@@ -5,7 +5,7 @@ fn can_show(source: Str, text: Str) -> Bool {
   pattern = Pattern.new(message.parse(source))
   var progress = pattern.start()
   for cell in screen.Screen.new(text).cells {
-    progress = pattern.after_char(progress, cell.char, true)
+    progress = pattern.after_char(progress, cell.char, :anywhere)
   }
 
   pattern.is_complete(progress)

@@ -62,6 +62,13 @@ pub fn Screen.is_boundary(self, at: Size) -> Bool {
   at == @cells.size or @cells[at].gap == :new_segment
 }
 
+// Returns the first position after `start` that's a boundary or has a mark.
+pub fn Screen.next_stop(self, start: Size) -> Size {
+  var at = start + 1
+  while not @is_boundary(at) and not alphabet.is_mark(@cells[at].char) { at += 1 }
+  at
+}
+
 pub fn Screen.is_accented(self, at: Int) -> Bool {
   @cells.get(at) is some(cell) and alphabet.is_accented(cell.char)
 }

@@ -1,0 +1,153 @@
+// Finds where each message on a screen ends. Pairing the marks like brackets wouldn't do, since a
+// clipped message could borrow another's closing mark, so each is followed through its own wording.
+import ./alphabet { closing_mark, opening_mark }
+import ./lookup { Lookup }
+import ./pattern { InValue, Pattern }
+import ./screen { Screen }
+
+pub type Condition =
+  | whole
+  | unclosed    // it has no closing mark
+  | mismatched  // it has both marks, but what's between them isn't in the catalog
+
+// One message on the screen, in the cells from its opening mark up to `end`.
+pub data Sighting {
+  start: Size,
+  end: Size,
+  condition: Condition,
+  key: Text?,         // none if the id is cut off or unknown
+  inner: List<Size>,  // the starts of the messages that were inserted in it as values
+}
+
+// Has a sighting for every opening mark, by its position.
+pub type Sightings = Map<Size, Sighting>
+
+pub fn find(screen: Screen, lookup: Lookup) -> Sightings {
+  var found = Sightings()
+
+  // Going backward means that a message inside another is known before the outer one needs it.
+  for start, cell in reverse screen.cells {
+    if cell.char == opening_mark { found[start] = sight(screen, lookup, found, start) }
+  }
+
+  found
+}
+
+fn sight(screen: Screen, lookup: Lookup, later: Sightings, start: Size) -> Sighting {
+  var sighting = Sighting { start, end: start + 1, condition: :unclosed, key: none, inner: [] }
+  if read_id(screen, start) is some(id) and lookup.with_id(id) is some(known) {
+    sighting.key = known.key
+    sighting.end += id.size + 1
+    follow(edit sighting, known.imitated, screen, later)
+  } else {
+    sighting.end = screen.next_stop(start)
+  }
+
+  if sighting.condition == :unclosed { find_loose_end(edit sighting, screen, later) }
+  sighting
+}
+
+fn read_id(screen: Screen, start: Size) -> Text? {
+  var id = ""
+  for cell in screen.cells[start + 1..] {
+    if cell.char is not 'a'..='z' | '0'..='9' {
+      return if cell.char == alphabet.id_end { id } else { none }
+    }
+
+    id.push_char(cell.char)
+  }
+
+  none
+}
+
+// Extends the sighting as far as the screen agrees with the message. A value can match almost
+// anything, so an unclosed message only gets a further segment if something shows that it wrapped.
+fn follow(edit sighting: Sighting, pattern: Pattern, screen: Screen, later: Sightings) {
+  var progress = pattern.start(), at = sighting.end, doubtful_segments = 0
+  while screen.cells.get(at) is some(cell) and not progress.has_failed() {
+    if screen.is_boundary(at) { doubtful_segments += 1 }
+    if cell.char == closing_mark {
+      if pattern.is_complete(progress) {
+        sighting.condition = :whole
+        sighting.end = at + 1
+      }
+
+      break
+    } else if later.get(at) is some(inner) {
+      progress = pattern.after_value(progress)
+      if progress.has_failed() or not could_be_inserted(inner, screen) { break }
+      sighting.inner.push(at)
+      at = inner.end
+      if doubtful_segments == 0 { sighting.end = at }
+    } else {
+      is_wording = pattern.expects(progress, cell.char)
+      progress = pattern.after_char(progress, cell.char, place_in_value(screen, at))
+      if progress.has_failed() { break }
+      ends_own_word = is_wording and screen.is_accented(at) and ends_word(screen, at)
+      ends_wrapped_value =
+        doubtful_segments == 1 and is_cut(screen, at) and not screen.is_ellipsis(sighting.end - 1)
+      if ends_own_word or ends_wrapped_value { doubtful_segments = 0 }
+      at += 1
+
+      // A value can take the first letter of another message's word, which isn't this one's.
+      if doubtful_segments == 0 and (is_wording or not screen.is_imitation(at)) {
+        sighting.end = at
+      }
+    }
+  }
+
+  end = sighting.end
+  sighting.inner.retain(start => start < end)
+}
+
+fn place_in_value(screen: Screen, at: Size) -> InValue {
+  if screen.is_imitation(at) {
+    :nowhere
+  } else if is_cut(screen, at) {
+    :only_last
+  } else {
+    :anywhere
+  }
+}
+
+// Returns whether the cell ends an ellipsis that's the last thing in its segment or before a
+// message.
+fn is_cut(screen: Screen, at: Size) -> Bool {
+  screen.is_ellipsis(at) and (screen.is_boundary(at + 1) or screen.has(at + 1, opening_mark))
+}
+
+fn ends_word(screen: Screen, at: Size) -> Bool {
+  not screen.is_accented(at + 1) or screen.cells[at + 1].gap != :touching
+}
+
+// A message that has its segment to itself isn't inside another. Nor does the outer one go on
+// after one that's clipped at the end of a segment.
+fn could_be_inserted(inner: Sighting, screen: Screen) -> Bool {
+  not screen.is_boundary(inner.end)
+    or not (screen.is_boundary(inner.start) or inner.condition == :unclosed)
+}
+
+// Where a message stops agreeing with the catalog, it has an ellipsis, a closing mark further on in
+// the segment, or neither.
+fn find_loose_end(edit sighting: Sighting, screen: Screen, later: Sightings) {
+  while not screen.is_boundary(sighting.end) and screen.is_ellipsis(sighting.end) {
+    sighting.end += 1
+  }
+
+  if sighting.key is not none and screen.is_ellipsis(sighting.end - 1) { return }
+  var at = sighting.end, inner = List<Size>()
+  while not screen.is_boundary(at) {
+    if screen.has(at, closing_mark) {
+      sighting.condition = :mismatched
+      sighting.end = at + 1
+      sighting.inner.append(inner)
+      return
+    } else if later.get(at) is some(other) {
+      if other.condition == :unclosed { return }
+      inner.push(at)
+      at = other.end
+    } else {
+      at += 1
+    }
+  }
+}
