@@ -3,21 +3,33 @@ import cli
 import io
 import printf
 import ./catalog
+import ./findings
 import ./imitation { Growth }
+import ./lookup { Lookup }
 
-// Makes pretend translations of a catalog's messages.
+// Makes pretend translations of a catalog's messages, and checks screens that show them.
 type Command =
   | make(catalog: cli.File, MakeOptions)  // write a JSON catalog in the imitation language
+  // report what's wrong in text that was copied from screens (- is standard input)
+  | check(catalog: cli.File, screens: Screens, CheckOptions)
+
+type Screens = List<cli.FileOrDash> where it.size > 0
 
 data MakeOptions {
   out: cli.File?,                   // where to write, instead of standard output
   growth: Growth = default_growth,  // how much longer the wording gets
 }
 
+data CheckOptions {
+  growth: Growth = default_growth,  // the growth that make was given
+}
+
 Command is cli.Cli
+CheckOptions is cli.Cli { growth as "--growth PERCENT" }
 MakeOptions is cli.Cli { out as "-o --out", growth as "--growth PERCENT" }
 
 const default_growth = 40
+const exit_findings: u8 = 1
 const exit_trouble: u8 = 2
 
 // Why the command couldn't do its job, with a line for each reason.
@@ -42,6 +54,7 @@ fn main() -> u8 {
 fn run(command: Command) -> u8 {
   match command {
     :make(catalog_file, options) => make(catalog_file, options)
+    :check(catalog_file, screens, options) => check(catalog_file, screens, options)
   }
 }
 
@@ -54,6 +67,30 @@ fn make(catalog_file: cli.File, options: MakeOptions) -> u8 {
   imitated = catalog.imitate(source, options.growth) catch e { fail trouble_in(catalog_file, e) }
   io.save_or_print(options.out?.path(), add => add(imitated))
   0
+}
+
+fn check(catalog_file: cli.File, screens: [cli.FileOrDash], options: CheckOptions) -> u8 {
+  source = io.read(catalog_file.path())
+  lookup = Lookup.new(source, options.growth) catch e { fail trouble_in(catalog_file, e) }
+  var report = "", count = 0
+  for screen in screens {
+    for finding in findings.diagnose(read_screen(screen), lookup) {
+      report.add(printf.replace_control_chars("{screen.text()}:{finding.describe()}") + "\n")
+      count += 1
+    }
+  }
+
+  io.write_stdout(report)
+  io.print_error(
+    "{count.with_noun("finding", "findings")} in {screens.size.with_noun("screen", "screens")}"
+  )
+  if count == 0 { 0 } else { exit_findings }
+}
+
+fn read_screen(screen: cli.FileOrDash) -> Text {
+  reader = io.reader_or_stdin(screen.path())
+  reader.read_all().into_text()
+    else fail Trouble { reasons: ["{screen.text()}: the text isn't UTF-8"] }
 }
 
 fn trouble_in(file: cli.File, invalid: catalog.Invalid) -> Trouble {

@@ -43,3 +43,33 @@ test "whatever fails, the output is the old one or the new one" with scenarios {
     check_all_or_nothing("make en.json -o xa.json")
   })
 }
+
+test "check reports each screen's findings, and exits with 1 if there are any" with scenarios {
+  with_tool(() => {
+    write_file("good.txt", "⟦3j4·Ṡȧȧṽẽẽ⟧\n")
+    write_file("cut.txt", "⟦3j4·Ṡȧȧṽẽẽ⟧\n  ⟦0nj·Ḣẽẽẽḻḻǒǒ, \u{1b}Ann\n")
+    expect run_command("check en.json good.txt")
+      == CommandResult { stderr: "0 findings in 1 screen\n" }
+    expect run_command("check en.json cut.txt good.txt -", input: "⟦3j4·Ṡȧ…") == CommandResult {
+      exit_code: 1,
+      stdout: """
+        cut.txt:2:3: possible clipping: "⟦0nj·Ḣẽẽẽḻḻǒǒ, \u{fffd}Ann": hello has no closing mark
+        -:1:1: possible clipping: "⟦3j4·Ṡȧ…": save has no closing mark
+
+        """,
+      stderr: "2 findings in 3 screens\n",
+    }
+
+    expect run_command("check en.json - --growth 100", input: "⟦3j4·Ṡȧȧȧṽẽẽẽ⟧").exit_code == 0
+  })
+}
+
+test "check exits with 2 for input that it can't read" with scenarios {
+  with_tool(() => {
+    write_file("bad.json", "[]")
+    expect run_command("check bad.json -") == trouble("bad.json: a catalog has to be a JSON object")
+    expect run_command("check en.json -", input: [0xff, 0xfe]) == trouble("-: the text isn't UTF-8")
+    expect run_command("check en.json none.txt") == trouble("none.txt: no such file or folder")
+    expect run_command("check en.json").exit_code == 2
+  })
+}

@@ -1,0 +1,29 @@
+import ./shop { shop_lookup, shown, shown_until }
+
+// Describes each finding as "KIND: REASON".
+fn found(text: Str) -> List<Text> {
+  diagnose(text, shop_lookup()).map(finding => "{finding.kind.name}: {finding.reason}")
+}
+
+test "whole messages get no findings" {
+  expect found("") == []
+  expect found("{shown("add")}\n{shown("hello", "Add to cart")}\t{shown("count", "1,200")}") == []
+}
+
+test "a message is reported as clipped wherever it's cut after its id" {
+  key = each("add", "hello", "welcome", "ships", "count", "loading")
+  whole = shown(key, "Ann Lee").char_list()
+  for length in 5..whole.size {
+    text = whole[..length].map(c => "{c}").join("")
+    for ellipsis in ["", "…", "..."] {
+      expect found("{text}{ellipsis}\n{shown("add")}") == ["clipped: {key} has no closing mark"]
+    }
+  }
+}
+
+test "a message that isn't the catalog's is a mismatch" {
+  expect found("⟦zzz·Ṅẽẇ⟧") == ["mismatched: no message in the catalog has this id"]
+  expect found(shown("add", growth: 0)) == [
+    "mismatched: add has other wording, so it's cut in the middle, or the catalog or --growth differs",
+  ]
+}
