@@ -1,4 +1,6 @@
 // Decides what's wrong on a screen.
+import ./alphabet
+import ./layout { Stretch }
 import ./lookup { Lookup }
 import ./screen { Screen }
 import ./sightings { Sighting }
@@ -9,6 +11,8 @@ pub table Kind | label: Str {
 }
 
 pub data Finding { line: Size, column: Size, kind: Kind, quote: Text, reason: Text }
+
+const most_keys_named = 3
 
 pub fn Finding.describe(self) -> Text {
   "{@line}:{@column}: {@kind.label}: \"{@quote}\": {@reason}"
@@ -21,6 +25,10 @@ pub fn diagnose(captured: Str, lookup: Lookup) -> List<Finding> {
   var findings = List<Finding>()
   for _, sighting in found {
     if damage(screen, sighting) is some(finding) { findings.push(finding) }
+  }
+
+  for stretch in layout.divide(screen, found) {
+    if stretch.content is :remnant { findings.push(remnant_finding(screen, stretch, lookup)) }
   }
 
   findings.sort_by(finding => (finding.line, finding.column))
@@ -42,6 +50,24 @@ fn damage(screen: Screen, sighting: Sighting) -> Finding? {
   }
 
   finding_at(screen, sighting.start, sighting.end, kind, reason)
+}
+
+fn remnant_finding(screen: Screen, remnant: Stretch, lookup: Lookup) -> Finding {
+  keys = lookup.sources_of_remnant(screen.cells[remnant.start..remnant.end])
+  source: Text = if keys.is_empty() { "an unknown message" } else { alternatives(keys) }
+  lacks = if screen.has(remnant.end - 1, alphabet.closing_mark) {
+    "no opening mark"
+  } else {
+    "neither mark"
+  }
+
+  finding_at(screen, remnant.start, remnant.end, :clipped, "{source} has {lacks}")
+}
+
+fn alternatives(keys: [Text]) -> Text {
+  if keys.size <= most_keys_named { return keys.join(" or ") }
+  others = keys.size - most_keys_named
+  "{keys[..most_keys_named].join(" or ")} (or {others.with_noun("other", "others")})"
 }
 
 fn name(sighting: Sighting) -> Str { sighting.key else "an unknown message" }

@@ -27,3 +27,18 @@ test "a message that isn't the catalog's is a mismatch" {
     "mismatched: add has other wording, so it's cut in the middle, or the catalog or --growth differs",
   ]
 }
+
+test "a message that's cut at its start is known by its words" {
+  whole = shown("welcome", "Ann Lee")
+  expect found(whole.cut_text(each("⟦", "·", "An", "ẇẽ")).1 else "")
+    == ["clipped: welcome has no opening mark"]
+  expect found("Lee⟧") == ["clipped: an unknown message has no opening mark"]
+  expect found("…ṫǒǒ Jeju ṫǒǒǒḋ…") == ["clipped: ships has neither mark"]
+  expect found("ċȧȧ⟧") == ["clipped: add or count has no opening mark"]
+  expect found("ǒ⟧") == ["clipped: add or hello or welcome (or 8 others) has no opening mark"]
+}
+
+test "messages that are cut at opposite ends aren't taken for one" {
+  expect found("{shown_until("Jo", "hello", "John")}\n…ḃȧȧċǩ!⟧")
+    == ["clipped: hello has no closing mark", "clipped: welcome has no opening mark"]
+}

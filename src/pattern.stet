@@ -60,6 +60,16 @@ fn Pattern.add_choice(edit self, choice: Choice) {
   for exit in exits { @steps[exit] = :jump(@steps.size) }
 }
 
+// The wording of all the branches, run together.
+pub fn Pattern.wording(self) -> Text {
+  var text = ""
+  for step in @steps {
+    if step is :char(c) { text.push_char(c) }
+  }
+
+  text
+}
+
 pub fn Pattern.start(self) -> Progress { @reach([0]) }
 
 // Reads a character of the message's own wording, or of a value.

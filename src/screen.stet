@@ -90,6 +90,22 @@ pub fn Screen.is_ellipsis(self, at: Size) -> Bool {
 
 pub fn Screen.has(self, at: Int, char: Char) -> Bool { @cells.get(at)?.char == char }
 
+// Splits the cells into words, at gaps and at the characters that `is_in_word` refuses.
+pub fn words(cells: [Cell], is_in_word: fn(Char) -> Bool) -> List<Text> {
+  var found = List<Text>(), word = ""
+  for cell in cells {
+    belongs = is_in_word(cell.char)
+    if (cell.gap != :touching or not belongs) and not word.is_empty() {
+      found.push(replace(edit word, ""))
+    }
+
+    if belongs { word.push_char(cell.char) }
+  }
+
+  if not word.is_empty() { found.push(word) }
+  found
+}
+
 // The cells from `start` up to `end` as the tester saw them, on one line. A long text loses its
 // middle.
 pub fn Screen.quote(self, start: Size, end: Size) -> Text {

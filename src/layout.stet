@@ -1,0 +1,43 @@
+// Divides a screen into its outermost messages and the text around them.
+import ./alphabet { closing_mark }
+import ./screen { Screen }
+import ./sightings { Sighting, Sightings }
+
+pub type Content =
+  | message(Sighting)
+  | remnant  // what's left of a message that has lost its opening mark
+  | plain    // text that isn't in the imitation language
+
+// Only a message can be in more than one segment.
+pub data Stretch { start: Size, end: Size, content: Content }
+
+pub fn divide(screen: Screen, found: Sightings) -> List<Stretch> {
+  var stretches = List<Stretch>(), start = 0
+  while start < screen.cells.size {
+    stretch = if found.get(start) is some(sighting) {
+      Stretch { start, end: sighting.end, content: :message(sighting) }
+    } else {
+      unmarked_stretch(screen, start)
+    }
+
+    start = stretch.end
+    stretches.push(stretch)
+  }
+
+  stretches
+}
+
+// A remnant takes all the text around its imitation words, since that may be an inserted value.
+fn unmarked_stretch(screen: Screen, start: Size) -> Stretch {
+  if screen.has(start, closing_mark) { return Stretch { start, end: start + 1, content: :remnant } }
+  end = screen.next_stop(start)
+  if not screen.is_boundary(end) and screen.has(end, closing_mark) {
+    return Stretch { start, end: end + 1, content: :remnant }
+  }
+
+  for at in start..end {
+    if screen.is_imitation(at) { return Stretch { start, end, content: :remnant } }
+  }
+
+  Stretch { start, end, content: :plain }
+}
