@@ -4,9 +4,11 @@ import ./layout { Stretch }
 import ./lookup { Lookup }
 import ./screen { Screen }
 import ./sightings { Sighting }
+import ./wording
 
 pub table Kind | label: Str {
   clipped      | "possible clipping"
+  untranslated | "untranslated"
   mismatched   | "mismatch"
 }
 
@@ -28,7 +30,11 @@ pub fn diagnose(captured: Str, lookup: Lookup) -> List<Finding> {
   }
 
   for stretch in layout.divide(screen, found) {
-    if stretch.content is :remnant { findings.push(remnant_finding(screen, stretch, lookup)) }
+    match stretch.content {
+      :message(_) => {}
+      :remnant => findings.push(remnant_finding(screen, stretch, lookup))
+      :plain => if untranslated(screen, stretch, lookup) is some(finding) { findings.push(finding) }
+    }
   }
 
   findings.sort_by(finding => (finding.line, finding.column))
@@ -62,6 +68,19 @@ fn remnant_finding(screen: Screen, remnant: Stretch, lookup: Lookup) -> Finding 
   }
 
   finding_at(screen, remnant.start, remnant.end, :clipped, "{source} has {lacks}")
+}
+
+fn untranslated(screen: Screen, plain: Stretch, lookup: Lookup) -> Finding? {
+  cells = screen.cells[plain.start..plain.end]
+  if not wording.has_wording(cells) { return none }
+  keys = lookup.sources_of_english(cells)
+  reason: Text = if keys.is_empty() {
+    "it matches no message, so it may be hard-coded"
+  } else {
+    "it looks like the English of {alternatives(keys)}"
+  }
+
+  finding_at(screen, plain.start, plain.end, :untranslated, reason)
 }
 
 fn alternatives(keys: [Text]) -> Text {

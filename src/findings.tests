@@ -42,3 +42,37 @@ test "messages that are cut at opposite ends aren't taken for one" {
   expect found("{shown_until("Jo", "hello", "John")}\n…ḃȧȧċǩ!⟧")
     == ["clipped: hello has no closing mark", "clipped: welcome has no opening mark"]
 }
+
+const hard_coded = "untranslated: it matches no message, so it may be hard-coded"
+
+test "English from the catalog is traced to its message" {
+  expect found("ADD TO CART") == ["untranslated: it looks like the English of add"]
+  expect found(each("Your cart is empty", "12 items"))
+    == ["untranslated: it looks like the English of count"]
+  expect found("Ships to 3 items today") == ["untranslated: it looks like the English of ships"]
+}
+
+test "other wording outside the marks may be hard-coded" {
+  expect found(each("Contact us", "Add to", "Qty:3", "홈", "{shown("have")} 3 gifts"))
+    == [hard_coded]
+}
+
+test "prices, codes, signs and addresses aren't wording" {
+  expect found(each("₩12,000", "12,000원", "2027-01-09", "A1234", "2 x 5kg", "| » ★")) == []
+  expect found(each("https://shop.example/cart", "www.shop.example", "help@shop.example")) == []
+}
+
+test "an inserted value isn't untranslated, even in a clipped message" {
+  value = each("Add to cart", "김민준", "Wait... more")
+  expect found(shown("ships", value)) == []
+  expect found(shown_until(value, "ships", value)) == ["clipped: ships has no closing mark"]
+  expect found(shown("welcome", value).cut_text("·").1 else "")
+    == ["clipped: welcome has no opening mark"]
+}
+
+test "a clipped message doesn't hide the wording after it" {
+  clipped = "clipped: welcome has no closing mark"
+  expect found("{shown_until("An", "welcome", "Ann")}\nSign in, please") == [clipped, hard_coded]
+  expect found("{shown_until("An", "welcome", "Ann")}…\nPlease wait...") == [clipped, hard_coded]
+  expect found("{shown_until("ḃȧ", "welcome", "Ann")}… Sign in") == [clipped, hard_coded]
+}

@@ -52,6 +52,15 @@ pub fn write(parts: [Part]) -> Text {
   text
 }
 
+// The plain text of every branch, in order.
+pub fn wordings(parts: [Part]) -> List<Text> {
+  parts.flat_map(part => match part {
+    :wording(text) => List.filled(1, text)
+    :choice(choice) => choice.branches.flat_map(branch => wordings(branch.parts))
+    :escape(_) | :value(_) | :tag(_) => List<Text>()
+  })
+}
+
 // Reads up to the end of the message, or the brace that ends the branch.
 fn parse_parts(edit input: scan.Scanner, is_in_plural: Bool) -> List<Part> {
   max_depth 200  // This only protects the stack. Real messages have two or three levels.

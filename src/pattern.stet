@@ -2,7 +2,7 @@
 // at once, as a regular expression engine does, so the work doesn't multiply with each choice.
 import unicode
 import ./message { Choice, Part }
-import ./screen
+import ./screen { Cell }
 
 type Step =
   | char(Char)
@@ -68,6 +68,16 @@ pub fn Pattern.wording(self) -> Text {
   }
 
   text
+}
+
+pub fn Pattern.matches(self, cells: [Cell]) -> Bool {
+  var progress = @start()
+  for cell in cells {
+    progress = @after_char(progress, cell.char, :anywhere)
+    if progress.has_failed() { return false }
+  }
+
+  @is_complete(progress)
 }
 
 pub fn Pattern.start(self) -> Progress { @reach([0]) }

@@ -2,13 +2,7 @@ import ./rendering { render }
 import ./samples
 
 fn can_show(source: Str, text: Str) -> Bool {
-  pattern = Pattern.new(message.parse(source))
-  var progress = pattern.start()
-  for cell in screen.Screen.new(text).cells {
-    progress = pattern.after_char(progress, cell.char, :anywhere)
-  }
-
-  pattern.is_complete(progress)
+  Pattern.new(message.parse(source)).matches(screen.Screen.new(text).cells)
 }
 
 test "a message matches any of its branches, and nothing else" {
