@@ -1,13 +1,15 @@
 // Decides what's wrong on a screen.
 import ./alphabet
+import ./joins
 import ./layout { Stretch }
 import ./lookup { Lookup }
 import ./screen { Screen }
-import ./sightings { Sighting }
+import ./sightings { Sighting, Sightings }
 import ./wording
 
 pub table Kind | label: Str {
   clipped      | "possible clipping"
+  joined       | "joined fragments"
   untranslated | "untranslated"
   mismatched   | "mismatch"
 }
@@ -27,12 +29,22 @@ pub fn diagnose(captured: Str, lookup: Lookup) -> List<Finding> {
   var findings = List<Finding>()
   for _, sighting in found {
     if damage(screen, sighting) is some(finding) { findings.push(finding) }
+    if not sighting.inner.is_empty() { findings.push(nesting_finding(screen, sighting, found)) }
   }
 
-  for stretch in layout.divide(screen, found) {
+  stretches = layout.divide(screen, found)
+  var is_in_chain = List.filled(stretches.size, false)
+  for chain in joins.find(screen, stretches) {
+    findings.push(chain_finding(screen, stretches[chain.first..chain.last + 1]))
+    for index in chain.first..=chain.last { is_in_chain[index] = true }
+  }
+
+  for index, stretch in stretches {
     match stretch.content {
       :message(_) => {}
       :remnant => findings.push(remnant_finding(screen, stretch, lookup))
+      // Text between fragments is often a value, so their finding mentions it instead.
+      :plain if is_in_chain[index] => {}
       :plain => if untranslated(screen, stretch, lookup) is some(finding) { findings.push(finding) }
     }
   }
@@ -56,6 +68,27 @@ fn damage(screen: Screen, sighting: Sighting) -> Finding? {
   }
 
   finding_at(screen, sighting.start, sighting.end, kind, reason)
+}
+
+fn nesting_finding(screen: Screen, outer: Sighting, found: Sightings) -> Finding {
+  names =
+    outer.inner.map(start => name(found.get(start) else panic("an inner message was sighted")))
+  reason = "{name(outer)} has {names.join(" and ")} inserted in it"
+  finding_at(screen, outer.start, outer.end, :joined, reason)
+}
+
+fn chain_finding(screen: Screen, chain: [Stretch]) -> Finding {
+  var names = List<Text>(), asides = ""
+  for stretch in chain {
+    if stretch.content is :message(sighting) {
+      names.push(name(sighting))
+    } else if wording.has_wording(screen.cells[stretch.start..stretch.end]) {
+      asides.add("; \"{screen.quote(stretch.start, stretch.end)}\" is a value or is untranslated")
+    }
+  }
+
+  reason = "{names.join(" + ")} run together{asides}"
+  finding_at(screen, chain[0].start, chain[chain.size - 1].end, :joined, reason)
 }
 
 fn remnant_finding(screen: Screen, remnant: Stretch, lookup: Lookup) -> Finding {

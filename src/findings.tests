@@ -76,3 +76,38 @@ test "a clipped message doesn't hide the wording after it" {
   expect found("{shown_until("An", "welcome", "Ann")}…\nPlease wait...") == [clipped, hard_coded]
   expect found("{shown_until("ḃȧ", "welcome", "Ann")}… Sign in") == [clipped, hard_coded]
 }
+
+test "messages that run together are joined fragments" {
+  between = each("", " ", " 3 ", ", ", " ₩1,000.50 ")
+  expect found(shown("have") + between + shown("left")) == ["joined: have + left run together"]
+  expect found("{shown("have")} {shown("count", "3")} {shown("left")}")
+    == ["joined: have + count + left run together"]
+}
+
+test "text between fragments is mentioned, and isn't called untranslated" {
+  expect found("{shown("have")} Ann Lee {shown("left")}")
+    == [`joined: have + left run together; "Ann Lee" is a value or is untranslated`]
+}
+
+test "a message inside another is joined to it" {
+  expect found(shown("ships", shown("korea"))) == ["joined: ships has korea inserted in it"]
+}
+
+test "separate labels aren't joined" {
+  expect found(shown("add") + each("\n", "\t", "    ", " | ", " › ", " 3\n") + shown("have")) == []
+}
+
+test "a full stop separates messages, unless the next starts in lower case" {
+  first = each(shown("thanks"), shown("welcome", "Ann"), shown("loading"), shown("add") + ".")
+  expect found("{first} {each(shown("have"), shown("welcome", "ann"))}") == []
+  expect found("{first} {shown("left")}")[0].starts_with("joined")
+}
+
+test "wording between separate sentences is still untranslated" {
+  expect found("{shown("thanks")} Come again {shown("add")}") == [hard_coded]
+}
+
+test "a fragment may be clipped too" {
+  expect found("{shown("have")} 3 {shown_until("ċǒ", "left")}…")
+    == ["joined: have + left run together", "clipped: left has no closing mark"]
+}
