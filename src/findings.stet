@@ -5,7 +5,7 @@ import ./layout { Stretch }
 import ./lookup { Lookup }
 import ./screen { Screen }
 import ./sightings { Sighting, Sightings }
-import ./wording
+import ./wording { KnownValues }
 
 pub table Kind | label: Str {
   clipped      | "possible clipping"
@@ -23,7 +23,7 @@ pub fn Finding.describe(self) -> Text {
 }
 
 // Returns the findings in the order of their places on the screen.
-pub fn diagnose(captured: Str, lookup: Lookup) -> List<Finding> {
+pub fn diagnose(captured: Str, lookup: Lookup, values: KnownValues) -> List<Finding> {
   screen = Screen.new(captured)
   found = sightings.find(screen, lookup)
   var findings = List<Finding>()
@@ -35,7 +35,7 @@ pub fn diagnose(captured: Str, lookup: Lookup) -> List<Finding> {
   stretches = layout.divide(screen, found)
   var is_in_chain = List.filled(stretches.size, false)
   for chain in joins.find(screen, stretches) {
-    findings.push(chain_finding(screen, stretches[chain.first..chain.last + 1]))
+    findings.push(chain_finding(screen, stretches[chain.first..chain.last + 1], values))
     for index in chain.first..=chain.last { is_in_chain[index] = true }
   }
 
@@ -45,7 +45,9 @@ pub fn diagnose(captured: Str, lookup: Lookup) -> List<Finding> {
       :remnant => findings.push(remnant_finding(screen, stretch, lookup))
       // Text between fragments is often a value, so their finding mentions it instead.
       :plain if is_in_chain[index] => {}
-      :plain => if untranslated(screen, stretch, lookup) is some(finding) { findings.push(finding) }
+      :plain => if untranslated(screen, stretch, lookup, values) is some(finding) {
+        findings.push(finding)
+      }
     }
   }
 
@@ -77,12 +79,12 @@ fn nesting_finding(screen: Screen, outer: Sighting, found: Sightings) -> Finding
   finding_at(screen, outer.start, outer.end, :joined, reason)
 }
 
-fn chain_finding(screen: Screen, chain: [Stretch]) -> Finding {
+fn chain_finding(screen: Screen, chain: [Stretch], values: KnownValues) -> Finding {
   var names = List<Text>(), asides = ""
   for stretch in chain {
     if stretch.content is :message(sighting) {
       names.push(name(sighting))
-    } else if wording.has_wording(screen.cells[stretch.start..stretch.end]) {
+    } else if wording.has_wording(screen.cells[stretch.start..stretch.end], values) {
       asides.add("; \"{screen.quote(stretch.start, stretch.end)}\" is a value or is untranslated")
     }
   }
@@ -103,9 +105,9 @@ fn remnant_finding(screen: Screen, remnant: Stretch, lookup: Lookup) -> Finding 
   finding_at(screen, remnant.start, remnant.end, :clipped, "{source} has {lacks}")
 }
 
-fn untranslated(screen: Screen, plain: Stretch, lookup: Lookup) -> Finding? {
+fn untranslated(screen: Screen, plain: Stretch, lookup: Lookup, values: KnownValues) -> Finding? {
   cells = screen.cells[plain.start..plain.end]
-  if not wording.has_wording(cells) { return none }
+  if not wording.has_wording(cells, values) { return none }
   keys = lookup.sources_of_english(cells)
   reason: Text = if keys.is_empty() {
     "it matches no message, so it may be hard-coded"

@@ -1,8 +1,9 @@
 import ./shop { shop_lookup, shown, shown_until }
 
 // Describes each finding as "KIND: REASON".
-fn found(text: Str) -> List<Text> {
-  diagnose(text, shop_lookup()).map(finding => "{finding.kind.name}: {finding.reason}")
+fn found(text: Str, values: Str = "") -> List<Text> {
+  diagnose(text, shop_lookup(), KnownValues.new(values))
+    .map(finding => "{finding.kind.name}: {finding.reason}")
 }
 
 test "whole messages get no findings" {
@@ -110,4 +111,13 @@ test "wording between separate sentences is still untranslated" {
 test "a fragment may be clipped too" {
   expect found("{shown("have")} 3 {shown_until("ċǒ", "left")}…")
     == ["joined: have + left run together", "clipped: left has no closing mark"]
+}
+
+test "listed values aren't wording, wherever they stand" {
+  values = "[특가] Wool Coat\r\n\nAnn Lee\nKRW\n"
+  expect found(each("[특가] WOOL COAT", "Ann Lee: KRW 12,000", "{shown("add")} Ann Lee"), values)
+    == []
+  expect found(each("Wool Coat", "Ann Leeds", "Bye, Ann Lee"), values) == [hard_coded]
+  expect found("{shown("have")} Ann Lee {shown("left")}", values)
+    == ["joined: have + left run together"]
 }

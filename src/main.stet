@@ -6,6 +6,7 @@ import ./catalog
 import ./findings
 import ./imitation { Growth }
 import ./lookup { Lookup }
+import ./wording { KnownValues }
 
 // Makes pretend translations of a catalog's messages, and checks screens that show them.
 type Command =
@@ -21,6 +22,7 @@ data MakeOptions {
 }
 
 data CheckOptions {
+  values: cli.File?,  // product names and other data that needs no translating, one to a line
   growth: Growth = default_growth,  // the growth that make was given
 }
 
@@ -72,9 +74,11 @@ fn make(catalog_file: cli.File, options: MakeOptions) -> u8 {
 fn check(catalog_file: cli.File, screens: [cli.FileOrDash], options: CheckOptions) -> u8 {
   source = io.read(catalog_file.path())
   lookup = Lookup.new(source, options.growth) catch e { fail trouble_in(catalog_file, e) }
+  values =
+    KnownValues.new(if options.values is some(file) { io.read_text(file.path()) } else { "" })
   var report = "", count = 0
   for screen in screens {
-    for finding in findings.diagnose(read_screen(screen), lookup) {
+    for finding in findings.diagnose(read_screen(screen), lookup, values) {
       report.add(printf.replace_control_chars("{screen.text()}:{finding.describe()}") + "\n")
       count += 1
     }

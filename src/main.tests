@@ -73,3 +73,11 @@ test "check exits with 2 for input that it can't read" with scenarios {
     expect run_command("check en.json").exit_code == 2
   })
 }
+
+test "check takes a list of values" with scenarios {
+  with_tool(() => {
+    write_file("values.txt", "Wool Coat\n")
+    expect run_command("check en.json -", input: "Wool Coat").exit_code == 1
+    expect run_command("check en.json - --values values.txt", input: "Wool Coat").exit_code == 0
+  })
+}

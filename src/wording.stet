@@ -1,9 +1,41 @@
 // Tells wording that needs translating from other text outside the marks, such as prices.
 import unicode
 import ./alphabet
-import ./screen { Cell }
+import ./screen { Cell, Screen }
 
-pub fn has_wording(cells: [Cell]) -> Bool { words(cells).any(word => needs_translating(word)) }
+// Data that the tester says a screen shows outside any message, such as the names of products.
+pub type KnownValues {
+  values: Set<List<Text>> = Set(),  // each as its words
+  word_counts: Set<Size> = Set(),
+}
+
+// Reads one value from each line.
+pub fn KnownValues.new(text: Str) -> KnownValues {
+  var known = KnownValues {}
+  for line in text.lines() {
+    value = words(Screen.new(line).cells)
+    known.word_counts.add(value.size)
+    known.values.add(value)
+  }
+
+  known
+}
+
+pub fn has_wording(cells: [Cell], known: KnownValues) -> Bool {
+  all_words = words(cells)
+  var value_end = 0
+  for at, word in all_words {
+    for count in known.word_counts {
+      if at + count <= all_words.size and known.values.has(all_words[at..at + count]) {
+        value_end = max(value_end, at + count)
+      }
+    }
+
+    if at >= value_end and needs_translating(word) { return true }
+  }
+
+  false
+}
 
 // The runs of letters and digits, apart from those in web and mail addresses.
 pub fn words(cells: [Cell]) -> List<Text> {
