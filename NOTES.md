@@ -4,6 +4,8 @@
 - **How much is "the required growth"?** The spec gives no figure. It's 40% unless `--growth` says otherwise. It's counted in characters of a branch's own wording, so neither the marks nor inserted values count toward it.
 - **Where do a branch's marks go?** One pair goes around the whole message, so whichever branches are chosen, the screen shows exactly one opening and one closing mark. A pair inside each branch would make one sentence look like joined fragments.
 - **Which message format?** The spec names none. It's ICU MessageFormat with tags, as FormatJS reads it, in a JSON catalog.
+- **Where does a clipped value end?** Screen text can't always say. A message with no closing mark keeps the rest of its segment as its value. It keeps further ones only if its own wording resumes, or the next one ends in an ellipsis. So the wrapped tail of a value that's cut with no ellipsis reads as text outside the message, and may be called untranslated. The alternative would hide real untranslated lines.
+- **Does an ellipsis end a value?** One at the end of a segment does, so that a clipped message can't borrow a later closing mark. The price is a false alarm for a value of several lines in which a line ends with an ellipsis. Without an ellipsis, a message cut inside a value still passes as whole if the rest of it seems to follow, as when a later line is just `000⟧`.
 
 ## Rules that must always hold
 1. Placeholders, branch selectors and tags stay exactly as they were, and in the same order.
@@ -13,3 +15,23 @@
 5. A value that was inserted in a message is never reported as untranslated text.
 6. A screen of whole messages, each in its own place, gets no findings.
 7. The English catalog is never overwritten, and a catalog with a broken message gives no output.
+
+## Other rules
+Catalogs:
+- A message's key is its path, such as `cart.add` or `tips.0`. Numbers, booleans, nulls and members whose names start with `@` are kept as they are.
+- An id is three characters worked out from the key, or more if an earlier message has those.
+- Growth repeats vowels, or other English letters in a branch with no vowels. A branch with neither gets `~` at its end. An empty message gets just the marks.
+- Quoted text such as `'{x}'`, entities, and tags with their attributes are kept exactly, without accents.
+- The printf placeholders are `%s`, `%d`, `%i`, `%u`, `%f`, `%@` and `%%`, with any position, width and precision. Other styles, such as `:name` or `%(name)s`, count as wording.
+- `#` is a placeholder anywhere inside a plural. A self-closing tag other than `br`, `hr` and `wbr` may show any text. Tags needn't be paired.
+- Every broken message is listed at once. Besides ICU's syntax errors, that covers a stray `}`, an unclosed quote or tag, `⟦` or `⟧`, and branches nested about 200 deep. JSON may nest 100 deep, and can't repeat a name.
+
+Screens:
+- Matching ignores white space, case, invisible characters and how accents are encoded. Columns count characters.
+- A *segment* ends at a line break, a tab, or three or more spaces.
+- A value may be any text without marks or three imitation letters in a row.
+- Imitation words or a closing mark with no opening mark are possible clipping too. The text around them in the segment is taken to be a value.
+- Two messages in one segment are joined, unless one of `| ｜ • · ㆍ > › » /` is between them, the first is clipped, or a sentence ends there and the second doesn't start in lower case. A message inserted in another is joined to it.
+- Words between joined messages are mentioned in that finding, since they may be a value.
+- Outside the marks, any word in any script is untranslated, apart from words with digits, single Latin letters, web and mail addresses, and `--values`.
+- Findings go to standard output, and their count to standard error. A quote of over 100 characters loses its middle.

@@ -22,6 +22,14 @@ echo '{"hello": "Hello, {name}"}' > en.json
 expect_exit 0 "$PROGRAM" make en.json -o xa.json
 expect_text xa.json 'Ḣẽẽẽḻḻǒǒ, {name}⟧'
 
+# What make wrote passes check, until it loses its closing mark.
+sed -n 's/.*"\(⟦.*⟧\)".*/\1/p' xa.json | sed 's/{name}/Ann Lee/' > screen.txt
+expect_text screen.txt 'Ann Lee⟧'
+expect_exit 0 "$PROGRAM" check en.json screen.txt
+sed 's/ee⟧//' screen.txt | expect_exit 1 "$PROGRAM" check en.json -
+expect_text out 'hello has no closing mark'
+expect_text err '1 finding in'
+
 ln -s en.json link.json
 expect_exit 2 "$PROGRAM" make en.json -o link.json
 expect_text err 'would overwrite the catalog'
