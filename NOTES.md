@@ -30,8 +30,8 @@ Screens:
 - Matching ignores white space, case, invisible characters and how accents are encoded. Columns count characters.
 - A *segment* ends at a line break, a tab, or three or more spaces.
 - A value may be any text without marks or three imitation letters in a row.
-- Imitation words or a closing mark with no opening mark are possible clipping too. The text around them in the segment is taken to be a value.
-- Two messages in one segment are joined, unless one of `| ｜ • · ㆍ > › » /` is between them, the first is clipped, or a sentence ends there and the second doesn't start in lower case. A message inserted in another is joined to it.
+- Imitation words or a closing mark with no opening mark are possible clipping too. The text around them in the segment is taken to be a value. So a message with an ellipsis in place of its middle gets a finding for each half.
+- Two messages in one segment are joined, unless one of `| ｜ • · ㆍ > › » /` is between them, the first is clipped, or a sentence ends there and the second doesn't start in lower case. A message inserted in another is joined to it, but one that has a segment to itself is never taken for a value.
 - Words between joined messages are mentioned in that finding, since they may be a value.
 - Outside the marks, any word in any script is untranslated, apart from words with digits, single Latin letters, web and mail addresses, and `--values`.
 - Findings go to standard output, and their count to standard error. A quote of over 100 characters loses its middle.
