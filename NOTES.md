@@ -3,7 +3,7 @@
 ## Open questions about the spec
 - **How much is "the required growth"?** The spec gives no figure. It's 40% unless `--growth` says otherwise. It's counted in characters of a branch's own wording, so neither the marks nor inserted values count toward it.
 - **Where do a branch's marks go?** One pair goes around the whole message, so whichever branches are chosen, the screen shows exactly one opening and one closing mark. A pair inside each branch would make one sentence look like joined fragments.
-- **Which message format?** The spec names none. It's ICU MessageFormat with tags, as FormatJS reads it, in a JSON catalog.
+- **Which message format?** The spec names none. It's ICU MessageFormat with tags, as FormatJS reads it, in a JSON catalog. printf placeholders are kept too. Other styles, such as `:name`, `$name` or `%name%`, count as wording and get accents, so a catalog that uses them needs more work here.
 - **Where does a clipped value end?** Screen text can't always say. A message with no closing mark keeps the rest of its segment as its value. It keeps further ones only if its own wording resumes, or the next one ends in an ellipsis. So the wrapped tail of a value that's cut with no ellipsis reads as text outside the message, and may be called untranslated. The alternative would hide real untranslated lines.
 - **Does an ellipsis end a value?** One at the end of a segment does, so that a clipped message can't borrow a later closing mark. The price is a false alarm for a value of several lines in which a line ends with an ellipsis. Without an ellipsis, a message cut inside a value still passes as whole if the rest of it seems to follow, as when a later line is just `000⟧`.
 
@@ -22,7 +22,8 @@ Catalogs:
 - An id is three characters worked out from the key, or more if an earlier message has those.
 - Growth repeats vowels, or other English letters in a branch with no vowels. A branch with neither gets `~` at its end. An empty message gets just the marks.
 - Quoted text such as `'{x}'`, entities, and tags with their attributes are kept exactly, without accents.
-- The printf placeholders are `%s`, `%d`, `%i`, `%u`, `%f`, `%@` and `%%`, with any position, width and precision. Other styles, such as `:name` or `%(name)s`, count as wording.
+- The printf placeholders are those of C, Java, Objective-C and Python, with any position or name, flags, width, precision and size, as in `%1$-5s`, `%ld` and `%(name)s`.
+- A percent sign is wording if it stands between a digit and a word (`20%sale`), or before a word that starts with `o` (`%off`). So it is before a space or an apostrophe, unless that's the flag of a decimal placeholder, as in `% d`. One with a position, such as `%1$s`, is always a placeholder.
 - `#` is a placeholder anywhere inside a plural. A self-closing tag other than `br`, `hr` and `wbr` may show any text. Tags needn't be paired.
 - Every broken message is listed at once. Besides ICU's syntax errors, that covers a stray `}`, an unclosed quote or tag, `⟦` or `⟧`, and branches nested about 200 deep. JSON may nest 100 deep, and can't repeat a name.
 

@@ -74,3 +74,18 @@ test "another ICU parser finds the same syntax in the imitation" {
   )
   expect syntax_by_library(imitated(source)) == syntax_by_library(source)
 }
+
+// These come from C's grammar for printf, and not from what the parser knows.
+test "every printf placeholder is left alone" {
+  ending =
+    each("s", "c", "p", "d", "hhd", "hi", "ld", "lld", "zu", "jd", "td", "lx", "X", "Lf", "g")
+  for position in ["", "2$"] {
+    for flags in ["", "-", "+", "#", "0", "-+0"] {
+      for amounts in ["", "5", "*", "*1$", ".", ".2", "12.*", ".*3$"] {
+        spelling = "%{position}{flags}{amounts}{ending}"
+        expect imitated("Pay {spelling} now", 0) == "⟦id0·Ṗȧẏ {spelling} ṅǒẇ⟧"
+        expect imitated("No{spelling}kg", 0) == "⟦id0·Ṅǒ{spelling}ǩǧ⟧"
+      }
+    }
+  }
+}

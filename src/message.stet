@@ -2,6 +2,7 @@
 // parsed message gives back the same text.
 import html
 import scan
+import ./directives
 
 pub type Part =
   | wording(Text)   // plain text, which a translator would replace
@@ -255,16 +256,8 @@ fn parse_entity(edit input: scan.Scanner) -> Part? {
   :escape(escape)
 }
 
-// Older messages have placeholders such as %s, %1$d and %.2f, which accents would break. Returns
-// none for a percent sign, as in "20% sale" or "20%sale".
 fn parse_printf(edit input: scan.Scanner, follows_digit: Bool) -> Part? {
-  start = input.offset()
-  var ahead = input
-  _ = ahead.next()
-  _ = ahead.eat_chars_while(c => c is '0'..='9' | '$' | '.')
-  conversion = try ahead.next()
-  if conversion is not 's' | 'd' | 'i' | 'u' | 'f' | '@' | '%' { return none }
-  if follows_digit and ahead.peek() is some('a'..='z') { return none }
-  input = ahead
-  :value(input.text_since(start))
+  spelling = input.rest[..try directives.size_at_start(input.rest, follows_digit)]
+  _ = input.eat(spelling)
+  :value(spelling)
 }

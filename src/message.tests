@@ -52,6 +52,50 @@ test "a printf placeholder is a value" {
   expect parse("x{spelling}y") == [:wording("x"), :value(spelling), :wording("y")]
 }
 
+test "so is one with flags, a size, a name or a rarer conversion" {
+  spelling = each(
+    "%ld",
+    "%-5s",
+    "%llu",
+    "%+.1f",
+    "%#06x",
+    "%,d",
+    "%'d",
+    "% d",
+    "%*d",
+    "%2$.*1$f",
+    "%c",
+    "%n",
+    "%1$tY",
+    "%(name)s",
+    "%#@files@",
+  )
+  expect parse("x{spelling}!") == [:wording("x"), :value(spelling), :wording("!")]
+}
+
+test "a placeholder may touch a number and a word, if it can't be a percentage" {
+  spelling = each("%1$s", "%%", "%@")
+  expect parse("20{spelling}sale") == [:wording("20"), :value(spelling), :wording("sale")]
+}
+
+test "a percentage is wording, whatever follows it" {
+  text = each("20%", "x%") + each(
+    " a year",
+    " discount",
+    " to go",
+    ", if so",
+    ". Go",
+    "-off",
+    "-30%",
+    "'s",
+    "(max)",
+    "OFF",
+  )
+  expect parse(text) == [:wording(text)]
+  word = "20%" + each("SALE", "Free", "-discount", "cheaper", "today", " e.g.")
+  expect parse(word) == [:wording(word)]
+}
+
 test "other ampersands and percent signs are wording" {
   text = each("Q&A", "Q&A; more", "20% sale", "20%sale", "100%", "%off")
   expect parse(text) == [:wording(text)]

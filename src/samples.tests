@@ -15,6 +15,9 @@ pub table Scrap | text: Str {
   number_sign   | "#"
   percent       | "%"
   conversion    | "s"
+  long_decimal  | "ld"
+  minus         | "-"
+  at_sign       | "@"
   entity_start  | "&amp"
   semicolon     | ";"
   plural_start  | `{n, plural, other {`
@@ -35,6 +38,7 @@ pub table Piece | source: Str     | shown: Str {
   quoted        | ` '{a}' `       | ` {a} `
   entity        | "&amp;"         | "&"
   printf        | "%1$s"          | "*"
+  long_printf   | " %-5ld"        | " *"
   person        | `{person}`      | "*"
   price         | `{p, number}`   | "*"
   bold          | "<b>"           | ""
