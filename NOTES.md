@@ -4,7 +4,7 @@
 - **How much is "the required growth"?** The spec gives no figure. It's 40% unless `--growth` says otherwise. It's counted in characters of a branch's own wording, so neither the marks nor inserted values count toward it.
 - **Where do a branch's marks go?** One pair goes around the whole message, so whichever branches are chosen, the screen shows exactly one opening and one closing mark. A pair inside each branch would make one sentence look like joined fragments.
 - **Which message format?** The spec names none. It's ICU MessageFormat with tags, as FormatJS reads it, in a JSON catalog. printf placeholders are kept too. Other styles, such as `:name`, `$name` or `%name%`, count as wording and get accents, so a catalog that uses them needs more work here.
-- **Where does a clipped value end?** Screen text can't always say. A message with no closing mark keeps the rest of its segment as its value. It keeps further ones only if its own wording resumes, or the next one ends in an ellipsis. So the wrapped tail of a value that's cut with no ellipsis reads as text outside the message, and may be called untranslated. The alternative would hide real untranslated lines.
+- **Where does a clipped value end?** Screen text can't always say. A message with no closing mark keeps the rest of its segment as its value. It keeps further ones only up to where its own wording resumes, or up to the first that ends in an ellipsis, however far down that is. So if a value is cut with no ellipsis, and a hard-coded `Loading...` comes before the next message, the lines between are quoted as part of the clipping and aren't called untranslated. With no such ellipsis, the wrapped tail of a value reads as text outside the message, and may be called untranslated, in spite of rule 5. So may the first lines of a value whose opening mark is lost. The alternative would hide real untranslated lines.
 - **Does an ellipsis end a value?** One at the end of a segment does, so that a clipped message can't borrow a later closing mark. The price is a false alarm for a value of several lines in which a line ends with an ellipsis. Without an ellipsis, a message cut inside a value still passes as whole if the rest of it seems to follow, as when a later line is just `000⟧`.
 
 ## Rules that must always hold

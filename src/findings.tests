@@ -35,8 +35,8 @@ test "a message that's cut at its start is known by its words" {
     == ["clipped: welcome has no opening mark"]
   expect found("Lee⟧") == ["clipped: an unknown message has no opening mark"]
   expect found("…ṫǒǒ Jeju ṫǒǒǒḋ…") == ["clipped: ships has neither mark"]
-  expect found("ċȧȧ⟧") == ["clipped: add or count has no opening mark"]
-  expect found("ǒ⟧") == ["clipped: add or hello or welcome (or 8 others) has no opening mark"]
+  expect found("ċȧȧ⟧") == ["clipped: add or count or added has no opening mark"]
+  expect found("ǒ⟧") == ["clipped: add or hello or welcome (or 9 others) has no opening mark"]
 }
 
 test "messages that are cut at opposite ends aren't taken for one" {
@@ -69,6 +69,14 @@ test "an inserted value isn't untranslated, even in a clipped message" {
   expect found(shown_until(value, "ships", value)) == ["clipped: ships has no closing mark"]
   expect found(shown("welcome", value).cut_text("·").1 else "")
     == ["clipped: welcome has no opening mark"]
+}
+
+test "nor is a clipped value that wraps over several lines" {
+  value = each("Samsung Galaxy S24\nUltra Titanium Black", "Samsung\nGalaxy\nS24 Ultra\tBlack")
+  text = shown_until("and", "added", "{value}\nwith free cover and charger") + each("…", "...")
+  expect found(text) == ["clipped: added has no closing mark"]
+  expect found("{text}\nSign in\nPlease wait...")
+    == ["clipped: added has no closing mark", hard_coded, hard_coded]
 }
 
 test "a clipped message doesn't hide the wording after it" {

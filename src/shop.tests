@@ -11,6 +11,7 @@ const english = """
     "welcome": "\{name\}, welcome back!",
     "ships": "Ships to <b>\{place\}</b> today",
     "count": "\{n, plural, =0 \{Your cart is empty\} one \{One item\} other \{# items\}\}",
+    "added": "\{item\} was added to your cart.",
     "have": "You have",
     "left": "coupons left",
     "korea": "South Korea",

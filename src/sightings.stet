@@ -2,7 +2,7 @@
 // clipped message could borrow another's closing mark, so each is followed through its own wording.
 import ./alphabet { closing_mark, opening_mark }
 import ./lookup { Lookup }
-import ./pattern { InValue, Pattern }
+import ./pattern { InValue, Pattern, Progress }
 import ./screen { Screen }
 
 pub type Condition =
@@ -63,9 +63,9 @@ fn read_id(screen: Screen, start: Size) -> Text? {
 // Extends the sighting as far as the screen agrees with the message. A value can match almost
 // anything, so an unclosed message only gets a further segment if something shows that it wrapped.
 fn follow(edit sighting: Sighting, pattern: Pattern, screen: Screen, later: Sightings) {
-  var progress = pattern.start(), at = sighting.end, doubtful_segments = 0
+  var progress = pattern.start(), at = sighting.end, is_doubtful = false, was_cut = false
   while screen.cells.get(at) is some(cell) and not progress.has_failed() {
-    if screen.is_boundary(at) { doubtful_segments += 1 }
+    if screen.is_boundary(at) { is_doubtful = true }
     if cell.char == closing_mark {
       if pattern.is_complete(progress) {
         sighting.condition = :whole
@@ -78,21 +78,27 @@ fn follow(edit sighting: Sighting, pattern: Pattern, screen: Screen, later: Sigh
       if progress.has_failed() or not could_be_inserted(inner, screen) { break }
       sighting.inner.push(at)
       at = inner.end
-      if doubtful_segments == 0 { sighting.end = at }
+      if not is_doubtful { sighting.end = at }
     } else {
       is_wording = pattern.expects(progress, cell.char)
+      if (is_doubtful or was_cut) and is_wording and ends_own_word(pattern, progress, screen, at) {
+        is_doubtful = false
+        was_cut = false
+      }
+
       progress = pattern.after_char(progress, cell.char, place_in_value(screen, at))
       if progress.has_failed() { break }
-      ends_own_word = is_wording and screen.is_accented(at) and ends_word(screen, at)
-      ends_wrapped_value =
-        doubtful_segments == 1 and is_cut(screen, at) and not screen.is_ellipsis(sighting.end - 1)
-      if ends_own_word or ends_wrapped_value { doubtful_segments = 0 }
+
+      // A wrapped value ends at its ellipsis, however many segments it took to get there.
+      if is_cut(screen, at) and not was_cut {
+        is_doubtful = false
+        was_cut = not is_wording
+      }
+
       at += 1
 
       // A value can take the first letter of another message's word, which isn't this one's.
-      if doubtful_segments == 0 and (is_wording or not screen.is_imitation(at)) {
-        sighting.end = at
-      }
+      if not is_doubtful and (is_wording or not screen.is_imitation(at)) { sighting.end = at }
     }
   }
 
@@ -116,8 +122,12 @@ fn is_cut(screen: Screen, at: Size) -> Bool {
   screen.is_ellipsis(at) and (screen.is_boundary(at + 1) or screen.has(at + 1, opening_mark))
 }
 
-fn ends_word(screen: Screen, at: Size) -> Bool {
-  not screen.is_accented(at + 1) or screen.cells[at + 1].gap != :touching
+// Returns whether a cell that the message expects ends a word that's surely its own. One without
+// accents, such as a date or a Korean name, only counts where no value could stand.
+fn ends_own_word(pattern: Pattern, progress: Progress, screen: Screen, at: Size) -> Bool {
+  is_before_gap = screen.cells.get(at + 1)?.gap != :touching
+  if screen.is_accented(at) { return is_before_gap or not screen.is_accented(at + 1) }
+  (is_before_gap or screen.is_ellipsis(at + 1)) and pattern.after_value(progress).has_failed()
 }
 
 // A message that has its segment to itself isn't inside another. Nor does the outer one go on

@@ -1,11 +1,13 @@
 // Builds catalogs and screens whose faults are known, and expects exactly those to be found.
 import json
+import ./alphabet
 import ./catalog
 import ./findings { Kind }
 import ./lookup { Lookup }
 import ./rendering { render }
 import ./samples { Sample }
 import ./wording { KnownValues }
+import ./wrapping { Width, cut, wrap }
 
 table Value | text: Str {
   empty     | ""
@@ -13,9 +15,21 @@ table Value | text: Str {
   korean    | "[특가] 김민준"
   accented  | "José Ångström"
   price     | "₩12,000"
+  product   | "Samsung Galaxy S24 Ultra Titanium Black with free cover and charger"
 }
 
-type Fault = sound | cut_at(u8) | hard_coded | followed_by_fragment
+table Ellipsis | text: Str {
+  character    | "…"
+  dots         | "..."
+}
+
+type Fault =
+  | sound
+  | wrapped(Width)
+  | cut_at(u8)
+  | shortened(place: u8, width: Width?, ellipsis: Ellipsis)
+  | hard_coded
+  | followed_by_fragment
 
 data Row { message: u8, picks: List<u8>, value: Value, fault: Fault }
 
@@ -29,9 +43,13 @@ fn catalog_of(samples: [Sample]) -> Text {
 }
 
 // The line and the kind of each finding.
-fn diagnosed(english: Str, screen: Str) -> List<(Int, Kind)> {
-  found = findings.diagnose(screen, Lookup.new(english, 40), KnownValues.new(""))
+fn faults(lookup: Lookup, screen: Str) -> List<(Int, Kind)> {
+  found = findings.diagnose(screen, lookup, KnownValues.new(""))
   found.map(finding => (Int(finding.line), finding.kind))
+}
+
+fn diagnosed(english: Str, screen: Str) -> List<(Int, Kind)> {
+  faults(Lookup.new(english, 40), screen)
 }
 
 test "a screen gets one finding for each fault, and no others" (
@@ -50,9 +68,14 @@ test "a screen gets one finding for each fault, and no others" (
     on_one_line = shown.words().list().join(" ")
     match row.fault {
       :sound => screen.add(shown)
+      :wrapped(width) => screen.add(wrap(shown, width).join("\n"))
       :cut_at(place) => {
-        chars = on_one_line.char_list()
-        for c in chars[..1 + Int(place) % (chars.size - 1)] { screen.push_char(c) }
+        screen.add(cut(on_one_line, place))
+        expected.push((line, :clipped))
+      }
+      :shortened(place, width, ellipsis) => {
+        laid_out = if width is some(limit) { wrap(shown, limit).join("\n") } else { on_one_line }
+        screen.add(cut(laid_out, place) + ellipsis.text)
         expected.push((line, :clipped))
       }
       :hard_coded => {
@@ -69,6 +92,46 @@ test "a screen gets one finding for each fault, and no others" (
   }
 
   expect diagnosed(english, screen) == expected
+}
+
+// Calls `check` with a message that's wrapped and cut. Chance seldom cuts one at the place that
+// matters, so this tries them all.
+fn each_cut(check: fn(Str, Lookup)) {
+  source = each(
+    `{item} was added to your cart.`,
+    `You bought {item}`,
+    `{item} ({item}), or {item}?`,
+    `Loading... {item} for you`,
+    `Open 9:00 - 18:00 (서울, 부산) today`,
+    `From 10,000 (서울 부산) {item}`,
+  )
+  english = json.object().text("m", source).finish()
+  lookup = Lookup.new(english, 40)
+  imitated = json.parse(catalog.imitate(english, 40)).at("m").text()
+  shown = render(imitated, [], each(Value.product, :korean).text)
+  laid_out = wrap(shown, each(8, 13, 23, 40)).join("\n")
+  for place in 0..laid_out.char_count() - 1 { check(cut(laid_out, place), lookup) }
+}
+
+test "a shortened message is only reported as clipped, wherever it wraps" {
+  each_cut(
+    (text, lookup) => for ellipsis in Ellipsis.all {
+      screen = "{text}{ellipsis.text}\nContact us"
+      expect (screen, faults(lookup, screen))
+        == (screen, [(1, :clipped), (screen.lines().size, :untranslated)])
+    }
+  )
+}
+
+// NOTES.md says why the lines after that are in doubt.
+test "with no ellipsis, a cut message keeps its lines up to its last imitation letter" {
+  each_cut((text, lookup) => {
+    lines = text.lines()
+    last_own = lines.find_last_where(line => line.chars.any(c => alphabet.is_accented(c))) else 0
+    found = faults(lookup, text)
+    expect (text, found.filter(((line, _)) => line <= last_own + 1)) == (text, [(1, :clipped)])
+    expect found[1..].all(((_, kind)) => kind == :untranslated)
+  })
 }
 
 table Debris  | text: Str {
