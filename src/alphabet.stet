@@ -1,4 +1,5 @@
 // The letters and marks of the imitation language. A message looks like ⟦k3f·Ṡȧȧṽẽẽ⟧.
+import ./imitation_rules as rules
 
 // Square brackets would be confused with those in product names.
 pub const opening_mark: Char = '⟦'
@@ -16,6 +17,8 @@ const lower_case: List<Char> = "ȧḃċḋẽḟǧḣǐĵǩḻṁṅǒṗɋṙ�
 const upper_case: List<Char> = "ȦḂĊḊẼḞǦḢǏĴǨḺṀṄǑṖɊṘṠṪǓṼẆẊẎẐ".char_list()
 
 pub fn accented(c: Char) -> Char {
+  claim Int(result) == rules.with_accent(Int(c))
+
   match c {
     'a'..='z' => lower_case[Int(c) - 'a']
     'A'..='Z' => upper_case[Int(c) - 'A']

@@ -83,18 +83,30 @@ fn Stretcher.new(parts: [Part], growth: Growth) -> Stretcher {
 
 fn Stretcher.stretch(edit self, text: Str) -> Text {
   claim result.char_count() + @owed == text.char_count() + old @owed
+  claim rules.reads_as(utf8_chars(text), utf8_chars(result))
 
   var stretched = ""
+  spec var done = List<Int>()
   for c in text.chars {
     invariant stretched.char_count() + _rest.char_count() + @owed == text.char_count() + old @owed
+    invariant utf8_chars(text) == done + utf8_chars(_rest)
+    invariant rules.reads_as(done, utf8_chars(stretched))
 
     repeats = if can_repeat(c, @has_vowels) { @next_share() } else { 0 }
     spec length = stretched.char_count()
     for copies in 0..repeats + 1 {
       invariant stretched.char_count() == length + copies
+      invariant rules.reads_as(
+        if copies == 0 { done } else { done + [Int(c)] },
+        utf8_chars(stretched),
+      )
 
+      spec before = utf8_chars(stretched)
       stretched.push_char(alphabet.accented(c))
+      prove utf8_chars(stretched) == before + [rules.with_accent(Int(c))]
     }
+
+    spec done = done + [Int(c)]
   }
 
   stretched

@@ -1,16 +1,47 @@
 // What an imitation has to be. The claims in imitation.stet use these terms, and no code does.
 import ./message { Choice, Part }
 
-// The imitation has the source's parts in the same order, and differs only in its wording.
+// What stands for a to z, and for A to Z. This is written out apart from alphabet.stet, so
+// that a slip there is noticed.
+const imitation_letters: List<Char> =
+  "ȧḃċḋẽḟǧḣǐĵǩḻṁṅǒṗɋṙṡṫǔṽẇẋẏẑȦḂĊḊẼḞǦḢǏĴǨḺṀṄǑṖɊṘṠṪǓṼẆẊẎẐ".char_list()
+
+// Characters are given as code points, as `utf8_chars` lists them.
+pub spec fn is_english_letter(c: Int) -> Bool { 'a' <= c <= 'z' or 'A' <= c <= 'Z' }
+
+pub spec fn with_accent(c: Int) -> Int {
+  if not is_english_letter(c) { return c }
+  Int(imitation_letters[if c >= 'a' { c - 'a' } else { c - 'A' + 26 }])
+}
+
+// The imitation can still be read as the English. Each English letter has its accent and may be
+// repeated, and every other character is there once, unchanged.
+pub spec fn reads_as(english: [Int], imitated: [Int]) -> Bool {
+  decreases imitated.size
+
+  if english.is_empty() or imitated.is_empty() { return english.is_empty() and imitated.is_empty() }
+  last = english[english.size - 1]
+  before = imitated[..imitated.size - 1]
+  imitated[imitated.size - 1] == with_accent(last)
+    and (reads_as(english[..english.size - 1], before)
+      or (is_english_letter(last) and reads_as(english, before)))
+}
+
+pub spec fn is_padding(part: Part) -> Bool {
+  part is :wording(text) and every byte in text.bytes { byte == '~' }
+}
+
+// The imitation has the source's parts in the same order, and differs only in its accents, its
+// repeated letters and any padding at the end of a branch.
 pub spec fn keeps_syntax(source: [Part], imitated: [Part]) -> Bool {
   source.size <= imitated.size
     and (every i in 0..source.size { keeps_part(source[i], imitated[i]) })
-    and every i in source.size..imitated.size { imitated[i] is :wording(_) }
+    and every i in source.size..imitated.size { is_padding(imitated[i]) }
 }
 
 pub spec fn keeps_part(source: Part, imitated: Part) -> Bool {
   match source {
-    :wording(_) => imitated is :wording(_)
+    :wording(text) => imitated is :wording(other) and reads_as(utf8_chars(text), utf8_chars(other))
     :choice(choice) => imitated is :choice(other) and keeps_choice(choice, other)
     :escape(_) | :value(_) | :tag(_) => imitated == source
   }
