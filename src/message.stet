@@ -26,7 +26,42 @@ const plural_categories: List<Text> = ["zero", "one", "two", "few", "many", "oth
 // These tags have no closing tag, and show no text.
 const void_tags: List<Text> = ["br", "hr", "wbr"]
 
+// The text that the parts stand for.
+pub spec fn source_of(parts: [Part]) -> [u8] { parts.flat_map(part => source_of_part(part)) }
+
+pub spec fn source_of_part(part: Part) -> [u8] {
+  match part {
+    :wording(text) | :value(text) | :tag(text) => text.bytes
+    :escape(escape) => escape.spelling.bytes
+    :choice(choice) => choice.head.bytes + source_of_branches(choice.branches) + choice.tail.bytes
+  }
+}
+
+pub spec fn source_of_branches(branches: [Branch]) -> [u8] {
+  branches.flat_map(branch => branch.selector.bytes + ['{'] + source_of(branch.parts) + ['}'])
+}
+
+// The scanner is somewhere in its text, and has the rest of it left.
+spec fn is_in_step(input: scan.Scanner) -> Bool {
+  input.rest.bytes == input.text.bytes[input.text.size - input.rest.size..]
+}
+
+// The scanner went from `before` to `after` by reading exactly `source`.
+spec fn has_read(before: scan.Scanner, after: scan.Scanner, source: [u8]) -> Bool {
+  after.text == before.text and is_in_step(after) and before.rest.bytes == source + after.rest.bytes
+}
+
+spec fn has_moved_on(before: scan.Scanner, after: scan.Scanner) -> Bool {
+  after.text == before.text and is_in_step(after) and after.rest.size <= before.rest.size
+}
+
+spec fn source_if_any(part: Part?) -> [u8] {
+  if part is some(found) { source_of_part(found) } else { [] }
+}
+
 pub fn parse(text: Str) -> List<Part> {
+  claim if succeeds { source_of(result) == text.bytes }
+
   var input = scan.new(text)
   parts = parse_parts(edit input, false) catch TooDeep(_) {
     fail input.error("the branches are nested too deeply")
@@ -37,17 +72,30 @@ pub fn parse(text: Str) -> List<Part> {
 }
 
 pub fn write(parts: [Part]) -> Text {
+  claim result.bytes == source_of(parts)
+
   var text = ""
-  for part in parts {
+  for at, part in parts {
+    invariant text.bytes == source_of(parts[..at])
+
     match part {
       :wording(spelling) | :value(spelling) | :tag(spelling) => text.add(spelling)
       :escape(escape) => text.add(escape.spelling)
-      :choice(choice) => {
-        text.add(choice.head)
-        for branch in choice.branches { text.add("{branch.selector}\{{write(branch.parts)}\}") }
-        text.add(choice.tail)
-      }
+      :choice(choice) => text.add("{choice.head}{write_branches(choice.branches)}{choice.tail}")
     }
+  }
+
+  text
+}
+
+fn write_branches(branches: [Branch]) -> Text {
+  claim result.bytes == source_of_branches(branches)
+
+  var text = ""
+  for at, branch in branches {
+    invariant text.bytes == source_of_branches(branches[..at])
+
+    text.add("{branch.selector}\{{write(branch.parts)}\}")
   }
 
   text
@@ -64,10 +112,15 @@ pub fn wordings(parts: [Part]) -> List<Text> {
 
 // Reads up to the end of the message, or the brace that ends the branch.
 fn parse_parts(edit input: scan.Scanner, is_in_plural: Bool) -> List<Part> {
+  proved require is_in_step(input)
+  claim if succeeds { has_read(old input, input, source_of(result)) }
+
   max_depth 200  // This only protects the stack. Real messages have two or three levels.
 
   var parts = List<Part>(), previous: Char? = none
   while input.peek() is some(c) and c != '}' {
+    invariant has_read(old input, input, source_of(parts))
+
     syntax = match c {
       '{' => some(parse_argument(edit input, is_in_plural))
       '#' if is_in_plural and input.eat("#") => some(Part.value("#"))
@@ -92,6 +145,8 @@ fn parse_parts(edit input: scan.Scanner, is_in_plural: Bool) -> List<Part> {
 }
 
 fn add_wording(edit parts: List<Part>, c: Char) {
+  claim source_of(parts) == source_of(old parts) + "{c}".bytes
+
   if not parts.is_empty() and edit parts[parts.size - 1] is :wording(text) {
     text.push_char(c)
   } else {
@@ -100,24 +155,30 @@ fn add_wording(edit parts: List<Part>, c: Char) {
 }
 
 fn parse_argument(edit input: scan.Scanner, is_in_plural: Bool) -> Part {
+  proved require is_in_step(input)
+  claim if succeeds { has_read(old input, input, source_of_part(result)) }
+
   start = input.offset()
   input.expect_token("\{")
   _ = parse_name(edit input, "the name of a placeholder")
-  if input.eat_token(",") {
+  if eat_token(edit input, ",") {
     kind = parse_name(edit input, "a type, such as number or plural")
     if kind == "plural" or kind == "selectordinal" or kind == "select" {
       input.expect_token(",")
       return :choice(parse_choice(edit input, start, kind != "select", is_in_plural))
     }
 
-    if input.eat_token(",") { skip_style(edit input) }
+    if eat_token(edit input, ",") { skip_style(edit input) }
   }
 
-  if not input.eat_token("}") { fail input.error("expected \} to end the placeholder") }
+  if not eat_token(edit input, "}") { fail input.error("expected \} to end the placeholder") }
   :value(input.text_since(start))
 }
 
 fn parse_name(edit input: scan.Scanner, expected: Str) -> Text {
+  proved require is_in_step(input)
+  claim if succeeds { has_moved_on(old input, input) }
+
   input.skip_while(blank)
   name = input.eat_chars_while(c => not c.is_space() and c is not '{' | '}' | ',' | '\'' | '<')
   if name.is_empty() { fail input.error("expected {expected}") }
@@ -127,6 +188,9 @@ fn parse_name(edit input: scan.Scanner, expected: Str) -> Text {
 // Skips a style such as `::currency/KRW` or `h 'o''clock'`. It stops at an opening brace too, so
 // that the branches of a misspelled plural are refused instead of passing as a style.
 fn skip_style(edit input: scan.Scanner) {
+  proved require is_in_step(input)
+  claim has_moved_on(old input, input)
+
   var is_quoted = false
   while input.peek() is some(c) and (is_quoted or c is not '{' | '}') {
     if c == '\'' { is_quoted = not is_quoted }
@@ -141,10 +205,20 @@ fn parse_choice(
   is_plural: Bool,
   is_in_plural: Bool,
 ) -> Choice {
+  proved require is_in_step(input) and start <= input.offset() and input.text.is_boundary(start)
+  claim if succeeds {
+    has_moved_on(old input, input)
+      and source_of_part(:choice(result)) == input.text.bytes[start..input.offset()]
+  }
+
   if is_plural { skip_offset(edit input) }
   head: Text = input.text_since(start)
   var branches = List<Branch>(), names = Set<Text>(), end = input.offset()
-  while not input.eat_token("}") {
+  while not eat_token(edit input, "}") {
+    invariant has_moved_on(old input, input) and start <= end and end == input.offset()
+    invariant head.bytes + source_of_branches(branches) == input.text.bytes[start..end]
+
+    prove input.text.is_boundary(end)
     name_start = input.offset()
     name = parse_name(edit input, "a selector, or \} to end the branches")
     if is_plural and not is_plural_selector(name) {
@@ -156,22 +230,37 @@ fn parse_choice(
     }
 
     names.add(name)
-    input.skip_while(blank)
+    skip_space(edit input)
+    prove has_moved_on(old input, input) and end <= input.offset()
     selector: Text = input.text_since(end)
-    input.expect_token("\{")
+    prove selector.bytes == input.text.bytes[end..input.offset()]
+    if not input.eat("\{") { fail input.error("expected `\{`") }
+    prove selector.bytes + ['{'] == input.text.bytes[end..input.offset()]
     parts = parse_parts(edit input, is_plural or is_in_plural)
     if not input.eat("}") { fail input.error("expected \} to end the branch") }
+    prove selector.bytes + ['{'] + source_of(parts) + ['}'] == input.text.bytes[end..input.offset()]
+    spec expected =
+      source_of_branches(branches) + (selector.bytes + ['{'] + source_of(parts) + ['}'])
     branches.push(Branch { selector, parts })
+    prove source_of_branches(branches) == expected
     end = input.offset()
   }
 
+  prove has_moved_on(old input, input) and end <= input.offset()
   if not names.has("other") { fail input.error_at(start, "the branch other is missing") }
-  Choice { head, branches, tail: input.text_since(end) }
+  tail: Text = input.text_since(end)
+  prove tail.bytes == input.text.bytes[end..input.offset()]
+  prove head.bytes + source_of_branches(branches) + tail.bytes
+    == input.text.bytes[start..input.offset()]
+  Choice { head, branches, tail }
 }
 
 fn skip_offset(edit input: scan.Scanner) {
+  proved require is_in_step(input)
+  claim if succeeds { has_moved_on(old input, input) }
+
   var ahead = input
-  if not ahead.eat_token("offset:") { return }
+  if not eat_token(edit ahead, "offset:") { return }
   if ahead.eat_word(digits).is_empty() { fail ahead.error("expected a number after offset:") }
   input = ahead
 }
@@ -183,6 +272,9 @@ fn is_plural_selector(name: Str) -> Bool {
 
 // Returns none for an apostrophe that's just an apostrophe, as in "don't".
 fn parse_quote(edit input: scan.Scanner, is_in_plural: Bool) -> Part? {
+  proved require is_in_step(input)
+  claim if succeeds { has_read(old input, input, source_if_any(result)) }
+
   start = input.offset()
   if input.eat("''") { return :escape(Escape { spelling: "''", shown: "'" }) }
   var ahead = input, shown = ""
@@ -207,6 +299,9 @@ fn parse_quote(edit input: scan.Scanner, is_in_plural: Bool) -> Part? {
 // Returns none for a less-than sign, as in "<5 min". A numbered tag, such as <0>, has no
 // attributes.
 fn parse_tag(edit input: scan.Scanner) -> Part? {
+  proved require is_in_step(input)
+  claim if succeeds { has_read(old input, input, source_if_any(result)) }
+
   start = input.offset()
   var ahead = input
   _ = ahead.eat("</") or ahead.eat("<")
@@ -214,7 +309,7 @@ fn parse_tag(edit input: scan.Scanner) -> Part? {
   first = try name.get(0)
   if first.is_letter() {
     if not skip_attributes(edit ahead) { fail input.error("this tag has no closing >") }
-  } else if not (ahead.eat_token(">") or ahead.eat_token("/>")) {
+  } else if not (eat_token(edit ahead, ">") or eat_token(edit ahead, "/>")) {
     return none
   }
 
@@ -228,6 +323,9 @@ fn parse_tag(edit input: scan.Scanner) -> Part? {
 
 // Skips to just past the > that ends a tag, and returns false if there's none.
 fn skip_attributes(edit input: scan.Scanner) -> Bool {
+  proved require is_in_step(input)
+  claim has_moved_on(old input, input)
+
   var quote: Char? = none
   while input.next() is some(c) {
     if quote is not none {
@@ -244,6 +342,9 @@ fn skip_attributes(edit input: scan.Scanner) -> Bool {
 
 // Returns none for an ampersand that starts no HTML entity, as in "Q&A".
 fn parse_entity(edit input: scan.Scanner) -> Part? {
+  proved require is_in_step(input)
+  claim if succeeds { has_read(old input, input, source_if_any(result)) }
+
   var ahead = input
   _ = ahead.next()
   _ = ahead.eat_chars_while(c => c is 'a'..='z' | 'A'..='Z' | '0'..='9' | '#')
@@ -257,7 +358,26 @@ fn parse_entity(edit input: scan.Scanner) -> Part? {
 }
 
 fn parse_printf(edit input: scan.Scanner, follows_digit: Bool) -> Part? {
+  proved require is_in_step(input)
+  claim if succeeds { has_read(old input, input, source_if_any(result)) }
+
   spelling = input.rest[..try directives.size_at_start(input.rest, follows_digit)]
   _ = input.eat(spelling)
   :value(spelling)
+}
+
+// These two are the scanner's own, with what the proofs need to know about them.
+fn skip_space(edit input: scan.Scanner) {
+  proved require is_in_step(input)
+  claim has_moved_on(old input, input)
+
+  _ = input.skip_to_token()
+}
+
+fn eat_token(edit input: scan.Scanner, token: Str) -> Bool {
+  proved require is_in_step(input)
+  claim has_moved_on(old input, input)
+
+  skip_space(edit input)
+  input.eat(token)
 }

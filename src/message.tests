@@ -121,6 +121,11 @@ test "a well-formed message is written back as it was" (sample: samples.Sample) 
   expect write(parse(sample.source())) == sample.source()
 }
 
+test "any white space after a selector is kept" {
+  text = "\{g, select, other{each(" ", "\r\n\t", "\u{c}")}\{a\}\}"
+  expect write(parse(text)) == text
+}
+
 test "any other text is refused, or written back as it was" (scraps: List<samples.Scrap>) {
   text = scraps.map(scrap => scrap.text).join("")
   parts = parse(text) catch _ { return }
