@@ -1,17 +1,15 @@
 // A catalog is a JSON object whose strings are messages. They may be in nested objects and lists.
 import fnv
-import html
 import json
+import scan
 import splitmix
-import ./alphabet
-import ./imitation { Growth }
-import ./message { Part }
+import ./imitation { Growth, Translation }
+import ./imitation_rules as rules
 
 pub data Entry {
   key: Text,  // the path to the message, such as cart.items
   id: Text,   // what its opening mark shows
-  english: List<Part>,
-  imitated: List<Part>,
+  translation: Translation,
 }
 
 // Has a line for each thing that's wrong, so that they can all be mended at once.
@@ -24,10 +22,7 @@ const shortest_id = 3
 // Returns the catalog's JSON with every message imitated, and all else as it was.
 pub fn imitate(source: [u8], growth: Growth) -> Text {
   var tree = parse_json(source)
-  each_entry(edit tree, growth, (entry, edit text) => {
-    text = imitation.with_marks(entry.id, entry.imitated)
-  })
-
+  each_entry(edit tree, growth, (entry, edit text) => { text = entry.translation.text })
   json.pretty(tree.json()) + "\n"
 }
 
@@ -49,18 +44,18 @@ fn parse_json(source: [u8]) -> json.Tree {
 fn each_entry(edit tree: json.Tree, growth: Growth, visit: fn(Entry, edit Text)) {
   var ids = Set<Text>(), problems = List<Text>()
   each_message(edit tree, none, (key, edit text) => {
-    english = message.parse(text) catch e {
-      problems.push("{key}: line {e.line}, column {e.column} of the message: {e.message}")
-      return
-    }
-
-    if html.unescape(text).chars.any(c => alphabet.is_mark(c)) {
-      problems.push("{key}: the message already has a boundary mark, ⟦ or ⟧")
-      return
-    }
-
     id = new_id(key, edit ids)
-    visit(Entry { key, id, imitated: imitation.imitate(english, growth), english }, edit text)
+    translation = imitation.translate(id, text, growth) catch e {
+      problems.push(match e {
+        scan.ParseError(error) =>
+          "{key}: line {error.line}, column {error.column} of the message: {error.message}"
+        imitation.HasMark(_) => "{key}: the message already has a boundary mark, ⟦ or ⟧"
+      })
+
+      return
+    }
+
+    visit(Entry { key, id, translation }, edit text)
   })
 
   if not problems.is_empty() { fail Invalid { problems } }
@@ -84,9 +79,12 @@ fn each_message(edit tree: json.Tree, key: Str?, visit: fn(Str, edit Text)) {
 // An id comes from its key, so editing other messages seldom changes it. If it's taken, it grows.
 fn new_id(key: Str, edit taken: Set<Text>) -> Text {
   claim not (old taken).has(result) and taken.has(result) and taken.has_all(old taken)
+  claim rules.marks(result) == []
 
   var state = fnv.hash_64(key), id = ""
   while id.size < shortest_id or taken.has(id) {
+    invariant rules.marks(id) == []
+
     id.push_char(Char(id_characters[Int(splitmix.next(edit state) % 32)]))
   }
 

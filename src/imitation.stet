@@ -1,21 +1,71 @@
 // Turns an English message into the imitation language.
+import html
 import ./alphabet
+import ./imitation_lemmas as lemmas
 import ./imitation_rules as rules
 import ./message { Branch, Choice, Part }
 
 // How much longer the wording gets, as a percentage.
 pub type Growth = Int where 0 <= it <= 1000
 
-// The marks go around the whole message, so they're shown once whichever branches are chosen.
-pub fn with_marks(id: Str, parts: [Part]) -> Text {
-  claim result.starts_with("⟦{id}·") and result.ends_with("⟧")
+// `text` is the finished message, with its marks.
+pub data Translation { english: List<Part>, imitated: List<Part>, text: Text }
 
-  "{alphabet.opening_mark}{id}{alphabet.id_end}{message.write(parts)}{alphabet.closing_mark}"
+// The English would show a mark of its own.
+pub data HasMark {}
+
+// Takes a message all the way from its English text to its finished one.
+pub fn translate(id: Str, source: Str, growth: Growth) -> Translation {
+  proved require rules.marks(id) == []
+
+  claim if succeeds {
+    message.source_of(result.english) == source.bytes
+      and rules.keeps_syntax(result.english, result.imitated)
+      and rules.has_grown(result.english, result.imitated, growth)
+      and result.text.bytes == "⟦{id}·".bytes + message.source_of(result.imitated) + "⟧".bytes
+  }
+
+  // No brace, quote or other sign is added, lost or moved, and the only marks are the outer pair.
+  claim if succeeds {
+    rules.signs(message.source_of(result.imitated)) == rules.signs(source)
+  }
+
+  claim if succeeds { rules.marks(result.text) == [Int('⟦'), Int('⟧')] }
+
+  english = message.parse(source)
+  if has_mark(source) or has_mark(html.unescape(source)) { fail HasMark {} }
+  imitated = imitate(english, growth)
+  spec inside = message.source_of(imitated)
+  proof lemmas.signs_are_kept(english, imitated)
+  proof lemmas.marks_are_signs(utf8_chars(source))
+  proof lemmas.marks_are_signs(utf8_chars(inside))
+  prove rules.marks(inside) == []
+  Translation { text: with_marks(id, imitated), english, imitated }
+}
+
+fn has_mark(text: Str) -> Bool {
+  claim result == any c in utf8_chars(text) { rules.is_mark(c) }
+
+  text.char_list().any(c => alphabet.is_mark(c))
+}
+
+// The marks go around the whole message, so they're shown once whichever branches are chosen.
+fn with_marks(id: Str, parts: [Part]) -> Text {
+  claim result.bytes == "⟦{id}·".bytes + message.source_of(parts) + "⟧".bytes
+  claim rules.marks(result)
+    == [Int('⟦')] + rules.marks(id) + rules.marks(message.source_of(parts)) + [Int('⟧')]
+
+  inside = message.write(parts)
+  proof lemmas.marks_of_joined("⟦", id)
+  proof lemmas.marks_of_joined("⟦{id}", "·")
+  proof lemmas.marks_of_joined("⟦{id}·", inside)
+  proof lemmas.marks_of_joined("⟦{id}·{inside}", "⟧")
+  "{alphabet.opening_mark}{id}{alphabet.id_end}{inside}{alphabet.closing_mark}"
 }
 
 // Accents and lengthens the wording of a message or a branch. Each branch grows by itself, so any
 // combination of branches has grown enough too.
-pub fn imitate(parts: [Part], growth: Growth) -> List<Part> {
+fn imitate(parts: [Part], growth: Growth) -> List<Part> {
   claim rules.keeps_syntax(parts, result)
   claim rules.has_grown(parts, result, growth)
 

@@ -2,9 +2,7 @@ import messages
 import ./rendering { render }
 import ./samples
 
-fn imitated(source: Str, growth: Growth = 40) -> Text {
-  with_marks("id0", imitate(message.parse(source), growth))
-}
+fn imitated(source: Str, growth: Growth = 40) -> Text { translate("id0", source, growth).text }
 
 // Lists a message's syntax in order, as the parser reads it.
 fn syntax_of(parts: [Part]) -> List<Text> {

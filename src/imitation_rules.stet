@@ -3,16 +3,26 @@ import ./message { Choice, Part }
 
 // What stands for a to z, and for A to Z. This is written out apart from alphabet.stet, so
 // that a slip there is noticed.
-const imitation_letters: List<Char> =
-  "ȧḃċḋẽḟǧḣǐĵǩḻṁṅǒṗɋṙṡṫǔṽẇẋẏẑȦḂĊḊẼḞǦḢǏĴǨḺṀṄǑṖɊṘṠṪǓṼẆẊẎẐ".char_list()
+const imitation_letters: List<Int> =
+  "ȧḃċḋẽḟǧḣǐĵǩḻṁṅǒṗɋṙṡṫǔṽẇẋẏẑȦḂĊḊẼḞǦḢǏĴǨḺṀṄǑṖɊṘṠṪǓṼẆẊẎẐ".char_list().map(c => Int(c))
 
 // Characters are given as code points, as `utf8_chars` lists them.
 pub spec fn is_english_letter(c: Int) -> Bool { 'a' <= c <= 'z' or 'A' <= c <= 'Z' }
 
 pub spec fn with_accent(c: Int) -> Int {
   if not is_english_letter(c) { return c }
-  Int(imitation_letters[if c >= 'a' { c - 'a' } else { c - 'A' + 26 }])
+  imitation_letters[if c >= 'a' { c - 'a' } else { c - 'A' + 26 }]
 }
+
+// A sign is anything but a letter of either language, or padding. So it may be a brace, a quote, a
+// digit, a space or a mark.
+pub spec fn is_sign(c: Int) -> Bool {
+  not (is_english_letter(c) or imitation_letters.has(c) or c == '~')
+}
+
+pub spec fn is_mark(c: Int) -> Bool { c == Int('⟦') or c == Int('⟧') }
+pub spec fn signs(text: [u8]) -> [Int] { utf8_chars(text).filter(c => is_sign(c)) }
+pub spec fn marks(text: [u8]) -> [Int] { utf8_chars(text).filter(c => is_mark(c)) }
 
 // The imitation can still be read as the English. Each English letter has its accent and may be
 // repeated, and every other character is there once, unchanged.

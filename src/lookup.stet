@@ -25,13 +25,13 @@ pub fn Lookup.new(catalog_json: [u8], growth: Growth) -> Lookup {
 
 fn Lookup.add(edit self, entry: catalog.Entry) {
   @by_id[entry.id] = @messages.size
-  english_cells = Screen.new(message.wordings(entry.english).join(" ")).cells
+  english_cells = Screen.new(message.wordings(entry.translation.english).join(" ")).cells
   for word in Set.of(wording.words(english_cells)) {
     @by_english_word.get_or_insert(word, []).push(@messages.size)
   }
 
-  english = Pattern.new(entry.english)
-  imitated = Pattern.new(entry.imitated)
+  english = Pattern.new(entry.translation.english)
+  imitated = Pattern.new(entry.translation.imitated)
   @messages.push(Known { key: entry.key, english, imitated_wording: imitated.wording(), imitated })
 }
 
