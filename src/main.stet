@@ -34,6 +34,9 @@ const default_growth = 40
 const exit_findings: u8 = 1
 const exit_trouble: u8 = 2
 
+// Only make writes a file.
+claim never uses files except [files.read, make]
+
 // Why the command couldn't do its job, with a line for each reason.
 data Trouble { reasons: List<Text> }
 
@@ -61,6 +64,13 @@ fn run(command: Command) -> u8 {
 }
 
 fn make(catalog_file: cli.File, options: MakeOptions) -> u8 {
+  // Nothing is written until every message has been imitated, and then never over the catalog.
+  claim never uses files except [files.read, io.save_or_print]
+  claim before io.save_or_print(_, _) { catalog.imitate returned _ }
+  claim before io.save_or_print(target, _) {
+    if target is some(path) { io.is_same_file(catalog_file.path(), path) returned false }
+  }
+
   source = io.read(catalog_file.path())
   if options.out is some(out) and io.is_same_file(catalog_file.path(), out.path()) {
     fail Trouble { reasons: ["{out.text()}: the output would overwrite the catalog"] }
