@@ -4,6 +4,7 @@ import ./joins
 import ./layout { Stretch }
 import ./lookup { Lookup }
 import ./screen { Screen }
+import ./screen_rules as rules
 import ./sightings { Sighting, Sightings }
 import ./wording { KnownValues }
 
@@ -14,7 +15,16 @@ pub table Kind | label: Str {
   mismatched   | "mismatch"
 }
 
-pub data Finding { line: Size, column: Size, kind: Kind, quote: Text, reason: Text }
+// It's about the screen's cells from `start` up to `end`.
+pub data Finding {
+  start: Size,
+  end: Size,
+  line: Size,
+  column: Size,
+  kind: Kind,
+  quote: Text,
+  reason: Text,
+}
 
 const most_keys_named = 3
 
@@ -24,14 +34,46 @@ pub fn Finding.describe(self) -> Text {
 
 // Returns the findings in the order of their places on the screen.
 pub fn diagnose(captured: Str, lookup: Lookup, values: KnownValues) -> List<Finding> {
+  // Every opening mark is reported as clipping, unless it has a closing mark of its own.
+  claim if Screen.new(captured) returns screen and sightings.find(screen, lookup) returns found {
+    every at in 0..screen.cells.size {
+      if rules.has_char(screen, at, '⟦') {
+        rules.is_reported(screen, result, :clipped, at)
+          or rules.has_own_closing_mark(screen, found, at)
+      }
+    }
+  }
+
   screen = Screen.new(captured)
   found = sightings.find(screen, lookup)
+  var findings = in_messages(screen, found) + around_messages(screen, found, lookup, values)
+  findings.sort_by(finding => (finding.line, finding.column))
+  findings
+}
+
+fn in_messages(screen: Screen, found: Sightings) -> List<Finding> {
+  claim every _, sighting in found {
+    if sighting.condition == :unclosed {
+      rules.is_reported(screen, result, :clipped, sighting.start)
+    }
+  }
+
   var findings = List<Finding>()
   for _, sighting in found {
     if damage(screen, sighting) is some(finding) { findings.push(finding) }
     if not sighting.inner.is_empty() { findings.push(nesting_finding(screen, sighting, found)) }
   }
 
+  findings
+}
+
+fn around_messages(
+  screen: Screen,
+  found: Sightings,
+  lookup: Lookup,
+  values: KnownValues,
+) -> List<Finding> {
+  var findings = List<Finding>()
   stretches = layout.divide(screen, found)
   var is_in_chain = List.filled(stretches.size, false)
   for chain in joins.find(screen, stretches) {
@@ -51,7 +93,6 @@ pub fn diagnose(captured: Str, lookup: Lookup, values: KnownValues) -> List<Find
     }
   }
 
-  findings.sort_by(finding => (finding.line, finding.column))
   findings
 }
 
@@ -128,5 +169,13 @@ fn name(sighting: Sighting) -> Str { sighting.key else "an unknown message" }
 
 fn finding_at(screen: Screen, start: Size, end: Size, kind: Kind, take reason: Text) -> Finding {
   cell = screen.cells[start]
-  Finding { line: cell.line, column: cell.column, kind, quote: screen.quote(start, end), reason }
+  Finding {
+    start,
+    end,
+    line: cell.line,
+    column: cell.column,
+    kind,
+    quote: screen.quote(start, end),
+    reason,
+  }
 }

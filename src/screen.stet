@@ -64,6 +64,9 @@ pub fn Screen.is_boundary(self, at: Size) -> Bool {
 
 // Returns the first position after `start` that's a boundary or has a mark.
 pub fn Screen.next_stop(self, start: Size) -> Size {
+  claim start < result <= @cells.size
+  claim every at in start + 1..result { @cells[at].char is not '⟦' | '⟧' }
+
   var at = start + 1
   while not @is_boundary(at) and not alphabet.is_mark(@cells[at].char) { at += 1 }
   at

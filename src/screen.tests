@@ -24,3 +24,9 @@ test "a quote keeps the case, and is one short line" {
   expect Screen.new("a".repeat(60) + "b".repeat(60)).quote(0, 120)
     == "{"a".repeat(50)} [...] {"b".repeat(50)}"
 }
+
+// The proofs about check start from a screen's cells, so they rely on this.
+test "the cells have the text's marks, whatever is around them" (pieces: List<(Text, Bool)>) {
+  text = pieces.map(((before, opens)) => before + if opens { "⟦" } else { "⟧" }).join("")
+  expect chars(text).filter(c => c is '⟦' | '⟧') == text.char_list().filter(c => c is '⟦' | '⟧')
+}

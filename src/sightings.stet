@@ -4,6 +4,7 @@ import ./alphabet { closing_mark, opening_mark }
 import ./lookup { Lookup }
 import ./pattern { InValue, Pattern, Progress }
 import ./screen { Screen }
+import ./screen_rules as rules
 
 pub type Condition =
   | whole
@@ -23,10 +24,14 @@ pub data Sighting {
 pub type Sightings = Map<Size, Sighting>
 
 pub fn find(screen: Screen, lookup: Lookup) -> Sightings {
+  claim rules.is_sighted_from(screen, result, 0)
+
   var found = Sightings()
 
   // Going backward means that a message inside another is known before the outer one needs it.
   for start, cell in reverse screen.cells {
+    invariant rules.is_sighted_from(screen, found, start)
+
     if cell.char == opening_mark { found[start] = sight(screen, lookup, found, start) }
   }
 
@@ -34,6 +39,9 @@ pub fn find(screen: Screen, lookup: Lookup) -> Sightings {
 }
 
 fn sight(screen: Screen, lookup: Lookup, later: Sightings, start: Size) -> Sighting {
+  proved require rules.has_char(screen, start, '⟦'), rules.is_sighted_from(screen, later, start + 1)
+  claim result.start == start and rules.is_well_formed(screen, later, result)
+
   var sighting = Sighting { start, end: start + 1, condition: :unclosed, key: none, inner: [] }
   if read_id(screen, start) is some(id) and lookup.with_id(id) is some(known) {
     sighting.key = known.key
@@ -48,8 +56,16 @@ fn sight(screen: Screen, lookup: Lookup, later: Sightings, start: Size) -> Sight
 }
 
 fn read_id(screen: Screen, start: Size) -> Text? {
+  claim if result is some(id) {
+    start + id.size + 2 <= screen.cells.size
+      and every at in start + 1..start + id.size + 2 { not rules.has_char(screen, at, '⟦') }
+  }
+
   var id = ""
-  for cell in screen.cells[start + 1..] {
+  for count, cell in screen.cells[start + 1..] {
+    invariant id.size == count
+    invariant every at in start + 1..start + 1 + count { not rules.has_char(screen, at, '⟦') }
+
     if cell.char is not 'a'..='z' | '0'..='9' {
       return if cell.char == alphabet.id_end { id } else { none }
     }
@@ -63,8 +79,17 @@ fn read_id(screen: Screen, start: Size) -> Text? {
 // Extends the sighting as far as the screen agrees with the message. A value can match almost
 // anything, so an unclosed message only gets a further segment if something shows that it wrapped.
 fn follow(edit sighting: Sighting, pattern: Pattern, screen: Screen, later: Sightings) {
+  proved require rules.is_sighted_from(screen, later, sighting.start + 1)
+  proved require sighting.condition == :unclosed and rules.is_well_formed(screen, later, sighting)
+  claim sighting.start == old sighting.start and rules.is_well_formed(screen, later, sighting)
+
   var progress = pattern.start(), at = sighting.end, is_doubtful = false, was_cut = false
   while screen.cells.get(at) is some(cell) and not progress.has_failed() {
+    invariant sighting.start == old sighting.start and sighting.condition == :unclosed
+    invariant rules.is_well_formed(screen, later, sighting)
+    invariant sighting.end <= at <= screen.cells.size
+      and rules.all_end_by(later, sighting.start + 1, at)
+
     if screen.is_boundary(at) { is_doubtful = true }
     if cell.char == closing_mark {
       if pattern.is_complete(progress) {
@@ -140,13 +165,22 @@ fn could_be_inserted(inner: Sighting, screen: Screen) -> Bool {
 // Where a message stops agreeing with the catalog, it has an ellipsis, a closing mark further on in
 // the segment, or neither.
 fn find_loose_end(edit sighting: Sighting, screen: Screen, later: Sightings) {
+  proved require rules.is_sighted_from(screen, later, sighting.start + 1)
+  proved require sighting.condition == :unclosed and rules.is_well_formed(screen, later, sighting)
+  claim sighting.start == old sighting.start and rules.is_well_formed(screen, later, sighting)
+
   while not screen.is_boundary(sighting.end) and screen.is_ellipsis(sighting.end) {
+    invariant rules.is_well_formed(screen, later, sighting)
+
     sighting.end += 1
   }
 
   if sighting.key is not none and screen.is_ellipsis(sighting.end - 1) { return }
   var at = sighting.end, inner = List<Size>()
   while not screen.is_boundary(at) {
+    invariant sighting.end <= at <= screen.cells.size
+      and rules.all_end_by(later, sighting.start + 1, at)
+
     if screen.has(at, closing_mark) {
       sighting.condition = :mismatched
       sighting.end = at + 1
