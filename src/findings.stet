@@ -44,6 +44,17 @@ pub fn diagnose(captured: Str, lookup: Lookup, values: KnownValues) -> List<Find
     }
   }
 
+  // Nothing in a message is called untranslated, so none of its values is.
+  claim if Screen.new(captured) returns screen {
+    every start in 0..screen.cells.size {
+      every end in start..=screen.cells.size {
+        if rules.is_marked_off(screen, start, end) {
+          not rules.is_called_untranslated(result, start, end)
+        }
+      }
+    }
+  }
+
   screen = Screen.new(captured)
   found = sightings.find(screen, lookup)
   var findings = in_messages(screen, found) + around_messages(screen, found, lookup, values)
@@ -57,6 +68,8 @@ fn in_messages(screen: Screen, found: Sightings) -> List<Finding> {
       rules.is_reported(screen, result, :clipped, sighting.start)
     }
   }
+
+  claim every finding in result { finding.kind != :untranslated }
 
   var findings = List<Finding>()
   for _, sighting in found {
@@ -73,6 +86,13 @@ fn around_messages(
   lookup: Lookup,
   values: KnownValues,
 ) -> List<Finding> {
+  proved require rules.is_sighted_from(screen, found, 0)
+  claim every finding in result {
+    if finding.kind == :untranslated {
+      rules.is_outside_messages(found, finding.start, finding.end)
+    }
+  }
+
   var findings = List<Finding>()
   stretches = layout.divide(screen, found)
   var is_in_chain = List.filled(stretches.size, false)

@@ -1,6 +1,7 @@
 // Divides a screen into its outermost messages and the text around them.
 import ./alphabet { closing_mark }
 import ./screen { Screen }
+import ./screen_rules as rules
 import ./sightings { Sighting, Sightings }
 
 pub type Content =
@@ -12,8 +13,18 @@ pub type Content =
 pub data Stretch { start: Size, end: Size, content: Content }
 
 pub fn divide(screen: Screen, found: Sightings) -> List<Stretch> {
+  proved require rules.is_sighted_from(screen, found, 0)
+  claim every stretch in result {
+    if stretch.content is :plain { rules.is_outside_messages(found, stretch.start, stretch.end) }
+  }
+
   var stretches = List<Stretch>(), start = 0
   while start < screen.cells.size {
+    invariant rules.all_end_by(found, 0, start)
+    invariant every stretch in stretches {
+      if stretch.content is :plain { rules.is_outside_messages(found, stretch.start, stretch.end) }
+    }
+
     stretch = if found.get(start) is some(sighting) {
       Stretch { start, end: sighting.end, content: :message(sighting) }
     } else {

@@ -17,6 +17,31 @@ pub spec fn is_reported(screen: Screen, findings: [Finding], kind: Kind, at: Int
   }
 }
 
+// Some cell in `start..end` is called untranslated.
+pub spec fn is_called_untranslated(findings: [Finding], start: Int, end: Int) -> Bool {
+  any finding in findings {
+    finding.kind == :untranslated and finding.start < end and start < finding.end
+  }
+}
+
+// A pair of marks in one segment, with no mark and no ellipsis between them. The catalog needn't
+// have the message.
+pub spec fn is_marked_off(screen: Screen, start: Int, end: Int) -> Bool {
+  start + 1 < end
+    and has_char(screen, start, '⟦')
+    and has_char(screen, end - 1, '⟧')
+    and (every at in start + 1..end { screen.cells[at].gap != :new_segment })
+    and every at in start + 1..end - 1 {
+      screen.cells[at].char is not '⟦' | '⟧' and not is_ellipsis(screen, at)
+    }
+}
+
+pub spec fn is_ellipsis(screen: Screen, at: Int) -> Bool {
+  has_char(screen, at, '…')
+    or (has_char(screen, at, '.')
+      and (has_char(screen, at - 1, '.') or has_char(screen, at + 1, '.')))
+}
+
 // The opening mark at `start` is paired with a later closing mark, and no other is paired with
 // that.
 pub spec fn has_own_closing_mark(screen: Screen, found: Sightings, start: Size) -> Bool {
@@ -57,5 +82,16 @@ pub spec fn is_well_formed(screen: Screen, found: Sightings, sighting: Sighting)
 pub spec fn all_end_by(found: Sightings, first: Int, end: Int) -> Bool {
   every at, sighting in found {
     if first <= at < end { sighting.end <= end }
+  }
+}
+
+pub spec fn is_outside_messages(found: Sightings, start: Int, end: Int) -> Bool {
+  every at, sighting in found { end <= at or sighting.end <= start }
+}
+
+// The sighting has all that's known to belong to its message.
+pub spec fn is_long_enough(screen: Screen, sighting: Sighting) -> Bool {
+  every end in 0..=screen.cells.size {
+    if is_marked_off(screen, sighting.start, end) { end <= sighting.end }
   }
 }

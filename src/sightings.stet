@@ -25,12 +25,14 @@ pub type Sightings = Map<Size, Sighting>
 
 pub fn find(screen: Screen, lookup: Lookup) -> Sightings {
   claim rules.is_sighted_from(screen, result, 0)
+  claim every _, sighting in result { rules.is_long_enough(screen, sighting) }
 
   var found = Sightings()
 
   // Going backward means that a message inside another is known before the outer one needs it.
   for start, cell in reverse screen.cells {
     invariant rules.is_sighted_from(screen, found, start)
+    invariant every _, sighting in found { rules.is_long_enough(screen, sighting) }
 
     if cell.char == opening_mark { found[start] = sight(screen, lookup, found, start) }
   }
@@ -41,6 +43,7 @@ pub fn find(screen: Screen, lookup: Lookup) -> Sightings {
 fn sight(screen: Screen, lookup: Lookup, later: Sightings, start: Size) -> Sighting {
   proved require rules.has_char(screen, start, '⟦'), rules.is_sighted_from(screen, later, start + 1)
   claim result.start == start and rules.is_well_formed(screen, later, result)
+  claim rules.is_long_enough(screen, result)
 
   var sighting = Sighting { start, end: start + 1, condition: :unclosed, key: none, inner: [] }
   if read_id(screen, start) is some(id) and lookup.with_id(id) is some(known) {
@@ -82,6 +85,7 @@ fn follow(edit sighting: Sighting, pattern: Pattern, screen: Screen, later: Sigh
   proved require rules.is_sighted_from(screen, later, sighting.start + 1)
   proved require sighting.condition == :unclosed and rules.is_well_formed(screen, later, sighting)
   claim sighting.start == old sighting.start and rules.is_well_formed(screen, later, sighting)
+  claim old sighting.end <= sighting.end
 
   var progress = pattern.start(), at = sighting.end, is_doubtful = false, was_cut = false
   while screen.cells.get(at) is some(cell) and not progress.has_failed() {
@@ -168,6 +172,7 @@ fn find_loose_end(edit sighting: Sighting, screen: Screen, later: Sightings) {
   proved require rules.is_sighted_from(screen, later, sighting.start + 1)
   proved require sighting.condition == :unclosed and rules.is_well_formed(screen, later, sighting)
   claim sighting.start == old sighting.start and rules.is_well_formed(screen, later, sighting)
+  claim old sighting.end <= sighting.end and rules.is_long_enough(screen, sighting)
 
   while not screen.is_boundary(sighting.end) and screen.is_ellipsis(sighting.end) {
     invariant rules.is_well_formed(screen, later, sighting)
