@@ -29,4 +29,8 @@ pub fn accented(c: Char) -> Char {
 pub fn is_mark(c: Char) -> Bool { c == opening_mark or c == closing_mark }
 
 // `c` has to be folded to lower case, as a screen's cells are.
-pub fn is_accented(c: Char) -> Bool { lower_case.has(c) }
+pub fn is_accented(c: Char) -> Bool {
+  claim result == rules.is_imitation_letter(Int(c))
+
+  lower_case.has(c)
+}

@@ -48,9 +48,18 @@ pub fn diagnose(captured: Str, lookup: Lookup, values: KnownValues) -> List<Find
   claim if Screen.new(captured) returns screen {
     every start in 0..screen.cells.size {
       every end in start..=screen.cells.size {
-        if rules.is_marked_off(screen, start, end) {
+        if rules.is_message(screen, lookup, start, end) {
           not rules.is_called_untranslated(result, start, end)
         }
+      }
+    }
+  }
+
+  // A whole message is never called clipped or mismatched, though it may be joined to another.
+  claim if Screen.new(captured) returns screen {
+    every finding in result {
+      every end in 0..=screen.cells.size {
+        if rules.is_whole_message(screen, lookup, finding.start, end) { finding.kind == :joined }
       }
     }
   }
@@ -70,6 +79,11 @@ fn in_messages(screen: Screen, found: Sightings) -> List<Finding> {
   }
 
   claim every finding in result { finding.kind != :untranslated }
+  claim every finding in result {
+    finding.kind == :joined or any _, sighting in found {
+      sighting.start == finding.start and sighting.condition != :whole
+    }
+  }
 
   var findings = List<Finding>()
   for _, sighting in found {
@@ -88,9 +102,9 @@ fn around_messages(
 ) -> List<Finding> {
   proved require rules.is_sighted_from(screen, found, 0)
   claim every finding in result {
-    if finding.kind == :untranslated {
-      rules.is_outside_messages(found, finding.start, finding.end)
-    }
+    finding.kind == :joined
+      or (finding.start < finding.end
+        and rules.is_outside_messages(found, finding.start, finding.end))
   }
 
   var findings = List<Finding>()

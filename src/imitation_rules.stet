@@ -9,6 +9,9 @@ const imitation_letters: List<Int> =
 // Characters are given as code points, as `utf8_chars` lists them.
 pub spec fn is_english_letter(c: Int) -> Bool { 'a' <= c <= 'z' or 'A' <= c <= 'Z' }
 
+// This is for a screen's cells, which are in lower case.
+pub spec fn is_imitation_letter(c: Int) -> Bool { imitation_letters[..26].has(c) }
+
 pub spec fn with_accent(c: Int) -> Int {
   if not is_english_letter(c) { return c }
   imitation_letters[if c >= 'a' { c - 'a' } else { c - 'A' + 26 }]

@@ -15,14 +15,18 @@ pub data Stretch { start: Size, end: Size, content: Content }
 pub fn divide(screen: Screen, found: Sightings) -> List<Stretch> {
   proved require rules.is_sighted_from(screen, found, 0)
   claim every stretch in result {
-    if stretch.content is :plain { rules.is_outside_messages(found, stretch.start, stretch.end) }
+    stretch.content is :message(_)
+      or (stretch.start < stretch.end
+        and rules.is_outside_messages(found, stretch.start, stretch.end))
   }
 
   var stretches = List<Stretch>(), start = 0
   while start < screen.cells.size {
     invariant rules.all_end_by(found, 0, start)
     invariant every stretch in stretches {
-      if stretch.content is :plain { rules.is_outside_messages(found, stretch.start, stretch.end) }
+      stretch.content is :message(_)
+        or (stretch.start < stretch.end
+          and rules.is_outside_messages(found, stretch.start, stretch.end))
     }
 
     stretch = if found.get(start) is some(sighting) {

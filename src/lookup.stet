@@ -15,6 +15,7 @@ pub type Lookup {
   by_id: Map<Text, Size> = Map(),
   by_english_word: Map<Text, List<Size>> = Map(),
 }
+  claim every _, index in @by_id { index < @messages.size }
 
 // The imitations are worked out again, so `growth` has to be what the screens were made with.
 pub fn Lookup.new(catalog_json: [u8], growth: Growth) -> Lookup {
@@ -35,7 +36,11 @@ fn Lookup.add(edit self, entry: catalog.Entry) {
   @messages.push(Known { key: entry.key, english, imitated_wording: imitated.wording(), imitated })
 }
 
-pub fn Lookup.with_id(self, id: Str) -> read Known? { @messages[try @by_id.get(id)] }
+pub fn Lookup.with_id(self, id: Str) -> read Known? {
+  claim never panics
+
+  @messages[try @by_id.get(id)]
+}
 
 // Returns the keys of the messages that have all the imitation words in `cells`, even cut ones.
 pub fn Lookup.sources_of_remnant(self, cells: [Cell]) -> List<Text> {

@@ -4,17 +4,17 @@ import unicode
 import ./message { Choice, Part }
 import ./screen { Cell }
 
-type Step =
+pub type Step =
   | char(Char)
   | value       // any text, or none
   | fork(Size)  // go on, and also go to that step
   | jump(Size)
 
-pub type Pattern { steps: List<Step> }
+pub type Pattern { pub readonly steps: List<Step> }
 
 // The steps that the text so far could have led to. One past the last step means that it's
 // complete.
-pub type Progress { steps: Set<Size> }
+pub type Progress { pub readonly steps: Set<Size> }
 
 // Where in a value a character could be.
 pub type InValue = anywhere | only_last | nowhere
@@ -80,10 +80,16 @@ pub fn Pattern.matches(self, cells: [Cell]) -> Bool {
   @is_complete(progress)
 }
 
-pub fn Pattern.start(self) -> Progress { @reach([0]) }
+pub fn Pattern.start(self) -> Progress {
+  claim @is_closed(result) and result.steps.has(0)
+
+  @reach([0])
+}
 
 // Reads a character of the message's own wording, or of a value.
 pub fn Pattern.after_char(self, progress: Progress, c: Char, in_value: InValue) -> Progress {
+  claim @is_closed(result) and @has_read(progress, result, c, in_value)
+
   @reach(progress.steps.filter_map(at => match try @steps.get(at) {
     :char(wanted) if wanted == c => some(at + 1)
     :value if in_value == :anywhere => some(at)
@@ -94,6 +100,8 @@ pub fn Pattern.after_char(self, progress: Progress, c: Char, in_value: InValue) 
 
 // Reads something that can only be a value.
 pub fn Pattern.after_value(self, progress: Progress) -> Progress {
+  claim @is_closed(result)
+
   @reach(progress.steps.filter_map(at => if @steps.get(at) is some(:value) {
     some(at)
   } else {
@@ -112,8 +120,15 @@ pub fn Progress.has_failed(self) -> Bool { @steps.is_empty() }
 
 // Adds the steps that can be reached without reading anything.
 fn Pattern.reach(self, take pending: List<Size>) -> Progress {
+  claim @is_closed(result) and every at in old pending { result.steps.has(at) }
+
   var steps = Set<Size>()
   while pending.pop() is some(at) {
+    invariant every first in old pending { steps.has(first) or pending.has(first) }
+    invariant every step in steps {
+      every next in @free_moves(step) { steps.has(next) or pending.has(next) }
+    }
+
     if steps.has(at) { continue }
     steps.add(at)
     match @steps.get(at) else continue {
@@ -125,4 +140,39 @@ fn Pattern.reach(self, take pending: List<Size>) -> Progress {
   }
 
   Progress { steps }
+}
+
+// The steps that come straight after one, with nothing to read.
+pub spec fn Pattern.free_moves(self, at: Int) -> [Int] {
+  step = @steps.get(at) else return []
+  match step {
+    :char(_) => []
+    :value => [at + 1]
+    :fork(other) => [at + 1, other]
+    :jump(target) => [target]
+  }
+}
+
+pub spec fn Pattern.is_closed(self, progress: Progress) -> Bool {
+  every at in progress.steps {
+    every next in @free_moves(at) { progress.steps.has(next) }
+  }
+}
+
+// `after` has every step that reading `c` can lead to.
+pub spec fn Pattern.has_read(
+  self,
+  before: Progress,
+  after: Progress,
+  c: Char,
+  in_value: InValue,
+) -> Bool {
+  every at in before.steps {
+    match @steps.get(at) {
+      some(:char(wanted)) if wanted == c => after.steps.has(at + 1)
+      some(:value) if in_value == :anywhere => after.steps.has(at)
+      some(:value) if in_value == :only_last => after.steps.has(at + 1)
+      else => true
+    }
+  }
 }

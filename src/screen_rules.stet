@@ -1,6 +1,9 @@
 // What check has to do. The claims in findings.stet and the modules below it use these terms, and
 // no code does.
 import ./findings { Finding, Kind }
+import ./imitation_rules { is_imitation_letter }
+import ./lookup { Lookup }
+import ./pattern { InValue, Pattern, Progress }
 import ./screen { Screen }
 import ./sightings { Sighting, Sightings }
 
@@ -40,6 +43,131 @@ pub spec fn is_ellipsis(screen: Screen, at: Int) -> Bool {
   has_char(screen, at, '…')
     or (has_char(screen, at, '.')
       and (has_char(screen, at - 1, '.') or has_char(screen, at + 1, '.')))
+}
+
+pub spec fn starts_segment(screen: Screen, at: Int) -> Bool {
+  not (0 <= at < screen.cells.size) or screen.cells[at].gap == :new_segment
+}
+
+// The cell ends an ellipsis that's the last thing in its segment, or before another message.
+pub spec fn is_cut(screen: Screen, at: Int) -> Bool {
+  is_ellipsis(screen, at) and (starts_segment(screen, at + 1) or has_char(screen, at + 1, '⟦'))
+}
+
+// A value can't have three imitation letters in a row, or go on after a cut.
+pub spec fn place_in_value(screen: Screen, at: Int) -> InValue {
+  is_imitation = not starts_segment(screen, at)
+    and not starts_segment(screen, at + 1)
+    and at >= 1
+    and is_imitation_letter(Int(screen.cells[at - 1].char))
+    and is_imitation_letter(Int(screen.cells[at].char))
+    and is_imitation_letter(Int(screen.cells[at + 1].char))
+  if is_imitation { :nowhere } else if is_cut(screen, at) { :only_last } else { :anywhere }
+}
+
+// For some choice of branches and values, the steps from `step` on show the cells in `at..end`.
+// Unless `is_whole`, the message may have more to show after them.
+pub spec fn can_read(
+  pattern: Pattern,
+  step: Int,
+  screen: Screen,
+  at: Int,
+  end: Int,
+  is_whole: Bool,
+) -> Bool {
+  decreases (end - at, pattern.steps.size - step)
+
+  if at == end and (not is_whole or step == pattern.steps.size) { return true }
+  if at > end or not (0 <= step < pattern.steps.size) { return false }
+  match pattern.steps[step] {
+    :char(c) => at < end
+      and has_char(screen, at, c)
+      and can_read(pattern, step + 1, screen, at + 1, end, is_whole)
+    :value => can_read(pattern, step + 1, screen, at, end, is_whole)
+      or (at < end and match place_in_value(screen, at) {
+        :anywhere => can_read(pattern, step, screen, at + 1, end, is_whole)
+        :only_last => can_read(pattern, step + 1, screen, at + 1, end, is_whole)
+        :nowhere => false
+      })
+    :fork(other) => can_read(pattern, step + 1, screen, at, end, is_whole)
+      or (step < other <= pattern.steps.size
+        and can_read(pattern, other, screen, at, end, is_whole))
+    :jump(target) =>
+      step < target <= pattern.steps.size and can_read(pattern, target, screen, at, end, is_whole)
+  }
+}
+
+pub spec fn can_go_on(
+  pattern: Pattern,
+  progress: Progress,
+  screen: Screen,
+  at: Int,
+  end: Int,
+  is_whole: Bool,
+) -> Bool {
+  any step in progress.steps { can_read(pattern, step, screen, at, end, is_whole) }
+}
+
+// The opening mark at `start` is followed by the id, and then by its dot.
+pub spec fn shows_id(screen: Screen, start: Int, id: Str) -> Bool {
+  has_char(screen, start, '⟦')
+    and has_char(screen, start + 1 + id.size, '·')
+    and every i in 0..id.size {
+      id[i] is 'a'..='z' | '0'..='9' and has_char(screen, start + 1 + i, Char(id[i]))
+    }
+}
+
+// The cells in `start..end` are one of the catalog's messages, with both its marks.
+pub spec fn is_whole_message(screen: Screen, lookup: Lookup, start: Int, end: Int) -> Bool {
+  any id: Text {
+    shows_id(screen, start, id)
+      and lookup.with_id(id) is some(known)
+      and is_whole_text(known.imitated, screen, start + id.size + 2, end - 1)
+  }
+}
+
+// They're the start of one.
+pub spec fn is_clipped_message(screen: Screen, lookup: Lookup, start: Int, end: Int) -> Bool {
+  any id: Text {
+    shows_id(screen, start, id)
+      and lookup.with_id(id) is some(known)
+      and is_clipped_text(known.imitated, screen, start + id.size + 2, end)
+  }
+}
+
+pub spec fn is_message(screen: Screen, lookup: Lookup, start: Int, end: Int) -> Bool {
+  is_whole_message(screen, lookup, start, end)
+    or is_clipped_message(screen, lookup, start, end)
+    or is_marked_off(screen, start, end)
+}
+
+// The cells in `first..end` are a text that the pattern can show, and a closing mark follows. They
+// may wrap anywhere.
+pub spec fn is_whole_text(pattern: Pattern, screen: Screen, first: Int, end: Int) -> Bool {
+  has_no_mark(screen, first, end)
+    and has_char(screen, end, '⟧')
+    and can_read(pattern, 0, screen, first, end, true)
+}
+
+// They're the start of such a text. Either it stops at its first cut, however many segments that
+// takes, or it stops with the segment that it started in.
+pub spec fn is_clipped_text(pattern: Pattern, screen: Screen, first: Int, end: Int) -> Bool {
+  has_no_mark(screen, first, end)
+    and can_read(pattern, 0, screen, first, end, false)
+    and (stops_at_cut(screen, first, end) or stops_with_segment(screen, first, end))
+}
+
+pub spec fn stops_at_cut(screen: Screen, first: Int, end: Int) -> Bool {
+  is_cut(screen, end - 1) and every at in first..end - 1 { not is_cut(screen, at) }
+}
+
+pub spec fn stops_with_segment(screen: Screen, first: Int, end: Int) -> Bool {
+  starts_segment(screen, end) and every at in first..end { not starts_segment(screen, at) }
+}
+
+pub spec fn has_no_mark(screen: Screen, first: Int, end: Int) -> Bool {
+  0 <= first <= end <= screen.cells.size
+    and every at in first..end { screen.cells[at].char is not '⟦' | '⟧' }
 }
 
 // The opening mark at `start` is paired with a later closing mark, and no other is paired with
@@ -89,9 +217,10 @@ pub spec fn is_outside_messages(found: Sightings, start: Int, end: Int) -> Bool 
   every at, sighting in found { end <= at or sighting.end <= start }
 }
 
-// The sighting has all that's known to belong to its message.
-pub spec fn is_long_enough(screen: Screen, sighting: Sighting) -> Bool {
+// The sighting has all that's known to belong to its message, and is whole if that is.
+pub spec fn is_faithful(screen: Screen, lookup: Lookup, sighting: Sighting) -> Bool {
   every end in 0..=screen.cells.size {
-    if is_marked_off(screen, sighting.start, end) { end <= sighting.end }
+    (if is_message(screen, lookup, sighting.start, end) { end <= sighting.end })
+      and if is_whole_message(screen, lookup, sighting.start, end) { sighting.condition == :whole }
   }
 }

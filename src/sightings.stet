@@ -3,6 +3,7 @@
 import ./alphabet { closing_mark, opening_mark }
 import ./lookup { Lookup }
 import ./pattern { InValue, Pattern, Progress }
+import ./pattern_lemmas as lemmas
 import ./screen { Screen }
 import ./screen_rules as rules
 
@@ -25,14 +26,14 @@ pub type Sightings = Map<Size, Sighting>
 
 pub fn find(screen: Screen, lookup: Lookup) -> Sightings {
   claim rules.is_sighted_from(screen, result, 0)
-  claim every _, sighting in result { rules.is_long_enough(screen, sighting) }
+  claim every _, sighting in result { rules.is_faithful(screen, lookup, sighting) }
 
   var found = Sightings()
 
   // Going backward means that a message inside another is known before the outer one needs it.
   for start, cell in reverse screen.cells {
     invariant rules.is_sighted_from(screen, found, start)
-    invariant every _, sighting in found { rules.is_long_enough(screen, sighting) }
+    invariant every _, sighting in found { rules.is_faithful(screen, lookup, sighting) }
 
     if cell.char == opening_mark { found[start] = sight(screen, lookup, found, start) }
   }
@@ -43,7 +44,7 @@ pub fn find(screen: Screen, lookup: Lookup) -> Sightings {
 fn sight(screen: Screen, lookup: Lookup, later: Sightings, start: Size) -> Sighting {
   proved require rules.has_char(screen, start, '⟦'), rules.is_sighted_from(screen, later, start + 1)
   claim result.start == start and rules.is_well_formed(screen, later, result)
-  claim rules.is_long_enough(screen, result)
+  claim rules.is_faithful(screen, lookup, result)
 
   var sighting = Sighting { start, end: start + 1, condition: :unclosed, key: none, inner: [] }
   if read_id(screen, start) is some(id) and lookup.with_id(id) is some(known) {
@@ -54,11 +55,25 @@ fn sight(screen: Screen, lookup: Lookup, later: Sightings, start: Size) -> Sight
     sighting.end = screen.next_stop(start)
   }
 
+  prove every end in 0..=screen.cells.size {
+    if rules.is_whole_message(screen, lookup, start, end) {
+      sighting.condition == :whole and sighting.end == end
+    }
+  }
+
+  prove every end in 0..=screen.cells.size {
+    if rules.is_clipped_message(screen, lookup, start, end) { end <= sighting.end }
+  }
+
   if sighting.condition == :unclosed { find_loose_end(edit sighting, screen, later) }
   sighting
 }
 
 fn read_id(screen: Screen, start: Size) -> Text? {
+  claim every id: Text {
+    if rules.shows_id(screen, start, id) { result == id }
+  }
+
   claim if result is some(id) {
     start + id.size + 2 <= screen.cells.size
       and every at in start + 1..start + id.size + 2 { not rules.has_char(screen, at, '⟦') }
@@ -67,6 +82,12 @@ fn read_id(screen: Screen, start: Size) -> Text? {
   var id = ""
   for count, cell in screen.cells[start + 1..] {
     invariant id.size == count
+    invariant every shown: Text {
+      if rules.shows_id(screen, start, shown) {
+        count <= shown.size and id.bytes == shown.bytes[..count]
+      }
+    }
+
     invariant every at in start + 1..start + 1 + count { not rules.has_char(screen, at, '⟦') }
 
     if cell.char is not 'a'..='z' | '0'..='9' {
@@ -86,16 +107,48 @@ fn follow(edit sighting: Sighting, pattern: Pattern, screen: Screen, later: Sigh
   proved require sighting.condition == :unclosed and rules.is_well_formed(screen, later, sighting)
   claim sighting.start == old sighting.start and rules.is_well_formed(screen, later, sighting)
   claim old sighting.end <= sighting.end
+  claim every end in 0..=screen.cells.size {
+    if rules.is_whole_text(pattern, screen, old sighting.end, end) {
+      sighting.condition == :whole and sighting.end == end + 1
+    }
+  }
 
+  claim every end in 0..=screen.cells.size {
+    if rules.is_clipped_text(pattern, screen, old sighting.end, end) { end <= sighting.end }
+  }
+
+  spec first = sighting.end
   var progress = pattern.start(), at = sighting.end, is_doubtful = false, was_cut = false
   while screen.cells.get(at) is some(cell) and not progress.has_failed() {
     invariant sighting.start == old sighting.start and sighting.condition == :unclosed
     invariant rules.is_well_formed(screen, later, sighting)
     invariant sighting.end <= at <= screen.cells.size
       and rules.all_end_by(later, sighting.start + 1, at)
+    invariant first <= sighting.end and pattern.is_closed(progress)
+    invariant every end in 0..=screen.cells.size {
+      if rules.is_whole_text(pattern, screen, first, end) {
+        at <= end and rules.can_go_on(pattern, progress, screen, at, end, true)
+      }
+    }
+
+    invariant every end in 0..=screen.cells.size {
+      if rules.is_clipped_text(pattern, screen, first, end) {
+        end <= sighting.end
+          or (at < end and rules.can_go_on(pattern, progress, screen, at, end, false))
+      }
+    }
+
+    invariant if was_cut {
+      any cut in first..at { rules.is_cut(screen, cut) }
+    }
+
+    invariant if is_doubtful {
+      any wrap in first..at { rules.starts_segment(screen, wrap) }
+    }
 
     if screen.is_boundary(at) { is_doubtful = true }
     if cell.char == closing_mark {
+      proof lemmas.is_complete(pattern, progress, screen, at)
       if pattern.is_complete(progress) {
         sighting.condition = :whole
         sighting.end = at + 1
@@ -115,7 +168,24 @@ fn follow(edit sighting: Sighting, pattern: Pattern, screen: Screen, later: Sigh
         was_cut = false
       }
 
+      spec before = progress
       progress = pattern.after_char(progress, cell.char, place_in_value(screen, at))
+      prove every end in at + 1..=screen.cells.size {
+        if rules.can_go_on(pattern, before, screen, at, end, true) {
+          rules.can_go_on(pattern, progress, screen, at + 1, end, true)
+        }
+      } by {
+        lemmas.goes_on(pattern, before, progress, screen, at, end, true)
+      }
+
+      prove every end in at + 1..=screen.cells.size {
+        if rules.can_go_on(pattern, before, screen, at, end, false) {
+          rules.can_go_on(pattern, progress, screen, at + 1, end, false)
+        }
+      } by {
+        lemmas.goes_on(pattern, before, progress, screen, at, end, false)
+      }
+
       if progress.has_failed() { break }
 
       // A wrapped value ends at its ellipsis, however many segments it took to get there.
@@ -136,6 +206,9 @@ fn follow(edit sighting: Sighting, pattern: Pattern, screen: Screen, later: Sigh
 }
 
 fn place_in_value(screen: Screen, at: Size) -> InValue {
+  proved require at < screen.cells.size
+  claim result == rules.place_in_value(screen, at)
+
   if screen.is_imitation(at) {
     :nowhere
   } else if is_cut(screen, at) {
@@ -172,7 +245,10 @@ fn find_loose_end(edit sighting: Sighting, screen: Screen, later: Sightings) {
   proved require rules.is_sighted_from(screen, later, sighting.start + 1)
   proved require sighting.condition == :unclosed and rules.is_well_formed(screen, later, sighting)
   claim sighting.start == old sighting.start and rules.is_well_formed(screen, later, sighting)
-  claim old sighting.end <= sighting.end and rules.is_long_enough(screen, sighting)
+  claim old sighting.end <= sighting.end
+  claim every end in 0..=screen.cells.size {
+    if rules.is_marked_off(screen, sighting.start, end) { end <= sighting.end }
+  }
 
   while not screen.is_boundary(sighting.end) and screen.is_ellipsis(sighting.end) {
     invariant rules.is_well_formed(screen, later, sighting)
