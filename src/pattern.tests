@@ -24,3 +24,50 @@ test "many choices and values don't multiply the work" {
 test "a message matches whatever it shows" (sample: samples.Sample, picks: List<u8>) {
   expect can_show(sample.source(), render(sample.source(), picks, each("", "Your cart")))
 }
+
+// The proofs about check take a message's pattern as given, so this compares it with a plain model.
+type Shape = a | b | value | tag | choice(Shapes, Shapes, Shapes?)
+type Shapes = List<Shape> where it.size <= 3
+
+fn source_of(shapes: [Shape]) -> Text {
+  shapes
+    .map(shape => match shape {
+      :a => "a"
+      :b => "b"
+      :value => `{v}`
+      :tag => "<i>"
+      :choice(first, last, middle) => {
+        between: Text = if middle is some(inside) { "y\{{source_of(inside)}\}" } else { "" }
+        "\{g, select, x\{{source_of(first)}\}{between}other\{{source_of(last)}\}\}"
+      }
+    })
+    .join("")
+}
+
+// Returns what can be left of any of the texts, once the shapes have shown its start.
+fn left_after(shapes: [Shape], texts: Set<Text>) -> Set<Text> {
+  var left = copy texts
+  for shape in shapes {
+    left = match shape {
+      :a => Set.of(left.filter_map(text => "{try text.strip_prefix("a")}"))
+      :b => Set.of(left.filter_map(text => "{try text.strip_prefix("b")}"))
+      :value =>
+        Set.of(left.keys().flat_map(text => List.filled_by(text.size + 1, at => "{text[at..]}")))
+      :tag => left
+      :choice(first, last, middle) => left_after(first, left)
+        .union(left_after(last, left))
+        .union(left_after(middle else last, left))
+    }
+  }
+
+  left
+}
+
+test "a message matches just the texts that a plain model says it can show" (shapes: Shapes) {
+  pattern = Pattern.new(message.parse(source_of(shapes)))
+  for number in 1..32 {
+    text = number.to_radix(2, 1)[1..].replace("0", "a").replace("1", "b")
+    expect pattern.matches(screen.Screen.new(text).cells)
+      == left_after(shapes, Set.of([text])).has("")
+  }
+}

@@ -1,5 +1,6 @@
 // Builds catalogs and screens whose faults are known, and expects exactly those to be found.
 import json
+import unicode
 import ./alphabet
 import ./catalog
 import ./findings { Kind }
@@ -26,6 +27,7 @@ table Ellipsis | text: Str {
 type Fault =
   | sound
   | wrapped(Width)
+  | restyled
   | cut_at(u8)
   | shortened(place: u8, width: Width?, ellipsis: Ellipsis)
   | hard_coded
@@ -35,6 +37,7 @@ data Row { message: u8, picks: List<u8>, value: Value, fault: Fault }
 
 // Hundreds of rows with hundreds of choices each would be slow. test/large.py has the long screens.
 type Rows = List<Row> where it.size <= 12
+type ModestGrowth = Int where 0 <= it <= 100
 
 fn catalog_of(samples: [Sample]) -> Text {
   var writer = json.object().text("fragment", "and more")
@@ -56,10 +59,11 @@ test "a screen gets one finding for each fault, and no others" (
   first: Sample,
   rest: List<Sample>,
   rows: Rows,
+  growth: ModestGrowth,
 ) {
   samples = [first] + rest
   english = catalog_of(samples)
-  imitated = json.parse(catalog.imitate(english, 40))
+  imitated = json.parse(catalog.imitate(english, growth))
   var screen = "", expected = List<(Int, Kind)>()
   for row in rows {
     line = screen.count("\n") + 1
@@ -69,6 +73,7 @@ test "a screen gets one finding for each fault, and no others" (
     match row.fault {
       :sound => screen.add(shown)
       :wrapped(width) => screen.add(wrap(shown, width).join("\n"))
+      :restyled => screen.add(unicode.nfd(unicode.upper(shown)))
       :cut_at(place) => {
         screen.add(cut(on_one_line, place))
         expected.push((line, :clipped))
@@ -91,7 +96,7 @@ test "a screen gets one finding for each fault, and no others" (
     screen.add("\n")
   }
 
-  expect diagnosed(english, screen) == expected
+  expect faults(Lookup.new(english, growth), screen) == expected
 }
 
 // Calls `check` with a message that's wrapped and cut. Chance seldom cuts one at the place that
