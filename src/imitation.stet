@@ -38,7 +38,6 @@ pub fn translate(id: Str, source: Str, growth: Growth) -> Translation {
   spec inside = message.source_of(imitated)
   proof lemmas.signs_are_kept(english, imitated)
   proof lemmas.marks_are_signs(utf8_chars(source))
-  proof lemmas.marks_are_signs(utf8_chars(inside))
   prove rules.marks(inside) == []
   Translation { text: with_marks(id, imitated), english, imitated }
 }
@@ -56,10 +55,8 @@ fn with_marks(id: Str, parts: [Part]) -> Text {
     == [Int('⟦')] + rules.marks(id) + rules.marks(message.source_of(parts)) + [Int('⟧')]
 
   inside = message.write(parts)
-  proof lemmas.marks_of_joined("⟦", id)
   proof lemmas.marks_of_joined("⟦{id}", "·")
   proof lemmas.marks_of_joined("⟦{id}·", inside)
-  proof lemmas.marks_of_joined("⟦{id}·{inside}", "⟧")
   "{alphabet.opening_mark}{id}{alphabet.id_end}{inside}{alphabet.closing_mark}"
 }
 

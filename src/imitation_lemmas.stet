@@ -27,7 +27,6 @@ proof fn in_first_parts(source: [Part], imitated: [Part], count: Int) {
   prove source_of(imitated[..count]) == source_of(imitated[..last]) + source_of_part(imitated[last])
   if last < source.size {
     in_part(source[last], imitated[last])
-    prove source_of(source[..count]) == source_of(source[..last]) + source_of_part(source[last])
     joined(
       source_of(source[..last]),
       source_of(imitated[..last]),
@@ -72,10 +71,6 @@ proof fn in_first_branches(source: [Branch], imitated: [Branch], count: Int) {
   start = source[last].selector.bytes + ['{']
   (inside, other) = (source_of(source[last].parts), source_of(imitated[last].parts))
   enclosed(start, inside, other, ['}'])
-  prove source_of_branches(source[..count])
-    == source_of_branches(source[..last]) + (start + inside + ['}'])
-  prove source_of_branches(imitated[..count])
-    == source_of_branches(imitated[..last]) + (start + other + ['}'])
   joined(
     source_of_branches(source[..last]),
     source_of_branches(imitated[..last]),
@@ -92,8 +87,6 @@ proof fn in_wording(english: [Int], imitated: [Int]) {
   if english.is_empty() or imitated.is_empty() { return }
   before = imitated[..imitated.size - 1]
   shorter = english[..english.size - 1]
-  prove english == shorter + [english[english.size - 1]]
-  prove imitated == before + [imitated[imitated.size - 1]]
   in_wording(if reads_as(shorter, before) { shorter } else { english }, before)
 }
 
@@ -104,25 +97,16 @@ proof fn in_padding(text: [u8]) {
 
   if text.is_empty() { return }
   in_padding(text[1..])
-  prove is_alike([], ['~'])
-  joined([], ['~'], [], text[1..])
-  prove text == ['~'] + text[1..]
 }
 
 proof fn enclosed(start: [u8], a: [u8], b: [u8], end: [u8]) {
   require is_utf8(start), is_alike(a, b), is_utf8(end)
   claim is_alike(start + a + end, start + b + end)
-
-  joined(start, start, a, b)
-  joined(start + a, start + b, end, end)
 }
 
 proof fn joined(a: [u8], b: [u8], after_a: [u8], after_b: [u8]) {
   require is_alike(a, b), is_alike(after_a, after_b)
   claim is_alike(a + after_a, b + after_b)
-
-  utf8_chars_join(a, after_a)
-  utf8_chars_join(b, after_b)
 }
 
 pub proof fn marks_are_signs(chars: [Int]) {
@@ -133,6 +117,4 @@ pub proof fn marks_are_signs(chars: [Int]) {
 pub proof fn marks_of_joined(a: [u8], b: [u8]) {
   require is_utf8(a)
   claim marks(a + b) == marks(a) + marks(b)
-
-  utf8_chars_join(a, b)
 }

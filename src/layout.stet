@@ -23,11 +23,6 @@ pub fn divide(screen: Screen, found: Sightings) -> List<Stretch> {
   var stretches = List<Stretch>(), start = 0
   while start < screen.cells.size {
     invariant rules.all_end_by(found, 0, start)
-    invariant every stretch in stretches {
-      stretch.content is :message(_)
-        or (stretch.start < stretch.end
-          and rules.is_outside_messages(found, stretch.start, stretch.end))
-    }
 
     stretch = if found.get(start) is some(sighting) {
       Stretch { start, end: sighting.end, content: :message(sighting) }

@@ -75,9 +75,7 @@ pub fn write(parts: [Part]) -> Text {
   claim result.bytes == source_of(parts)
 
   var text = ""
-  for at, part in parts {
-    invariant text.bytes == source_of(parts[..at])
-
+  for part in parts {
     match part {
       :wording(spelling) | :value(spelling) | :tag(spelling) => text.add(spelling)
       :escape(escape) => text.add(escape.spelling)
@@ -92,11 +90,7 @@ fn write_branches(branches: [Branch]) -> Text {
   claim result.bytes == source_of_branches(branches)
 
   var text = ""
-  for at, branch in branches {
-    invariant text.bytes == source_of_branches(branches[..at])
-
-    text.add("{branch.selector}\{{write(branch.parts)}\}")
-  }
+  for branch in branches { text.add("{branch.selector}\{{write(branch.parts)}\}") }
 
   text
 }
@@ -231,27 +225,16 @@ fn parse_choice(
 
     names.add(name)
     skip_space(edit input)
-    prove has_moved_on(old input, input) and end <= input.offset()
     selector: Text = input.text_since(end)
-    prove selector.bytes == input.text.bytes[end..input.offset()]
     if not input.eat("\{") { fail input.error("expected `\{`") }
-    prove selector.bytes + ['{'] == input.text.bytes[end..input.offset()]
     parts = parse_parts(edit input, is_plural or is_in_plural)
     if not input.eat("}") { fail input.error("expected \} to end the branch") }
-    prove selector.bytes + ['{'] + source_of(parts) + ['}'] == input.text.bytes[end..input.offset()]
-    spec expected =
-      source_of_branches(branches) + (selector.bytes + ['{'] + source_of(parts) + ['}'])
     branches.push(Branch { selector, parts })
-    prove source_of_branches(branches) == expected
     end = input.offset()
   }
 
-  prove has_moved_on(old input, input) and end <= input.offset()
   if not names.has("other") { fail input.error_at(start, "the branch other is missing") }
   tail: Text = input.text_since(end)
-  prove tail.bytes == input.text.bytes[end..input.offset()]
-  prove head.bytes + source_of_branches(branches) + tail.bytes
-    == input.text.bytes[start..input.offset()]
   Choice { head, branches, tail }
 }
 

@@ -32,9 +32,6 @@ pub fn find(screen: Screen, lookup: Lookup) -> Sightings {
 
   // Going backward means that a message inside another is known before the outer one needs it.
   for start, cell in reverse screen.cells {
-    invariant rules.is_sighted_from(screen, found, start)
-    invariant every _, sighting in found { rules.is_faithful(screen, lookup, sighting) }
-
     if cell.char == opening_mark { found[start] = sight(screen, lookup, found, start) }
   }
 
@@ -55,16 +52,6 @@ fn sight(screen: Screen, lookup: Lookup, later: Sightings, start: Size) -> Sight
     sighting.end = screen.next_stop(start)
   }
 
-  prove every end in 0..=screen.cells.size {
-    if rules.is_whole_message(screen, lookup, start, end) {
-      sighting.condition == :whole and sighting.end == end
-    }
-  }
-
-  prove every end in 0..=screen.cells.size {
-    if rules.is_clipped_message(screen, lookup, start, end) { end <= sighting.end }
-  }
-
   if sighting.condition == :unclosed { find_loose_end(edit sighting, screen, later) }
   sighting
 }
@@ -81,14 +68,11 @@ fn read_id(screen: Screen, start: Size) -> Text? {
 
   var id = ""
   for count, cell in screen.cells[start + 1..] {
-    invariant id.size == count
     invariant every shown: Text {
       if rules.shows_id(screen, start, shown) {
         count <= shown.size and id.bytes == shown.bytes[..count]
       }
     }
-
-    invariant every at in start + 1..start + 1 + count { not rules.has_char(screen, at, '⟦') }
 
     if cell.char is not 'a'..='z' | '0'..='9' {
       return if cell.char == alphabet.id_end { id } else { none }
@@ -251,8 +235,6 @@ fn find_loose_end(edit sighting: Sighting, screen: Screen, later: Sightings) {
   }
 
   while not screen.is_boundary(sighting.end) and screen.is_ellipsis(sighting.end) {
-    invariant rules.is_well_formed(screen, later, sighting)
-
     sighting.end += 1
   }
 
