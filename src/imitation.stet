@@ -35,10 +35,9 @@ pub fn translate(id: Str, source: Str, growth: Growth) -> Translation {
   english = message.parse(source)
   if has_mark(source) or has_mark(html.unescape(source)) { fail HasMark {} }
   imitated = imitate(english, growth)
-  spec inside = message.source_of(imitated)
   proof lemmas.signs_are_kept(english, imitated)
   proof lemmas.marks_are_signs(utf8_chars(source))
-  prove rules.marks(inside) == []
+  prove rules.marks(message.source_of(imitated)) == []
   Translation { text: with_marks(id, imitated), english, imitated }
 }
 

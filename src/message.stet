@@ -234,8 +234,7 @@ fn parse_choice(
   }
 
   if not names.has("other") { fail input.error_at(start, "the branch other is missing") }
-  tail: Text = input.text_since(end)
-  Choice { head, branches, tail }
+  Choice { head, branches, tail: input.text_since(end) }
 }
 
 fn skip_offset(edit input: scan.Scanner) {

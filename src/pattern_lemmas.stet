@@ -3,7 +3,29 @@ import ./pattern { Pattern, Progress }
 import ./screen { Screen }
 import ./screen_rules { can_read, can_go_on, place_in_value }
 
-pub proof fn goes_on(
+pub proof fn loses_no_reading(
+  pattern: Pattern,
+  before: Progress,
+  after: Progress,
+  screen: Screen,
+  at: Int,
+) {
+  require pattern.is_closed(before), 0 <= at < screen.cells.size
+  require pattern.has_read(before, after, screen.cells[at].char, place_in_value(screen, at))
+  claim every end in at + 1..=screen.cells.size {
+    (if can_go_on(pattern, before, screen, at, end, true) {
+      can_go_on(pattern, after, screen, at + 1, end, true)
+    })
+      and if can_go_on(pattern, before, screen, at, end, false) {
+        can_go_on(pattern, after, screen, at + 1, end, false)
+      }
+  } by {
+    goes_on(pattern, before, after, screen, at, end, true)
+    goes_on(pattern, before, after, screen, at, end, false)
+  }
+}
+
+proof fn goes_on(
   pattern: Pattern,
   before: Progress,
   after: Progress,

@@ -108,6 +108,28 @@ pub spec fn can_go_on(
   any step in progress.steps { can_read(pattern, step, screen, at, end, is_whole) }
 }
 
+// A reading that began at `first` has got to `at`, and has kept the cells before `kept`. It can
+// still reach the end of any whole or clipped text that's there.
+pub spec fn is_on_track(
+  pattern: Pattern,
+  progress: Progress,
+  screen: Screen,
+  first: Int,
+  at: Int,
+  kept: Int,
+) -> Bool {
+  (every end in 0..=screen.cells.size {
+    if is_whole_text(pattern, screen, first, end) {
+      at <= end and can_go_on(pattern, progress, screen, at, end, true)
+    }
+  })
+    and every end in 0..=screen.cells.size {
+      if is_clipped_text(pattern, screen, first, end) {
+        end <= kept or (at < end and can_go_on(pattern, progress, screen, at, end, false))
+      }
+    }
+}
+
 // The opening mark at `start` is followed by the id, and then by its dot.
 pub spec fn shows_id(screen: Screen, start: Int, id: Str) -> Bool {
   has_char(screen, start, '⟦')

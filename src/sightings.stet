@@ -102,6 +102,8 @@ fn follow(edit sighting: Sighting, pattern: Pattern, screen: Screen, later: Sigh
   }
 
   spec first = sighting.end
+
+  // `was_cut` means that a value has ended in an ellipsis, so that a later one proves nothing.
   var progress = pattern.start(), at = sighting.end, is_doubtful = false, was_cut = false
   while screen.cells.get(at) is some(cell) and not progress.has_failed() {
     invariant sighting.start == old sighting.start and sighting.condition == :unclosed
@@ -109,19 +111,7 @@ fn follow(edit sighting: Sighting, pattern: Pattern, screen: Screen, later: Sigh
     invariant sighting.end <= at <= screen.cells.size
       and rules.all_end_by(later, sighting.start + 1, at)
     invariant first <= sighting.end and pattern.is_closed(progress)
-    invariant every end in 0..=screen.cells.size {
-      if rules.is_whole_text(pattern, screen, first, end) {
-        at <= end and rules.can_go_on(pattern, progress, screen, at, end, true)
-      }
-    }
-
-    invariant every end in 0..=screen.cells.size {
-      if rules.is_clipped_text(pattern, screen, first, end) {
-        end <= sighting.end
-          or (at < end and rules.can_go_on(pattern, progress, screen, at, end, false))
-      }
-    }
-
+    invariant rules.is_on_track(pattern, progress, screen, first, at, sighting.end)
     invariant if was_cut {
       any cut in first..at { rules.is_cut(screen, cut) }
     }
@@ -154,22 +144,7 @@ fn follow(edit sighting: Sighting, pattern: Pattern, screen: Screen, later: Sigh
 
       spec before = progress
       progress = pattern.after_char(progress, cell.char, place_in_value(screen, at))
-      prove every end in at + 1..=screen.cells.size {
-        if rules.can_go_on(pattern, before, screen, at, end, true) {
-          rules.can_go_on(pattern, progress, screen, at + 1, end, true)
-        }
-      } by {
-        lemmas.goes_on(pattern, before, progress, screen, at, end, true)
-      }
-
-      prove every end in at + 1..=screen.cells.size {
-        if rules.can_go_on(pattern, before, screen, at, end, false) {
-          rules.can_go_on(pattern, progress, screen, at + 1, end, false)
-        }
-      } by {
-        lemmas.goes_on(pattern, before, progress, screen, at, end, false)
-      }
-
+      proof lemmas.loses_no_reading(pattern, before, progress, screen, at)
       if progress.has_failed() { break }
 
       // A wrapped value ends at its ellipsis, however many segments it took to get there.
