@@ -89,6 +89,8 @@ test "a percentage is wording, whatever follows it" {
     "-30%",
     "'s",
     "(max)",
+    "(tax included)",
+    "t-shirts",
     "OFF",
   )
   expect parse(text) == [:wording(text)]
@@ -107,6 +109,7 @@ test "a broken message is refused, with the place and the reason" {
   expect refusal(`Hi name}`) == `8: this } has nothing to close`
   expect refusal(`{n, plurl, other {a}}`) == `18: expected } to end the placeholder`
   expect refusal(`{n, plural, one {a}}`) == "1: the branch other is missing"
+  expect refusal(`{n, plural, other a}`) == "19: expected `\{`"
   expect refusal(`{n, plural, other {a`) == `21: expected } to end the branch`
   expect refusal(`{n, plural, other {a}`) == `22: expected a selector, or } to end the branches`
   expect refusal(`{n, plural, offset:x other {a}}`) == "20: expected a number after offset:"
