@@ -15,6 +15,7 @@
 5. A value that was inserted in a message is never reported as untranslated text.
 6. A screen of whole messages, each in its own place, gets no findings.
 7. The English catalog is never overwritten, and a catalog with a broken message gives no output.
+8. An imitation still reads as its English, and has no brace, tag or mark of its own inside the outer marks.
 
 ## Other rules
 Catalogs:

@@ -44,13 +44,34 @@ The exit code is 0 if all is well, 1 if there are findings, and 2 for a wrong op
 
 ## What's proved, and what's tested
 
-Proved, for every parsed message:
-- The imitation has the same placeholders, selectors and tags, in the same order and spelling.
+### make
+Proved, for every message that's accepted, from its English text to its finished text:
+- The finished text is `⟦`, the id, `·`, the imitation and `⟧`. It has no other mark.
+- Whatever the parser takes for a placeholder, a selector or a tag is kept, in the same order and spelling. Parsing loses no character.
+- The wording still reads as the English. Each English letter has its own accent and may be repeated, every other character is unchanged, and all that's added is `~` at the end of a branch. So no brace, quote, `<` or `>` is added or lost.
 - The message's own wording, and that of every branch at any depth, grows by the required percentage, rounded up to a whole character.
-- Its text starts with the opening mark and its id, and ends with the closing mark.
 - A new id differs from every id that's recorded as taken.
 
+Checked on every run, and proved to be checked before anything is written: the output isn't the catalog's own file. It's also proved that only `make` writes a file.
+
 Only tested:
-- Parsing a message and writing it out again, the accents, and reading and writing catalogs and files.
-- That the finished text still has its syntax, its growth and just one pair of marks whichever branches are chosen. This is tried on generated messages.
-- All of `check`. It's tried on examples, on generated screens whose faults are known, and on garbled ones. A catalog of 50,000 messages and a screen of as many lines take about a second.
+- That the parser accepts valid messages and recognizes their syntax. It's compared with another ICU parser on examples, and with C's grammar and Python's formatter for printf placeholders.
+- That the finished text parses as the English did, and shows its growth and one pair of marks whichever branches are chosen. A mark that's written as an HTML entity is refused.
+- Reading and writing catalogs: that every message is reached and gets its own id, and that a broken one stops the output.
+
+### check
+Proved, for every screen and catalog:
+- Every opening mark is reported as possible clipping, at its line and column, unless it's paired with a later closing mark that no other opening mark is paired with. That may be a stray one, as NOTES.md explains.
+- Nothing in a whole message is called untranslated, however it wraps, and the message isn't called clipped or a mismatch.
+- Nothing in a clipped message is called untranslated, from its opening mark to the first ellipsis that ends a line, however many lines that takes. If it's cut with no ellipsis, that's proved for its first line.
+- Nothing between a pair of marks on one line is called untranslated, even if the catalog lacks the message, unless there's an ellipsis or another mark between them.
+
+Here a tab or a wide gap ends a line too. The second and third points are for a message that shows its whole id, and whose values have no mark and no three imitation letters in a row. A value may end in an ellipsis, but can't go on after one that ends a line.
+
+These proofs start from the screen's visible characters and from each message's pattern, which says what it can show. They end at the list of findings. Only tested:
+- Getting those characters from the text, making the patterns, which are compared with a plain model, and finding one by its id.
+- That untranslated wording, joined fragments, mismatches and lost opening marks are found, and that separate messages aren't called joined.
+- Messages inside others, and a message that's cut in its id, or wraps and is then cut with no ellipsis.
+- Printing the findings, and the exit codes.
+
+The tests use examples, garbled screens, and generated screens with known faults, which are wrapped at a drawn width and cut with or without an ellipsis. A catalog of 50,000 messages and a screen with all of them take about a second. With that catalog, each thousand lines that lack an opening mark take up to three seconds more.
