@@ -63,15 +63,15 @@ Only tested:
 Proved, for every screen and catalog:
 - Every opening mark is reported as possible clipping, at its line and column, unless it's paired with a later closing mark that no other opening mark is paired with. That may be a stray one, as NOTES.md explains.
 - Nothing in a whole message is called untranslated, however it wraps, and the message isn't called clipped or a mismatch.
-- Nothing in a clipped message is called untranslated, from its opening mark to the first ellipsis that ends a line, however many lines that takes. If it's cut with no ellipsis, that's proved for its first line.
+- If a message is cut inside a value, nothing is called untranslated from its opening mark to the first ellipsis that ends a line, however many lines that takes. If it's cut anywhere with no ellipsis, that's proved for its first line.
 - Nothing between a pair of marks on one line is called untranslated, even if the catalog lacks the message, unless there's an ellipsis or another mark between them.
 
-Here a tab or a wide gap ends a line too. The second and third points are for a message that shows its whole id, and whose values have no mark and no three imitation letters in a row. A value may end in an ellipsis, but can't go on after one that ends a line.
+Here a tab or a wide gap ends a line too. The second and third points are for a message that shows its whole id, and whose values have no mark, and no imitation letter that stands between two others. A value may end in an ellipsis, but can't go on after one that ends a line.
 
 These proofs start from the screen's visible characters and from each message's pattern, which says what it can show. They end at the list of findings. Only tested:
 - Getting those characters from the text, making the patterns, which are compared with a plain model, and finding one by its id.
 - That untranslated wording, joined fragments, mismatches and lost opening marks are found, and that separate messages aren't called joined.
-- Messages inside others, and a message that's cut in its id, or wraps and is then cut with no ellipsis.
+- Messages inside others, and a message that's cut in its id, has an ellipsis in place of its own wording, or wraps and is then cut with no ellipsis.
 - Printing the findings, and the exit codes.
 
 The tests use examples, garbled screens, and generated screens with known faults, which are wrapped at a drawn width and cut with or without an ellipsis. A catalog of 50,000 messages and a screen with all of them take about a second. With that catalog, each thousand lines that lack an opening mark take up to three seconds more.
