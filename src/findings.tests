@@ -129,3 +129,14 @@ test "listed values aren't wording, wherever they stand" {
   expect found("{shown("have")} Ann Lee {shown("left")}", values)
     == ["joined: have + left run together"]
 }
+
+test "a wrapped value isn't untranslated when its message has lost a mark" {
+  value = "Samsung Galaxy\nUltra Titanium\nBlack"
+  text = each(
+    shown_until("Black", "hello", value),
+    shown("ships", value).cut_text("·").1 else "",
+    shown("welcome", value).cut_text("·").1 else "",
+    shown("ships", "Great...\nreally good\nthanks"),
+  )
+  expect found(text).filter(finding => finding.starts_with("untranslated")) == []
+}
