@@ -48,7 +48,8 @@ pub fn diagnose(captured: Str, lookup: Lookup, values: KnownValues) -> List<Find
   claim if Screen.new(captured) returns screen {
     every start in 0..screen.cells.size {
       every end in start..=screen.cells.size {
-        if rules.is_message(screen, lookup, start, end) {
+        if rules.is_message(screen, lookup, start, end)
+            or rules.is_message_so_far(screen, lookup, start, end) {
           not rules.is_called_untranslated(result, start, end)
         }
       }

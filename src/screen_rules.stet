@@ -163,6 +163,15 @@ pub spec fn is_message(screen: Screen, lookup: Lookup, start: Int, end: Int) -> 
     or is_marked_off(screen, start, end)
 }
 
+// They could be the first segments of one, however many there are and whatever ends the last.
+pub spec fn is_message_so_far(screen: Screen, lookup: Lookup, start: Int, end: Int) -> Bool {
+  has_no_mark(screen, start + 1, end) and starts_segment(screen, end) and any id: Text {
+    shows_id(screen, start, id)
+      and lookup.with_id(id) is some(known)
+      and is_text_so_far(known.imitated, screen, start + id.size + 2, end)
+  }
+}
+
 // The cells in `first..end` are a text that the pattern can show, and a closing mark follows. They
 // may wrap anywhere.
 pub spec fn is_whole_text(pattern: Pattern, screen: Screen, first: Int, end: Int) -> Bool {
@@ -171,11 +180,15 @@ pub spec fn is_whole_text(pattern: Pattern, screen: Screen, first: Int, end: Int
     and can_read(pattern, 0, screen, first, end, true)
 }
 
-// They're the start of such a text. Either it stops at its first cut, however many segments that
-// takes, or it stops with the segment that it started in.
+// They're the start of such a text.
+pub spec fn is_text_so_far(pattern: Pattern, screen: Screen, first: Int, end: Int) -> Bool {
+  has_no_mark(screen, first, end) and can_read(pattern, 0, screen, first, end, false)
+}
+
+// That start stops at its first cut, however many segments that takes, or else with the segment
+// that it began in.
 pub spec fn is_clipped_text(pattern: Pattern, screen: Screen, first: Int, end: Int) -> Bool {
-  has_no_mark(screen, first, end)
-    and can_read(pattern, 0, screen, first, end, false)
+  is_text_so_far(pattern, screen, first, end)
     and (stops_at_cut(screen, first, end) or stops_with_segment(screen, first, end))
 }
 

@@ -8,7 +8,7 @@ import ./lookup { Lookup }
 import ./rendering { render }
 import ./samples { Sample }
 import ./wording { KnownValues }
-import ./wrapping { Width, cut, wrap }
+import ./wrapping { Width, cut, text_of, wrap }
 
 table Value | text: Str {
   empty     | ""
@@ -99,9 +99,8 @@ test "a screen gets one finding for each fault, and no others" (
   expect faults(Lookup.new(english, growth), screen) == expected
 }
 
-// Calls `check` with a message that's wrapped and cut. Chance seldom cuts one at the place that
-// matters, so this tries them all.
-fn each_cut(check: fn(Str, Lookup)) {
+// Tries each of several messages, wrapped at each of several widths.
+fn each_wrapped_message() -> (Text, Lookup) {
   source = each(
     `{item} was added to your cart.`,
     `You bought {item}`,
@@ -114,7 +113,13 @@ fn each_cut(check: fn(Str, Lookup)) {
   lookup = Lookup.new(english, 40)
   imitated = json.parse(catalog.imitate(english, 40)).at("m").text()
   shown = render(imitated, [], each(Value.product, :korean).text)
-  laid_out = wrap(shown, each(8, 13, 23, 40)).join("\n")
+  (wrap(shown, each(8, 13, 23, 40)).join("\n"), lookup)
+}
+
+// Calls `check` with a message that's wrapped and cut. Chance seldom cuts one at the place that
+// matters, so this tries them all.
+fn each_cut(check: fn(Str, Lookup)) {
+  (laid_out, lookup) = each_wrapped_message()
   for place in 0..laid_out.char_count() - 1 { check(cut(laid_out, place), lookup) }
 }
 
@@ -137,6 +142,31 @@ test "with no ellipsis, a cut message keeps its lines up to its last imitation l
     expect (text, found.filter(((line, _)) => line <= last_own + 1)) == (text, [(1, :clipped)])
     expect found[1..].all(((_, kind)) => kind == :untranslated)
   })
+}
+
+// A mark or three imitation letters show that it's from a message.
+fn is_recognizable(line: Str) -> Bool {
+  var run = 0
+  for c in line.replace(" ", "").chars {
+    run = if alphabet.is_accented(unicode.fold_char(c)) { run + 1 } else { 0 }
+    if run == 3 or c is '⟦' | '⟧' { return true }
+  }
+
+  false
+}
+
+test "whichever part of a message is visible, none of it is called untranslated" {
+  (laid_out, lookup) = each_wrapped_message()
+  chars = laid_out.char_list()
+  for start in 0..chars.size by 5 {
+    for end in start + 1..=chars.size {
+      visible = text_of(chars[start..end])
+      if visible.lines().any(line => is_recognizable(line)) {
+        wrong = faults(lookup, visible).filter(((_, kind)) => kind == :untranslated)
+        expect (visible, wrong) == (visible, [])
+      }
+    }
+  }
 }
 
 table Debris  | text: Str {

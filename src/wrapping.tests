@@ -23,7 +23,7 @@ pub fn cut(text: Str, place: Size) -> Text {
   text_of(chars[..1 + place % (chars.size - 1)]).trim_end()
 }
 
-fn text_of(chars: [Char]) -> Text { chars.map(c => "{c}").join("") }
+pub fn text_of(chars: [Char]) -> Text { chars.map(c => "{c}").join("") }
 
 test "lines break between words, or inside one that's too long" {
   expect wrap("a bc\ndef gh 0123456789 k", 8) == ["a bc def", "gh", "01234567", "89 k"]
