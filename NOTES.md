@@ -4,8 +4,8 @@
 - **How much is "the required growth"?** The spec gives no figure. It's 40% unless `--growth` says otherwise. It's counted in characters of a branch's own wording, so neither the marks nor inserted values count toward it.
 - **Where do a branch's marks go?** One pair goes around the whole message, so whichever branches are chosen, the screen shows exactly one opening and one closing mark. A pair inside each branch would make one sentence look like joined fragments.
 - **Which message format?** The spec names none. It's ICU MessageFormat with tags, as FormatJS reads it, in a JSON catalog. printf placeholders are kept too. Other styles, such as `:name`, `$name` or `%name%`, count as wording and get accents, so a catalog that uses them needs more work here.
-- **Where does a clipped value end?** Screen text can't always say. A message with no closing mark keeps the rest of its segment as its value. It keeps further ones only up to where its own wording resumes, or up to the first that ends in an ellipsis, however far down that is. So if a value is cut with no ellipsis, and a hard-coded `Loading...` comes before the next message, the lines between are quoted as part of the clipping and aren't called untranslated. With no such ellipsis, the wrapped tail of a value reads as text outside the message, and may be called untranslated, in spite of rule 5. So may the first lines of a value whose opening mark is lost. The alternative would hide real untranslated lines.
-- **Does an ellipsis end a value?** One at the end of a segment does, so that a clipped message can't borrow a later closing mark. The price is a false alarm for a value of several lines in which a line ends with an ellipsis. Without an ellipsis, a message cut inside a value still passes as whole if the rest of it seems to follow, as when a later line is just `000⟧`.
+- **Where does a clipped value end?** Screen text can't always say. A message with no closing mark keeps the rest of its segment as its value. It keeps further ones only up to where its own wording resumes, or up to the first that ends in an ellipsis, however far down that is. So if a value is cut with no ellipsis, and a hard-coded `Loading...` comes before the next message, the lines between are quoted as part of the clipping and aren't called untranslated. The alternative is to report them as `value or untranslated`, which would add a finding for each line of a value that really did wrap.
+- **Does an ellipsis end a value?** One at the end of a segment does, so that a clipped message can't borrow a later closing mark. The price is a false alarm for a value of several lines in which a line ends with an ellipsis. If that message is clipped further down too, the lines after the ellipsis are called untranslated, in spite of rule 5. Without an ellipsis, a message cut inside a value still passes as whole if the rest of it seems to follow, as when a later line is just `000⟧`.
 
 ## Rules that must always hold
 1. Placeholders, branch selectors and tags stay exactly as they were, and in the same order.
@@ -33,6 +33,7 @@ Screens:
 - A *segment* ends at a line break, a tab, or three or more spaces.
 - A value may be any text without marks or three imitation letters in a row.
 - Imitation words or a closing mark with no opening mark are possible clipping too. The text around them in the segment is taken to be a value. So a message with an ellipsis in place of its middle gets a finding for each half.
+- Wording is reported as `value or untranslated` where an unclosed message could go on to show it, up to the next mark. So is all the plain text next to a message with no opening mark, on a side that has no mark, unless the messages that it could be have no value and no unaccented letters.
 - Two messages in one segment are joined, unless one of `| ｜ • · ㆍ > › » /` is between them, the first is clipped, or a sentence ends there and the second doesn't start in lower case. A message inserted in another is joined to it, but one that has a segment to itself is never taken for a value.
 - Words between joined messages are mentioned in that finding, since they may be a value.
 - Outside the marks, any word in any script is untranslated, apart from words with digits, single Latin letters, web and mail addresses, and `--values`.

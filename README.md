@@ -28,13 +28,14 @@ A catalog is a JSON object, flat or nested, whose strings are ICU messages. They
 ```
 screen.txt:4:1: possible clipping: "⟦m5b·Ṗṙǒǒǒċẽẽẽẽḋ ṫǒǒ ċḣ…": cart.checkout has no closing mark
 screen.txt:5:1: joined fragments: "⟦pbj·Ẏǒǒǔǔ ḣȧȧṽẽẽ⟧ 2 ⟦p5c·ċǒǒǒǔǔṗǒǒṅṡ ḻẽẽḟṫ⟧": coupons.before + coupons.after run together
-screen.txt:6:1: possible clipping: "⟦rxb·ȦȦȦṙṙǐǐǐṽẽẽṡ ḃẏ Wednes": delivery has no closing mark
-screen.txt:7:1: untranslated: "Add to cart": it looks like the English of cart.add
-screen.txt:8:1: untranslated: "Contact us": it matches no message, so it may be hard-coded
-5 findings in 1 screen
+screen.txt:6:1: untranslated: "Add to cart": it looks like the English of cart.add
+screen.txt:7:1: untranslated: "Contact us": it matches no message, so it may be hard-coded
+screen.txt:8:1: possible clipping: "⟦rxb·ȦȦȦṙṙǐǐǐṽẽẽṡ ḃẏ Wednesday,": delivery has no closing mark
+screen.txt:9:1: value or untranslated: "January": it may belong to the clipped message beside it; if not, it matches no message, so it may be hard-coded
+6 findings in 1 screen
 ```
 
-Give it the **English** catalog, the same `--growth` as `make` had, and any number of UTF-8 files, or `-` for standard input. A `mismatch` is a message with both marks but other wording, which usually means that the catalog or the growth differs.
+Give it the **English** catalog, the same `--growth` as `make` had, and any number of UTF-8 files, or `-` for standard input. A `mismatch` is a message with both marks but other wording, which usually means that the catalog or the growth differs. `value or untranslated` is text that a clipped message could have wrapped onto, so mend the clipping and check again.
 
 - Put separate labels on separate lines, or put tabs between them. A message may wrap over several lines.
 - Supply what's visible. A browser copies text that CSS has hidden too, so delete that part.
@@ -63,15 +64,15 @@ Only tested:
 Proved, for every screen and catalog:
 - Every opening mark is reported as possible clipping, at its line and column, unless it's paired with a later closing mark that no other opening mark is paired with. That may be a stray one, as NOTES.md explains.
 - Nothing in a whole message is called untranslated, however it wraps, and the message isn't called clipped or a mismatch.
-- If a message is cut inside a value, nothing is called untranslated from its opening mark to the first ellipsis that ends a line, however many lines that takes. If it's cut anywhere with no ellipsis, that's proved for its first line.
+- Nor is anything in a message that has lost its end, however it wraps. That's proved if it's cut at the end of a line, either with no ellipsis or with one inside a value.
 - Nothing between a pair of marks on one line is called untranslated, even if the catalog lacks the message, unless there's an ellipsis or another mark between them.
 
 Here a tab or a wide gap ends a line too. The second and third points are for a message that shows its whole id, and whose values have no mark, and no imitation letter that stands between two others. A value may end in an ellipsis, but can't go on after one that ends a line.
 
 These proofs start from the screen's visible characters and from each message's pattern, which says what it can show. They end at the list of findings. Only tested:
 - Getting those characters from the text, making the patterns, which are compared with a plain model, and finding one by its id.
-- That untranslated wording, joined fragments, mismatches and lost opening marks are found, and that separate messages aren't called joined.
-- Messages inside others, and a message that's cut in its id, has an ellipsis in place of its own wording, or wraps and is then cut with no ellipsis.
+- That untranslated wording, doubtful text, joined fragments, mismatches and lost opening marks are found, and that separate messages aren't called joined.
+- Messages inside others, and a message that has lost its opening mark, is cut in its id, or has an ellipsis in place of its own wording.
 - Printing the findings, and the exit codes.
 
 The tests use examples, garbled screens, and generated screens with known faults, which are wrapped at a drawn width and cut with or without an ellipsis. A catalog of 50,000 messages and a screen with all of them take about a second. With that catalog, each thousand lines that lack an opening mark take up to three seconds more.

@@ -3,6 +3,7 @@
 ₩129,000
 ⟦m5b·Ṗṙǒǒǒċẽẽẽẽḋ ṫǒǒ ċḣ…
 ⟦pbj·Ẏǒǒǔǔ ḣȧȧṽẽẽ⟧ 2 ⟦p5c·ċǒǒǒǔǔṗǒǒṅṡ ḻẽẽḟṫ⟧
-⟦rxb·ȦȦȦṙṙǐǐǐṽẽẽṡ ḃẏ Wednes
 Add to cart
 Contact us
+⟦rxb·ȦȦȦṙṙǐǐǐṽẽẽṡ ḃẏ Wednesday,
+January

@@ -1,5 +1,6 @@
 // Decides what's wrong on a screen.
 import ./alphabet
+import ./doubts
 import ./joins
 import ./layout { Stretch }
 import ./lookup { Lookup }
@@ -12,6 +13,7 @@ pub table Kind | label: Str {
   clipped      | "possible clipping"
   joined       | "joined fragments"
   untranslated | "untranslated"
+  doubtful     | "value or untranslated"
   mismatched   | "mismatch"
 }
 
@@ -108,8 +110,16 @@ fn around_messages(
         and rules.is_outside_messages(found, finding.start, finding.end))
   }
 
+  claim every finding in result {
+    if finding.kind == :untranslated {
+      rules.is_in_one_segment(screen, finding.start, finding.end)
+        and every _, sighting in found { not rules.is_in_reach(screen, sighting, finding.end - 1) }
+    }
+  }
+
   var findings = List<Finding>()
   stretches = layout.divide(screen, found)
+  in_doubt = doubts.find(screen, found, stretches, lookup)
   var is_in_chain = List.filled(stretches.size, false)
   for chain in joins.find(screen, stretches) {
     findings.push(chain_finding(screen, stretches[chain.first..chain.last + 1], values))
@@ -122,7 +132,7 @@ fn around_messages(
       :remnant => findings.push(remnant_finding(screen, stretch, lookup))
       // Text between fragments is often a value, so their finding mentions it instead.
       :plain if is_in_chain[index] => {}
-      :plain => if untranslated(screen, stretch, lookup, values) is some(finding) {
+      :plain => if wording_finding(screen, stretch, in_doubt, lookup, values) is some(finding) {
         findings.push(finding)
       }
     }
@@ -181,7 +191,13 @@ fn remnant_finding(screen: Screen, remnant: Stretch, lookup: Lookup) -> Finding 
   finding_at(screen, remnant.start, remnant.end, :clipped, "{source} has {lacks}")
 }
 
-fn untranslated(screen: Screen, plain: Stretch, lookup: Lookup, values: KnownValues) -> Finding? {
+fn wording_finding(
+  screen: Screen,
+  plain: Stretch,
+  in_doubt: Set<Size>,
+  lookup: Lookup,
+  values: KnownValues,
+) -> Finding? {
   cells = screen.cells[plain.start..plain.end]
   if not wording.has_wording(cells, values) { return none }
   keys = lookup.sources_of_english(cells)
@@ -189,6 +205,11 @@ fn untranslated(screen: Screen, plain: Stretch, lookup: Lookup, values: KnownVal
     "it matches no message, so it may be hard-coded"
   } else {
     "it looks like the English of {alternatives(keys)}"
+  }
+
+  if in_doubt.has(plain.end - 1) {
+    doubt = "it may belong to the clipped message beside it; if not, {reason}"
+    return finding_at(screen, plain.start, plain.end, :doubtful, doubt)
   }
 
   finding_at(screen, plain.start, plain.end, :untranslated, reason)

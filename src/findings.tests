@@ -46,6 +46,9 @@ test "messages that are cut at opposite ends aren't taken for one" {
 
 const hard_coded = "untranslated: it matches no message, so it may be hard-coded"
 
+const in_doubt = "doubtful: it may belong to the clipped message beside it; if not, "
+  + "it matches no message, so it may be hard-coded"
+
 test "English from the catalog is traced to its message" {
   expect found("ADD TO CART") == ["untranslated: it looks like the English of add"]
   expect found(each("Your cart is empty", "12 items"))
@@ -81,7 +84,8 @@ test "nor is a clipped value that wraps over several lines" {
 
 test "a clipped message doesn't hide the wording after it" {
   clipped = "clipped: welcome has no closing mark"
-  expect found("{shown_until("An", "welcome", "Ann")}\nSign in, please") == [clipped, hard_coded]
+  expect found("{shown_until("An", "welcome", "Ann")}\nSign in, please") == [clipped, in_doubt]
+  expect found("{shown_until("ḃȧ", "welcome", "Ann")}\nSign in, please") == [clipped, hard_coded]
   expect found("{shown_until("An", "welcome", "Ann")}…\nPlease wait...") == [clipped, hard_coded]
   expect found("{shown_until("ḃȧ", "welcome", "Ann")}… Sign in") == [clipped, hard_coded]
 }
@@ -139,4 +143,18 @@ test "a wrapped value isn't untranslated when its message has lost a mark" {
     shown("ships", "Great...\nreally good\nthanks"),
   )
   expect found(text).filter(finding => finding.starts_with("untranslated")) == []
+}
+
+test "the doubt ends at the next message" {
+  expect found("{shown_until("Jo", "hello", "John")}\nSign in\n{shown("count", "3")} 2\nSign in")
+    == ["clipped: hello has no closing mark", in_doubt, hard_coded]
+}
+
+test "beside a remnant, there's doubt only on a side where its message could have a value" {
+  expect found("Sign in\n{shown("add")}\nSign in\nLee, ẇẽẽẽḻċǒǒṁẽẽẽ ḃȧȧċǩ!⟧\nSign in")
+    == [hard_coded, in_doubt, "clipped: welcome has no opening mark", hard_coded]
+  expect found("Sign in\nǐǐṗṡ ṫǒǒ Jeju\nSign in")
+    == [in_doubt, "clipped: ships has neither mark", in_doubt]
+  expect found("Sign in\nǨǒǒṙẽẽȧȧ\nSign in")
+    == [hard_coded, "clipped: korea has neither mark", hard_coded]
 }

@@ -20,6 +20,10 @@ pub fn divide(screen: Screen, found: Sightings) -> List<Stretch> {
         and rules.is_outside_messages(found, stretch.start, stretch.end))
   }
 
+  claim every stretch in result {
+    if stretch.content is :plain { rules.is_in_one_segment(screen, stretch.start, stretch.end) }
+  }
+
   var stretches = List<Stretch>(), start = 0
   while start < screen.cells.size {
     invariant rules.all_end_by(found, 0, start)

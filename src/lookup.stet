@@ -42,13 +42,26 @@ pub fn Lookup.with_id(self, id: Str) -> read Known? {
   @messages[try @by_id.get(id)]
 }
 
-// Returns the keys of the messages that have all the imitation words in `cells`, even cut ones.
 pub fn Lookup.sources_of_remnant(self, cells: [Cell]) -> List<Text> {
+  @with_imitation_words(cells).map(index => @messages[index].key)
+}
+
+// Returns whether the rest of a remnant's message could look like untranslated text.
+pub fn Lookup.may_have_plain_words(self, cells: [Cell]) -> Bool {
+  sources = @with_imitation_words(cells)
+  sources.is_empty() or sources.any(index => @messages[index].imitated.has_plain_words())
+}
+
+// Finds the messages that have all the imitation words in `cells`, even cut ones.
+fn Lookup.with_imitation_words(self, cells: [Cell]) -> List<Size> {
   words = screen.words(cells, c => alphabet.is_accented(c))
   if words.is_empty() { return [] }
-  @messages.filter_map(known => {
-    if words.all(word => known.imitated_wording.contains(word)) { some(known.key) } else { none }
-  })
+  var found = List<Size>()
+  for index, known in @messages {
+    if words.all(word => known.imitated_wording.contains(word)) { found.push(index) }
+  }
+
+  found
 }
 
 // Returns the keys of the messages whose English could show `cells`. A message that's mostly a

@@ -1,6 +1,7 @@
 // Recognizes every text that a message can show. It follows all branches and all lengths of a value
 // at once, as a regular expression engine does, so the work doesn't multiply with each choice.
 import unicode
+import ./alphabet
 import ./message { Choice, Part }
 import ./screen { Cell }
 
@@ -68,6 +69,15 @@ pub fn Pattern.wording(self) -> Text {
   }
 
   text
+}
+
+// Returns whether it can show a value, or letters of its own that get no accent, such as Korean.
+pub fn Pattern.has_plain_words(self) -> Bool {
+  @steps.any(step => match step {
+    :value => true
+    :char(c) => unicode.is_letter(c) and not alphabet.is_accented(c)
+    :fork(_) | :jump(_) => false
+  })
 }
 
 pub fn Pattern.matches(self, cells: [Cell]) -> Bool {

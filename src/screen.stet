@@ -66,6 +66,7 @@ pub fn Screen.is_boundary(self, at: Size) -> Bool {
 pub fn Screen.next_stop(self, start: Size) -> Size {
   claim start < result <= @cells.size
   claim every at in start + 1..result { @cells[at].char is not '⟦' | '⟧' }
+  claim every at in start + 1..result { @cells[at].gap != :new_segment }
 
   var at = start + 1
   while not @is_boundary(at) and not alphabet.is_mark(@cells[at].char) { at += 1 }

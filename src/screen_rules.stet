@@ -49,6 +49,10 @@ pub spec fn starts_segment(screen: Screen, at: Int) -> Bool {
   not (0 <= at < screen.cells.size) or screen.cells[at].gap == :new_segment
 }
 
+pub spec fn is_in_one_segment(screen: Screen, start: Int, end: Int) -> Bool {
+  every at in start + 1..end { not starts_segment(screen, at) }
+}
+
 // The cell ends an ellipsis that's the last thing in its segment, or before another message.
 pub spec fn is_cut(screen: Screen, at: Int) -> Bool {
   is_ellipsis(screen, at) and (starts_segment(screen, at + 1) or has_char(screen, at + 1, '⟦'))
@@ -123,10 +127,13 @@ pub spec fn is_on_track(
       at <= end and can_go_on(pattern, progress, screen, at, end, true)
     }
   })
-    and every end in 0..=screen.cells.size {
-      if is_clipped_text(pattern, screen, first, end) {
-        end <= kept or (at < end and can_go_on(pattern, progress, screen, at, end, false))
+    and (every end in 0..=screen.cells.size {
+      if is_text_so_far(pattern, screen, first, end) {
+        end <= at or can_go_on(pattern, progress, screen, at, end, false)
       }
+    })
+    and every end in 0..=screen.cells.size {
+      if is_clipped_text(pattern, screen, first, end) { end <= kept or at < end }
     }
 }
 
@@ -256,6 +263,18 @@ pub spec fn is_outside_messages(found: Sightings, start: Int, end: Int) -> Bool 
 pub spec fn is_faithful(screen: Screen, lookup: Lookup, sighting: Sighting) -> Bool {
   every end in 0..=screen.cells.size {
     (if is_message(screen, lookup, sighting.start, end) { end <= sighting.end })
+      and (if is_message_so_far(screen, lookup, sighting.start, end) { end <= sighting.reach })
       and if is_whole_message(screen, lookup, sighting.start, end) { sighting.condition == :whole }
+  }
+}
+
+// The cell at `at` is one that the sighting could go on to show, before the next mark.
+pub spec fn is_in_reach(screen: Screen, sighting: Sighting, at: Int) -> Bool {
+  sighting.end <= at < sighting.reach and has_no_mark(screen, sighting.end, at + 1)
+}
+
+pub spec fn has_all_in_reach(screen: Screen, sighting: Sighting, cells: Set<Size>) -> Bool {
+  every at in sighting.end..sighting.reach {
+    if is_in_reach(screen, sighting, at) { cells.has(at) }
   }
 }

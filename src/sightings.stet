@@ -16,6 +16,7 @@ pub type Condition =
 pub data Sighting {
   start: Size,
   end: Size,
+  reach: Size,  // how far the screen agrees with the message, which may be past `end`
   condition: Condition,
   key: Text?,         // none if the id is cut off or unknown
   inner: List<Size>,  // the starts of the messages that were inserted in it as values
@@ -43,7 +44,15 @@ fn sight(screen: Screen, lookup: Lookup, later: Sightings, start: Size) -> Sight
   claim result.start == start and rules.is_well_formed(screen, later, result)
   claim rules.is_faithful(screen, lookup, result)
 
-  var sighting = Sighting { start, end: start + 1, condition: :unclosed, key: none, inner: [] }
+  var sighting = Sighting {
+    start,
+    end: start + 1,
+    reach: start + 1,
+    condition: :unclosed,
+    key: none,
+    inner: [],
+  }
+
   if read_id(screen, start) is some(id) and lookup.with_id(id) is some(known) {
     sighting.key = known.key
     sighting.end += id.size + 1
@@ -99,6 +108,10 @@ fn follow(edit sighting: Sighting, pattern: Pattern, screen: Screen, later: Sigh
 
   claim every end in 0..=screen.cells.size {
     if rules.is_clipped_text(pattern, screen, old sighting.end, end) { end <= sighting.end }
+  }
+
+  claim every end in 0..=screen.cells.size {
+    if rules.is_text_so_far(pattern, screen, old sighting.end, end) { end <= sighting.reach }
   }
 
   spec first = sighting.end
@@ -160,6 +173,7 @@ fn follow(edit sighting: Sighting, pattern: Pattern, screen: Screen, later: Sigh
     }
   }
 
+  sighting.reach = at
   end = sighting.end
   sighting.inner.retain(start => start < end)
 }
