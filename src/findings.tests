@@ -158,3 +158,8 @@ test "beside a remnant, there's doubt only on a side where its message could hav
   expect found("Sign in\nǨǒǒṙẽẽȧȧ\nSign in")
     == [hard_coded, "clipped: korea has neither mark", hard_coded]
 }
+
+test "a date or a size between fragments doesn't separate them" {
+  expect found("{shown("have")} {each("1/9/2027", "4/5", "S/M")} {shown("left")}")
+    == ["joined: have + left run together"]
+}
