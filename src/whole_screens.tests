@@ -16,6 +16,10 @@ table Value | text: Str {
   korean    | "[특가] 김민준"
   accented  | "José Ångström"
   price     | "₩12,000"
+  date      | "1/9/2027"
+  sizes     | "Wool Coat S/M"
+  listing   | "남녀공용·빅사이즈 상ㆍ하의"
+  address   | "https://shop.example/cart"
   product   | "Samsung Galaxy S24 Ultra Titanium Black with free cover and charger"
 }
 
@@ -90,7 +94,7 @@ test "a screen gets one finding for each fault, and no others" (
         if is_below_a_cut { below_a_cut.add(line) }
       }
       :followed_by_fragment => {
-        screen.add("{shown} {imitated.at("fragment").text()}")
+        screen.add("{shown} {row.value.text} {imitated.at("fragment").text()}")
         expected.push((line, :joined))
       }
     }
