@@ -34,7 +34,7 @@ Screens:
 - A value may be any text without marks or three imitation letters in a row.
 - Imitation words or a closing mark with no opening mark are possible clipping too. The text around them in the segment is taken to be a value. So a message with an ellipsis in place of its middle gets a finding for each half.
 - Wording is reported as `value or untranslated` where an unclosed message could go on to show it, up to the next mark. So is all the plain text next to a message with no opening mark, on a side that has no mark, unless the messages that it could be have no value and no unaccented letters.
-- Two messages in one segment are joined, unless one of `| ｜ • · ㆍ > › » /` is between them, the first is clipped, or a sentence ends there and the second doesn't start in lower case. A message inserted in another is joined to it, but one that has a segment to itself is never taken for a value.
+- Two messages in one segment are joined, unless one of `| ｜ • · ㆍ > › » /` is between them, the first is clipped, or a sentence ends there and the second doesn't start in lower case. A `/`, `·` or `ㆍ` doesn't count if it's inside a word or a number, as in `1/9/2027`. A message inserted in another is joined to it, but one that has a segment to itself is never taken for a value.
 - Words between joined messages are mentioned in that finding, since they may be a value.
 - Outside the marks, any word in any script is untranslated, apart from words with digits, single Latin letters, web and mail addresses, and `--values`.
 - Findings go to standard output, and their count to standard error. A quote of over 100 characters loses its middle.

@@ -163,3 +163,8 @@ test "a date or a size between fragments doesn't separate them" {
   expect found("{shown("have")} {each("1/9/2027", "4/5", "S/M")} {shown("left")}")
     == ["joined: have + left run together"]
 }
+
+test "a slash or a dot still separates where it isn't inside a value" {
+  between = each("/", " / ", "·", "/3/", "3/", " 3 / 4 ", " 3 ·4 ", " 3|4 ")
+  expect found(shown("add") + between + shown("have")) == []
+}

@@ -2,7 +2,7 @@
 // Korean nearly always needs another order.
 import ./alphabet
 import ./layout { Stretch }
-import ./screen { Screen }
+import ./screen { Cell, Screen }
 
 // The stretches from `first` to `last`: two or more messages, and any plain text between them.
 pub data Chain { first: Size, last: Size }
@@ -28,14 +28,26 @@ fn next_fragment(screen: Screen, stretches: [Stretch], index: Size) -> Size? {
   // Nobody can tell whether a clipped message would have ended its sentence.
   if before.condition == :unclosed { return none }
   if screen.is_boundary(before.end) or screen.is_boundary(after.start) { return none }
-  if screen.cells[before.end..after.start].any(cell => is_separator(cell.char)) { return none }
+  if has_separator(screen.cells[before.end..after.start]) { return none }
   has_full_stop = ends_sentence(screen, before.end) or ends_sentence(screen, after.start)
   if has_full_stop and not starts_in_lower_case(screen, stretches[next]) { return none }
   next
 }
 
-// These stand between the items of a menu or a trail of links.
-fn is_separator(c: Char) -> Bool { c is '|' | '｜' | '•' | '·' | 'ㆍ' | '>' | '›' | '»' | '/' }
+// A separator stands between the items of a menu or a trail of links. Some of the same signs are
+// also written inside a value, as in 1/9/2027 or 남·여.
+fn has_separator(between: [Cell]) -> Bool {
+  for at, cell in between {
+    is_inside = at > 0 and cell.gap == :touching and between.get(at + 1)?.gap == :touching
+    match cell.char {
+      '|' | '｜' | '•' | '>' | '›' | '»' => return true
+      '/' | '·' | 'ㆍ' if not is_inside => return true
+      else => {}
+    }
+  }
+
+  false
+}
 
 fn ends_sentence(screen: Screen, end: Size) -> Bool {
   last = screen.cells[..end].last_where(cell => not may_follow_full_stop(cell.char))
