@@ -168,3 +168,9 @@ test "a slash or a dot still separates where it isn't inside a value" {
   between = each("/", " / ", "·", "/3/", "3/", " 3 / 4 ", " 3 ·4 ", " 3|4 ")
   expect found(shown("add") + between + shown("have")) == []
 }
+
+test "a label such as Q&A is found in English too" {
+  lookup = Lookup.new(`{"qa": "Q&A"}`, 40)
+  expect diagnose("Q&A", lookup, KnownValues.new("")).map(finding => finding.reason)
+    == ["it looks like the English of qa"]
+}
