@@ -188,6 +188,27 @@ test "whichever part of a message is visible, none of it is called untranslated"
   }
 }
 
+table Sign  | text: Str {
+  letter    | "q"
+  capital   | "A"
+  korean    | "개"
+  digit     | "1"
+  space     | " "
+  ampersand | "&"
+  slash     | "/"
+  count     | `{n}`
+}
+
+test "a message of two or more letters is reported if it's shown in English" (signs: List<Sign>) {
+  source = signs.map(sign => sign.text).join("")
+  shown = source.replace(`{n}`, "12").words().list().join(" ")
+  if signs.count(sign => sign is :letter | :capital | :korean) < 2 { return }
+  lookup = Lookup.new(json.object().text("m", source).finish(), 40)
+  expect findings.diagnose(shown, lookup, KnownValues.new("")).map(finding => finding.reason)
+    == ["it looks like the English of m"]
+  expect findings.diagnose(shown, lookup, KnownValues.new(shown)).is_empty()
+}
+
 table Debris  | text: Str {
   known_start | "⟦3j4·"
   opening     | "⟦"
