@@ -36,5 +36,5 @@ Screens:
 - Wording is reported as `value or untranslated` where an unclosed message could go on to show it, up to the next mark. So is all the plain text next to a message with no opening mark, on a side that has no mark, unless the messages that it could be have no value and no unaccented letters.
 - Two messages in one segment are joined, unless one of `| ｜ • · ㆍ > › » /` is between them, the first is clipped, or a sentence ends there and the second doesn't start in lower case. A `/`, `·` or `ㆍ` doesn't count if it's inside a word or a number, as in `1/9/2027`. A message inserted in another is joined to it, but one that has a segment to itself is never taken for a value.
 - Words between joined messages are mentioned in that finding, since they may be a value.
-- Outside the marks, any word in any script is untranslated, apart from words with digits, single Latin letters, web and mail addresses, and `--values`.
+- Outside the marks, any word in any script is untranslated, apart from words with digits, single Latin letters, web and mail addresses, and `--values`. Text with no such word, such as `Q&A` or `3pcs`, is still untranslated if it's the English of a message that has at least two letters, and all its letters are that message's own.
 - Findings go to standard output, and their count to standard error. A quote of over 100 characters loses its middle.

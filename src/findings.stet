@@ -199,8 +199,15 @@ fn wording_finding(
   values: KnownValues,
 ) -> Finding? {
   cells = screen.cells[plain.start..plain.end]
-  if not wording.has_wording(cells, values) { return none }
-  keys = lookup.sources_of_english(cells)
+  if not wording.has_letters(cells, values) { return none }
+  has_wording = wording.has_wording(cells, values)
+  keys = if has_wording {
+    lookup.sources_of_english(cells)
+  } else {
+    lookup.sources_of_short_label(cells)
+  }
+
+  if keys.is_empty() and not has_wording { return none }
   reason: Text = if keys.is_empty() {
     "it matches no message, so it may be hard-coded"
   } else {

@@ -174,3 +174,9 @@ test "a label such as Q&A is found in English too" {
   expect diagnose("Q&A", lookup, KnownValues.new("")).map(finding => finding.reason)
     == ["it looks like the English of qa"]
 }
+
+test "data isn't called untranslated just because a message could show it" {
+  lookup = Lookup.new(`{"a": "{n} of {all}", "b": "{w} x {h}", "c": "{price}원", "d": "M"}`, 40)
+  text = each("X7OF9K", "2 x 5kg", "2 x 5", "1,000원~2,000원", "M", "S/M/L")
+  expect diagnose(text, lookup, KnownValues.new("")).is_empty()
+}

@@ -1,4 +1,5 @@
 // The catalog's messages, arranged for recognizing them on a screen.
+import unicode
 import ./alphabet
 import ./catalog
 import ./imitation { Growth }
@@ -27,7 +28,7 @@ pub fn Lookup.new(catalog_json: [u8], growth: Growth) -> Lookup {
 fn Lookup.add(edit self, entry: catalog.Entry) {
   @by_id[entry.id] = @messages.size
   english_cells = Screen.new(message.wordings(entry.translation.english).join(" ")).cells
-  for word in Set.of(wording.words(english_cells)) {
+  for word in wording.runs_of_letters(english_cells) {
     @by_english_word.get_or_insert(word, []).push(@messages.size)
   }
 
@@ -64,22 +65,41 @@ fn Lookup.with_imitation_words(self, cells: [Cell]) -> List<Size> {
   found
 }
 
-// Returns the keys of the messages whose English could show `cells`. A message that's mostly a
-// placeholder could show almost anything, so only those that share the most words are returned.
 pub fn Lookup.sources_of_english(self, cells: [Cell]) -> List<Text> {
+  @with_english(cells).map(index => @messages[index].key)
+}
+
+// The same for text that looks like data, such as Q&A or 3pcs. It only counts as a message's
+// English if all its letters are the message's own, and the message has more than one.
+pub fn Lookup.sources_of_short_label(self, cells: [Cell]) -> List<Text> {
+  runs = wording.runs_of_letters(cells)
+  @with_english(cells).filter_map(index => {
+    own = @messages[index].english.wording()
+    letter_count = own.char_list().count(c => unicode.is_letter(c))
+    if letter_count > 1 and runs.all(run => own.contains(run)) {
+      some(@messages[index].key)
+    } else {
+      none
+    }
+  })
+}
+
+// Finds the messages whose English could show `cells`. A message that's mostly a placeholder could
+// show almost anything, so only those that share the most words are returned.
+fn Lookup.with_english(self, cells: [Cell]) -> List<Size> {
   var shared_words = Map<Size, Int>()
-  for word in Set.of(wording.words(cells)) {
+  for word in wording.runs_of_letters(cells) {
     for index in @by_english_word.get(word) else continue { shared_words.increment(index) }
   }
 
-  var keys = List<Text>(), best = 0
+  var found = List<Size>(), best = 0
   for entry in shared_words.entry_list().sorted_by(entry => (-entry.value, entry.key)) {
     if entry.value < best { break }
     if @messages[entry.key].english.matches(cells) {
       best = entry.value
-      keys.push(@messages[entry.key].key)
+      found.push(entry.key)
     }
   }
 
-  keys
+  found
 }

@@ -22,8 +22,17 @@ pub fn KnownValues.new(text: Str) -> KnownValues {
 }
 
 pub fn has_wording(cells: [Cell], known: KnownValues) -> Bool {
+  unlisted_words(cells, known).any(word => needs_translating(word))
+}
+
+pub fn has_letters(cells: [Cell], known: KnownValues) -> Bool {
+  unlisted_words(cells, known).any(word => word.chars.any(c => unicode.is_letter(c)))
+}
+
+// The words that aren't part of a known value.
+fn unlisted_words(cells: [Cell], known: KnownValues) -> List<Text> {
   all_words = words(cells)
-  var value_end = 0
+  var unlisted = List<Text>(), value_end = 0
   for at, word in all_words {
     for count in known.word_counts {
       if at + count <= all_words.size and known.values.has(all_words[at..at + count]) {
@@ -31,18 +40,27 @@ pub fn has_wording(cells: [Cell], known: KnownValues) -> Bool {
       }
     }
 
-    if at >= value_end and needs_translating(word) { return true }
+    if at >= value_end { unlisted.push(word) }
   }
 
-  false
+  unlisted
+}
+
+// The words without their digits, so that "3pcs" has something in common with "{n}pcs".
+pub fn runs_of_letters(cells: [Cell]) -> Set<Text> {
+  Set.of(words(cells).flat_map(word => runs(word, c => unicode.is_letter(c))))
 }
 
 // The runs of letters and digits, apart from those in web and mail addresses.
-pub fn words(cells: [Cell]) -> List<Text> {
+fn words(cells: [Cell]) -> List<Text> {
   screen.words(cells, _ => true).filter(token => not is_address(token)).flat_map(token => {
-    parts = unicode.split_where(token, c => not unicode.is_letter(c) and not unicode.is_digit(c))
-    parts.filter(part => not part.is_empty()).map(part => "{part}")
+    runs(token, c => unicode.is_letter(c) or unicode.is_digit(c))
   })
+}
+
+fn runs(text: Str, belongs: fn(Char) -> Bool) -> List<Text> {
+  parts = unicode.split_where(text, c => not belongs(c))
+  parts.filter(part => not part.is_empty()).map(part => "{part}")
 }
 
 fn is_address(token: Str) -> Bool {
