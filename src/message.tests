@@ -134,3 +134,13 @@ test "any other text is refused, or written back as it was" (scraps: List<sample
   parts = parse(text) catch _ { return }
   expect write(parts) == text
 }
+
+test "branches can't pass as a placeholder's style" {
+  expect refusal(`{0,choice,0#no files|1#one file|1<many files}`)
+    == "1: choice isn't supported, so write this as a plural"
+}
+
+test "nor as part of a tag" {
+  expect refusal(`{g, select, low {price<limit} high {price>limit} other {same}}`)
+    == "23: this tag has no closing >"
+}
