@@ -87,3 +87,24 @@ test "every printf placeholder is left alone" {
     }
   }
 }
+
+// All of ICU's types of argument that have branches. X, Y and Z stand for the branches.
+table Branching | form: Str {
+  plural        | `{n, plural, =0 {X} one {Y} other {Z}}`
+  ordinal       | `{n, selectordinal, one {X} two {Y} other {Z}}`
+  select        | `{g, select, her {X} his {Y} other {Z}}`
+  choice        | `{n, choice, 0#X|1#Y|1<Z}`
+  capitalized   | `{n,Choice,0#X|1#Y|1<Z}`
+}
+
+test "a message is refused, or else each of its branches is imitated" {
+  form = each(Branching.all).form
+  signs = ["", "<", ">", "<b", "</b", "<0", `<b c="`, `">`, "%(", ")s", "&", ";"]
+  for first in signs {
+    for last in signs {
+      source = form.replace("X", "k{first}").replace("Y", "k {last} k").replace("Z", "k")
+      text = imitated(source, 0) catch _ { continue }
+      expect (source, text.count("ǩ")) == (source, 4)
+    }
+  }
+}
