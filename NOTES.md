@@ -26,7 +26,7 @@ Catalogs:
 - The printf placeholders are those of C, Java, Objective-C and Python, with any position or name, flags, width, precision and size, as in `%1$-5s`, `%ld` and `%(name)s`.
 - A percent sign is wording if it stands between a digit and a word (`20%sale`), or before a word that starts with `o` (`%off`). So it is before a space or an apostrophe, unless that's the flag of a decimal placeholder, as in `% d`. One with a position, such as `%1$s`, is always a placeholder.
 - `#` is a placeholder anywhere inside a plural. A self-closing tag other than `br`, `hr` and `wbr` may show any text. Tags needn't be paired.
-- Every broken message is listed at once. Besides ICU's syntax errors, that covers a stray `}`, an unclosed quote or tag, `⟦` or `⟧`, and branches nested about 200 deep. JSON may nest 100 deep, and can't repeat a name.
+- Every broken message is listed at once. Besides ICU's syntax errors, that covers a stray `}`, an unclosed quote, a tag that doesn't end in its own branch, ICU's older `choice`, `⟦` or `⟧`, and branches nested about 200 deep. JSON may nest 100 deep, and can't repeat a name.
 
 Screens:
 - Matching ignores white space, case, invisible characters and how accents are encoded. Columns count characters.

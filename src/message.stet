@@ -162,6 +162,11 @@ fn parse_argument(edit input: scan.Scanner, is_in_plural: Bool) -> Part {
       return :choice(parse_choice(edit input, start, kind != "select", is_in_plural))
     }
 
+    // This older kind has branches without braces, so they'd pass as a style.
+    if kind.lower_ascii() == "choice" {
+      fail input.error_at(start, "choice isn't supported, so write this as a plural")
+    }
+
     if eat_token(edit input, ",") { skip_style(edit input) }
   }
 
@@ -303,13 +308,16 @@ fn parse_tag(edit input: scan.Scanner) -> Part? {
   if is_component { :value(spelling) } else { :tag(spelling) }
 }
 
-// Skips to just past the > that ends a tag, and returns false if there's none.
+// Skips to just past the > that ends a tag, and returns false if its branch has none.
 fn skip_attributes(edit input: scan.Scanner) -> Bool {
   proved require is_in_step(input)
   claim has_moved_on(old input, input)
 
-  var quote: Char? = none
+  var quote: Char? = none, open_braces = 0
   while input.next() is some(c) {
+    if c == '{' { open_braces += 1 }
+    if c == '}' { open_braces -= 1 }
+    if open_braces < 0 { return false }
     if quote is not none {
       if quote == c { quote = none }
     } else if c is '"' | '\'' {
