@@ -108,3 +108,8 @@ test "a message is refused, or else each of its branches is imitated" {
     }
   }
 }
+
+test "a placeholder may have a dotted name, or Java's or Objective-C's own forms" {
+  spelling = each("%(user.name)s", "%(이름)s", "%(,.2f", "%<.2f", "%D")
+  expect imitated("Pay {spelling} now", 0) == "⟦id0·Ṗȧẏ {spelling} ṅǒẇ⟧"
+}
