@@ -113,3 +113,25 @@ test "a placeholder may have a dotted name, or Java's or Objective-C's own forms
   spelling = each("%(user.name)s", "%(이름)s", "%(,.2f", "%<.2f", "%D")
   expect imitated("Pay {spelling} now", 0) == "⟦id0·Ṗȧẏ {spelling} ṅǒẇ⟧"
 }
+
+// These come from the grammar of Java's Formatter. NOTES.md says why a bare %<s isn't among them.
+test "so is every one of Java's, with any flags" {
+  ending = each("d", "f", "e", "g", "x", "X", "o", "s", "tY")
+  for position in ["", "2$", "<"] {
+    for flags in ["", "-", "#", "+", "0", ",", "(", "(,", ",(", "+0("] {
+      for amounts in ["", "12", ".2", "12.2"] {
+        if position == "<" and flags + amounts == "" { continue }
+        if flags.has('(') and (ending == "s" or ending == "tY") { continue }  // It's for numbers.
+        spelling = "%{position}{flags}{amounts}{ending}"
+        expect imitated("Pay {spelling} now", 0) == "⟦id0·Ṗȧẏ {spelling} ṅǒẇ⟧"
+      }
+    }
+  }
+}
+
+// This is Apple's table of format specifiers.
+test "and every one of Objective-C's" {
+  for conversion in "@%dDuUxXoOfeEgGcCsSpaAF".chars {
+    expect imitated("Pay %{conversion} now", 0) == "⟦id0·Ṗȧẏ %{conversion} ṅǒẇ⟧"
+  }
+}

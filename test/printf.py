@@ -1,6 +1,7 @@
 #!/usr/bin/env python3
 # Lets another formatter say what a placeholder is. Whatever Python's % operator accepts has to come
 # through the built program, $PROGRAM, unchanged.
+import collections
 import itertools
 import json
 import os
@@ -9,7 +10,7 @@ import subprocess
 
 
 def is_placeholder(spelling):
-    for arguments in [(7,), (7, 7), (7, 7, 7), {"name": 7}]:
+    for arguments in [(7,), (7, 7), (7, 7, 7), collections.defaultdict(int)]:
         try:
             # The ! has to be left over, and nothing before it.
             if (spelling + "!") % arguments == spelling % arguments + "!":
@@ -33,6 +34,10 @@ spellings = [
     for letter in string.ascii_letters
 ]
 placeholders = [s for s in spellings if not is_prose(s) and is_placeholder(s) and not is_placeholder(s[:-1])]
+
+# A name may have any character that isn't ICU's or a tag's.
+names = [f"%(a{c}b){ending}" for c in string.printable + "é이" if c not in "{}<'" for ending in ["s", ".2f"]]
+placeholders += [s for s in names if is_placeholder(s)]
 assert {"%ld", "%-5s", "%(name)s", "% .5f"} <= set(placeholders)
 
 with open("en.json", "w") as file:
