@@ -23,8 +23,8 @@ Catalogs:
 - An id is three characters worked out from the key, or more if an earlier message has those.
 - Growth repeats vowels, or other English letters in a branch with no vowels. A branch with neither gets `~` at its end. An empty message gets just the marks.
 - Quoted text such as `'{x}'`, entities, and tags with their attributes are kept exactly, without accents.
-- The printf placeholders are those of C, Java, Objective-C and Python, with any position or name, flags, width, precision and size, as in `%1$-5s`, `%ld` and `%(name)s`.
-- A percent sign is wording if it stands between a digit and a word (`20%sale`), or before a word that starts with `o` (`%off`). So it is before a space or an apostrophe, unless that's the flag of a decimal placeholder, as in `% d`. One with a position, such as `%1$s`, is always a placeholder.
+- The printf placeholders are those of C, Java, Objective-C and Python, with any position or name, flags, width, precision and size, as in `%1$-5s`, `%ld` and `%(user.name)s`. The exception is Java's `%<s` with no flag or width, which can't be told from a tag, and is refused if no `>` follows.
+- A percent sign is wording if it stands between a digit and a word (`20%sale`), or before a word that starts with `o` or `O` (`%off`). So it is before a space or an apostrophe, unless that's the flag of a decimal placeholder, as in `% d`. One with a position, such as `%1$s`, is always a placeholder.
 - `#` is a placeholder anywhere inside a plural. A self-closing tag other than `br`, `hr` and `wbr` may show any text. Tags needn't be paired.
 - Every broken message is listed at once. Besides ICU's syntax errors, that covers a stray `}`, an unclosed quote, a tag that doesn't end in its own branch, ICU's older `choice`, `⟦` or `⟧`, and branches nested about 200 deep. JSON may nest 100 deep, and can't repeat a name.
 

@@ -56,7 +56,7 @@ Proved, for every message that's accepted, from its English text to its finished
 Checked on every run, and proved to be checked before anything is written: the output isn't the catalog's own file. It's also proved that only `make` writes a file.
 
 Only tested:
-- That the parser accepts valid messages and recognizes their syntax. It's compared with another ICU parser on examples, and with C's grammar and Python's formatter for printf placeholders.
+- That the parser accepts valid messages and recognizes their syntax. It's compared with another ICU parser on examples, and with the grammars of C, Java and Objective-C and with Python's formatter for printf placeholders.
 - That the finished text parses as the English did, and shows its growth and one pair of marks whichever branches are chosen. A mark that's written as an HTML entity is refused.
 - Reading and writing catalogs: that every message is reached and gets its own id, and that a broken one stops the output.
 

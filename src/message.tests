@@ -90,11 +90,16 @@ test "a percentage is wording, whatever follows it" {
     "'s",
     "(max)",
     "(tax included)",
+    "(tax included), e.g.",
+    "(up to 5)-discount",
+    "(a year)",
+    "(discount)",
+    "<5days",
     "t-shirts",
     "OFF",
   )
   expect parse(text) == [:wording(text)]
-  word = "20%" + each("SALE", "Free", "-discount", "cheaper", "today", " e.g.")
+  word = "20%" + each("SALE", "Free", "-discount", "cheaper", "DC", "UP", "today", " e.g.")
   expect parse(word) == [:wording(word)]
 }
 
@@ -143,4 +148,9 @@ test "branches can't pass as a placeholder's style" {
 test "nor as part of a tag" {
   expect refusal(`{g, select, low {price<limit} high {price>limit} other {same}}`)
     == "23: this tag has no closing >"
+}
+
+test "a tag may follow a percent sign" {
+  tag = each("<b>", "<s>", "</b>", "<0>", `<a href="x">`)
+  expect parse("x%{tag}") == [:wording("x%"), :tag(tag)]
 }
