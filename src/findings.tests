@@ -180,3 +180,7 @@ test "data isn't called untranslated just because a message could show it" {
   text = each("X7OF9K", "2 x 5kg", "2 x 5", "1,000원~2,000원", "M", "S/M/L")
   expect diagnose(text, lookup, KnownValues.new("")).is_empty()
 }
+
+test "labels on either side of a page break aren't joined" {
+  expect found("{shown("add")}\u{c}{shown("have")}") == []
+}
