@@ -30,3 +30,9 @@ test "the cells have the text's marks, whatever is around them" (pieces: List<(T
   text = pieces.map(((before, opens)) => before + if opens { "⟦" } else { "⟧" }).join("")
   expect chars(text).filter(c => c is '⟦' | '⟧') == text.char_list().filter(c => c is '⟦' | '⟧')
 }
+
+// These are the mandatory breaks of Unicode's line breaking algorithm.
+test "every kind of line break starts a segment" {
+  line_break = each("\n", "\r", "\r\n", "\u{b}", "\u{c}", "\u{85}", "\u{2028}", "\u{2029}")
+  expect Screen.new("a{line_break}b").cells.map(cell => cell.gap) == [:new_segment, :new_segment]
+}
