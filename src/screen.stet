@@ -33,7 +33,8 @@ pub fn Screen.new(captured: Str) -> Screen {
 
     column += 1
     if c.is_space() {
-      spaces += if c == '\t' { wide_gap } else { 1 }
+      // Editors don't count these rarer breaks as lines, so they're read as a tab is.
+      spaces += if c is '\t' | '\u{b}' | '\u{c}' | '\u{85}' { wide_gap } else { 1 }
     }
 
     char = comparable(c) else continue
