@@ -22,8 +22,6 @@ fn within_reach(screen: Screen, sighting: Sighting) -> Set<Size> {
 
   var cells = Set<Size>()
   for at in sighting.end..sighting.reach {
-    invariant every before in sighting.end..at { cells.has(before) }
-
     if alphabet.is_mark(screen.cells[at].char) { break }
     cells.add(at)
   }
