@@ -66,6 +66,7 @@ Proved, for every screen and catalog:
 - Nothing in a whole message is called untranslated, however it wraps, and the message isn't called clipped or a mismatch.
 - Nor is anything in a message that has lost its end, however it wraps. That's proved if it's cut at the end of a line, either with no ellipsis or with one inside a value.
 - Nothing between a pair of marks on one line is called untranslated, even if the catalog lacks the message, unless there's an ellipsis or another mark between them.
+- Nothing in those messages is called `value or untranslated` either. For one that has lost its end, that's proved up to the first ellipsis that ends a line, or else for its first line.
 
 Here a tab or a wide gap ends a line too. The second and third points are for a message that shows its whole id, and whose values have no mark, and no imitation letter that stands between two others. A value may end in an ellipsis, but can't go on after one that ends a line.
 

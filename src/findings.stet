@@ -52,7 +52,18 @@ pub fn diagnose(captured: Str, lookup: Lookup, values: KnownValues) -> List<Find
       every end in start..=screen.cells.size {
         if rules.is_message(screen, lookup, start, end)
             or rules.is_message_so_far(screen, lookup, start, end) {
-          not rules.is_called_untranslated(result, start, end)
+          not rules.is_called(result, :untranslated, start, end)
+        }
+      }
+    }
+  }
+
+  // Nor is any of it put in doubt, where the screen shows how far the message goes.
+  claim if Screen.new(captured) returns screen {
+    every start in 0..screen.cells.size {
+      every end in start..=screen.cells.size {
+        if rules.is_message(screen, lookup, start, end) {
+          not rules.is_called(result, :doubtful, start, end)
         }
       }
     }
@@ -81,7 +92,7 @@ fn in_messages(screen: Screen, found: Sightings) -> List<Finding> {
     }
   }
 
-  claim every finding in result { finding.kind != :untranslated }
+  claim every finding in result { finding.kind is not :untranslated | :doubtful }
   claim every finding in result {
     finding.kind == :joined or any _, sighting in found {
       sighting.start == finding.start and sighting.condition != :whole

@@ -20,10 +20,10 @@ pub spec fn is_reported(screen: Screen, findings: [Finding], kind: Kind, at: Int
   }
 }
 
-// Some cell in `start..end` is called untranslated.
-pub spec fn is_called_untranslated(findings: [Finding], start: Int, end: Int) -> Bool {
+// A finding of that kind is about some cell in `start..end`.
+pub spec fn is_called(findings: [Finding], kind: Kind, start: Int, end: Int) -> Bool {
   any finding in findings {
-    finding.kind == :untranslated and finding.start < end and start < finding.end
+    finding.kind == kind and finding.start < end and start < finding.end
   }
 }
 
