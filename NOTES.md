@@ -3,9 +3,12 @@
 ## Open questions about the spec
 - **How much is "the required growth"?** The spec gives no figure. It's 40% unless `--growth` says otherwise. It's counted in characters of a branch's own wording, so neither the marks nor inserted values count toward it.
 - **Where do a branch's marks go?** One pair goes around the whole message, so whichever branches are chosen, the screen shows exactly one opening and one closing mark. A pair inside each branch would make one sentence look like joined fragments.
-- **Which message format?** The spec names none. It's ICU MessageFormat with tags, as FormatJS reads it, in a JSON catalog. printf placeholders are kept too. Other styles, such as `:name`, `$name` or `%name%`, count as wording and get accents, so a catalog that uses them needs more work here.
+- **Which message format?** The spec names none. It's ICU MessageFormat with tags, as FormatJS reads it, in a JSON catalog. printf placeholders are kept too. Other styles, such as `:name`, `$name` or `%name%`, get accents with no warning, so a catalog that uses them needs more work here. Recognizing them by default would misread other text, such as `%dx%d`.
 - **Where does a clipped value end?** Screen text can't always say. A message with no closing mark keeps the rest of its segment as its value. It keeps further ones only up to where its own wording resumes, or up to the first that ends in an ellipsis, however far down that is. So if a value is cut with no ellipsis, and a hard-coded `Loading...` comes before the next message, the lines between are quoted as part of the clipping and aren't called untranslated. The alternative is to report them as `value or untranslated`, which would add a finding for each line of a value that really did wrap.
 - **Does an ellipsis end a value?** One at the end of a segment does, so that a clipped message can't borrow a later closing mark. The price is a false alarm for a value of several lines in which a line ends with an ellipsis. If that message is clipped further down too, the lines after the ellipsis are called untranslated, in spite of rule 5. Without an ellipsis, a message cut inside a value still passes as whole if the rest of it seems to follow, as when a later line is just `000⟧`.
+- **Is a sentence still joined if it wraps between its fragments?** It isn't reported, since a line break also separates labels. The alternative is to report a message that starts in lower case on the next line, which would flag labels such as `or`. Likewise, an inserted message that wraps onto a line of its own is reported as two clippings of the outer one.
+- **Which of two nested messages lost its closing mark?** If the inner one is cut in its id, or with no ellipsis, it may take the outer one's mark. The outer one is then reported as clipped, and the inner one perhaps as a mismatch. The alternative would call an inner message from another catalog clipped.
+- **Can an empty pair of tags show text?** `<price></price>` is taken to show none, so one that does gives a mismatch. The alternative is to read it as a value, like `<price/>`.
 
 ## Rules that must always hold
 1. Placeholders, branch selectors and tags stay exactly as they were, and in the same order.
@@ -20,6 +23,7 @@
 ## Other rules
 Catalogs:
 - A message's key is its path, such as `cart.add` or `tips.0`. Numbers, booleans, nulls and members whose names start with `@` are kept as they are.
+- Half of a surrogate pair, such as `\ud83d`, becomes U+FFFD.
 - An id is three characters worked out from the key, or more if an earlier message has those.
 - Growth repeats vowels, or other English letters in a branch with no vowels. A branch with neither gets `~` at its end. An empty message gets just the marks.
 - Quoted text such as `'{x}'`, entities, and tags with their attributes are kept exactly, without accents.
@@ -29,8 +33,8 @@ Catalogs:
 - Every broken message is listed at once. Besides ICU's syntax errors, that covers a stray `}`, an unclosed quote, a tag that doesn't end in its own branch, ICU's older `choice`, `⟦` or `⟧`, and branches nested about 200 deep. JSON may nest 100 deep, and can't repeat a name.
 
 Screens:
-- Matching ignores white space, case, invisible characters and how accents are encoded. Columns count characters.
-- A *segment* ends at a line break, a tab, or three or more spaces.
+- Matching ignores white space, case, invisible characters and how accents are encoded, but `ß` doesn't match `SS`. Columns count characters, even invisible ones.
+- A *segment* ends at a line or page break, a tab, or three or more spaces.
 - A value may be any text without marks or three imitation letters in a row.
 - Imitation words or a closing mark with no opening mark are possible clipping too. The text around them in the segment is taken to be a value. So a message with an ellipsis in place of its middle gets a finding for each half.
 - Wording is reported as `value or untranslated` where an unclosed message could go on to show it, up to the next mark. So is all the plain text next to a message with no opening mark, on a side that has no mark, unless the messages that it could be have no value and no unaccented letters.

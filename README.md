@@ -76,4 +76,4 @@ These proofs start from the screen's visible characters and from each message's 
 - Messages inside others, and a message that has lost its opening mark, is cut in its id, or has an ellipsis in place of its own wording.
 - Printing the findings, and the exit codes.
 
-The tests use examples, garbled screens, and generated screens with known faults, which are wrapped at a drawn width and cut with or without an ellipsis. A catalog of 50,000 messages and a screen with all of them take about a second. With that catalog, each thousand lines that lack an opening mark take up to three seconds more.
+The tests use examples, garbled screens, and generated screens with known faults, which are wrapped at a drawn width and cut with or without an ellipsis. A catalog of 50,000 messages and a screen with all of them take about a second. With that catalog, each thousand lines that lack an opening mark take about three seconds more, and each thousand hard-coded lines of common words about six.
