@@ -1,0 +1,54 @@
+// What an ellipsis does to the lines around a clipped message.
+import ./findings
+import ./lookup { Lookup }
+import ./wording { KnownValues }
+
+const english = """
+  \{
+    "by": "Sold by \{seller\}",
+    "review": "Review: \{text\}",
+    "home": "Home",
+    "pay": "Proceed to checkout"
+  \}
+  """
+
+const sold_by = "⟦q8z·Ṡǒǒǒǒǒḻḋ ḃẏ"
+const review = "⟦pq9·Ṙẽẽẽṽǐǐẽẽẇ:"
+const home = "⟦zka·Ḣǒǒṁẽẽ⟧"
+
+// Describes each finding as "LINE:COLUMN KIND QUOTE".
+fn found(screen: Str) -> List<Text> {
+  findings.diagnose(screen, Lookup.new(english, 40), KnownValues.new(""))
+    .map(finding => "{finding.line}:{finding.column} {finding.kind.name} {finding.quote}")
+}
+
+test "the wording below a value's dots is in doubt, down to the next mark" {
+  dots = each("...", "…")
+  expect found("{review} Not bad{dots}\nwould buy again\nif cheap\n{home}\nContact us\n") == [
+    "1:1 clipped {review} Not bad{dots}",
+    "2:1 doubtful would buy again",
+    "3:1 doubtful if cheap",
+    "5:1 untranslated Contact us",
+  ]
+}
+
+test "but not below a cut in the message's own wording" {
+  proceed = "⟦293·Ṗṙǒǒǒċẽẽẽẽḋ ṫǒǒ ċḣẽẽ…"
+  expect found("{proceed}\nContact us\n{sold_by} Sams…\n₩3,000\nTerms of use\n") == [
+    "1:1 clipped {proceed}",
+    "2:1 untranslated Contact us",
+    "3:1 clipped {sold_by} Sams…",
+    "5:1 doubtful Terms of use",
+  ]
+}
+
+test "the dots may end a value that has wrapped" {
+  expect found("⟦q8z·Ṡǒǒǒǒǒḻḋ\nḃẏ Samsung\n\nElectronics Official\nBrand St…\nContact us\n")
+    == ["1:1 clipped {sold_by} Samsung Electronics Official Brand St…", "6:1 doubtful Contact us"]
+}
+
+test "a value that goes on after its dots gives possible clipping, even with its closing mark" {
+  whole = "{sold_by} Samsung\nElectronics\nOfficial\nBrand\nStore⟧"
+  expect found("{review} Not bad...\nwould buy again⟧\n{whole}\n")
+    == ["1:1 clipped {review} Not bad...", "2:1 clipped would buy again⟧"]
+}
