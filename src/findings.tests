@@ -79,14 +79,14 @@ test "nor is a clipped value that wraps over several lines" {
   text = shown_until("and", "added", "{value}\nwith free cover and charger") + each("…", "...")
   expect found(text) == ["clipped: added has no closing mark"]
   expect found("{text}\nSign in\nPlease wait...")
-    == ["clipped: added has no closing mark", hard_coded, hard_coded]
+    == ["clipped: added has no closing mark", in_doubt, in_doubt]
 }
 
 test "a clipped message doesn't hide the wording after it" {
   clipped = "clipped: welcome has no closing mark"
   expect found("{shown_until("An", "welcome", "Ann")}\nSign in, please") == [clipped, in_doubt]
   expect found("{shown_until("ḃȧ", "welcome", "Ann")}\nSign in, please") == [clipped, hard_coded]
-  expect found("{shown_until("An", "welcome", "Ann")}…\nPlease wait...") == [clipped, hard_coded]
+  expect found("{shown_until("An", "welcome", "Ann")}…\nPlease wait...") == [clipped, in_doubt]
   expect found("{shown_until("ḃȧ", "welcome", "Ann")}… Sign in") == [clipped, hard_coded]
 }
 

@@ -1,7 +1,7 @@
 // Following all of a pattern's steps at once loses none of the ways to read a screen.
 import ./pattern { Pattern, Progress }
 import ./screen { Screen }
-import ./screen_rules { can_read, can_go_on, place_in_value }
+import ./screen_rules { Reading, can_read, can_go_on, place_in_value }
 
 pub proof fn loses_no_reading(
   pattern: Pattern,
@@ -9,19 +9,21 @@ pub proof fn loses_no_reading(
   after: Progress,
   screen: Screen,
   at: Int,
+  reading: Reading,
 ) {
   require pattern.is_closed(before), 0 <= at < screen.cells.size
-  require pattern.has_read(before, after, screen.cells[at].char, place_in_value(screen, at))
+  require pattern.has_read(
+    before,
+    after,
+    screen.cells[at].char,
+    place_in_value(screen, at, reading),
+  )
   claim every end in at + 1..=screen.cells.size {
-    (if can_go_on(pattern, before, screen, at, end, true) {
-      can_go_on(pattern, after, screen, at + 1, end, true)
-    })
-      and if can_go_on(pattern, before, screen, at, end, false) {
-        can_go_on(pattern, after, screen, at + 1, end, false)
-      }
+    if can_go_on(pattern, before, screen, at, end, reading) {
+      can_go_on(pattern, after, screen, at + 1, end, reading)
+    }
   } by {
-    goes_on(pattern, before, after, screen, at, end, true)
-    goes_on(pattern, before, after, screen, at, end, false)
+    goes_on(pattern, before, after, screen, at, end, reading)
   }
 }
 
@@ -32,20 +34,25 @@ proof fn goes_on(
   screen: Screen,
   at: Int,
   end: Int,
-  is_whole: Bool,
+  reading: Reading,
 ) {
   require pattern.is_closed(before), 0 <= at < screen.cells.size
-  require pattern.has_read(before, after, screen.cells[at].char, place_in_value(screen, at))
-  claim if at < end and can_go_on(pattern, before, screen, at, end, is_whole) {
-    can_go_on(pattern, after, screen, at + 1, end, is_whole)
+  require pattern.has_read(
+    before,
+    after,
+    screen.cells[at].char,
+    place_in_value(screen, at, reading),
+  )
+  claim if at < end and can_go_on(pattern, before, screen, at, end, reading) {
+    can_go_on(pattern, after, screen, at + 1, end, reading)
   }
 
   prove every step in before.steps {
-    if at < end and can_read(pattern, step, screen, at, end, is_whole) {
-      can_go_on(pattern, after, screen, at + 1, end, is_whole)
+    if at < end and can_read(pattern, step, screen, at, end, reading) {
+      can_go_on(pattern, after, screen, at + 1, end, reading)
     }
   } by {
-    goes_on_from(pattern, before, after, step, screen, at, end, is_whole)
+    goes_on_from(pattern, before, after, step, screen, at, end, reading)
   }
 }
 
@@ -57,18 +64,23 @@ proof fn goes_on_from(
   screen: Screen,
   at: Int,
   end: Int,
-  is_whole: Bool,
+  reading: Reading,
 ) {
   require pattern.is_closed(before), before.steps.has(step), 0 <= at < screen.cells.size, at < end
-  require pattern.has_read(before, after, screen.cells[at].char, place_in_value(screen, at))
-  require can_read(pattern, step, screen, at, end, is_whole)
-  claim can_go_on(pattern, after, screen, at + 1, end, is_whole)
+  require pattern.has_read(
+    before,
+    after,
+    screen.cells[at].char,
+    place_in_value(screen, at, reading),
+  )
+  require can_read(pattern, step, screen, at, end, reading)
+  claim can_go_on(pattern, after, screen, at + 1, end, reading)
   decreases pattern.steps.size - step
 
   if step >= pattern.steps.size or pattern.steps[step] is :char(_) { return }
   next = match pattern.steps[step] {
     :char(_) | :value => step + 1
-    :fork(other) => if can_read(pattern, step + 1, screen, at, end, is_whole) {
+    :fork(other) => if can_read(pattern, step + 1, screen, at, end, reading) {
       step + 1
     } else {
       other
@@ -76,19 +88,19 @@ proof fn goes_on_from(
     :jump(target) => target
   }
 
-  if can_read(pattern, next, screen, at, end, is_whole) {
-    goes_on_from(pattern, before, after, next, screen, at, end, is_whole)
+  if can_read(pattern, next, screen, at, end, reading) {
+    goes_on_from(pattern, before, after, next, screen, at, end, reading)
   }
 }
 
 pub proof fn is_complete(pattern: Pattern, progress: Progress, screen: Screen, end: Int) {
   require pattern.is_closed(progress)
-  claim if can_go_on(pattern, progress, screen, end, end, true) {
+  claim if can_go_on(pattern, progress, screen, end, end, :whole) {
     progress.steps.has(pattern.steps.size)
   }
 
   prove every step in progress.steps {
-    if can_read(pattern, step, screen, end, end, true) { progress.steps.has(pattern.steps.size) }
+    if can_read(pattern, step, screen, end, end, :whole) { progress.steps.has(pattern.steps.size) }
   } by {
     is_complete_from(pattern, progress, step, screen, end)
   }
@@ -102,14 +114,14 @@ proof fn is_complete_from(
   end: Int,
 ) {
   require pattern.is_closed(progress), progress.steps.has(step)
-  require can_read(pattern, step, screen, end, end, true)
+  require can_read(pattern, step, screen, end, end, :whole)
   claim progress.steps.has(pattern.steps.size)
   decreases pattern.steps.size - step
 
   if step >= pattern.steps.size { return }
   next = match pattern.steps[step] {
     :char(_) | :value => step + 1
-    :fork(other) => if can_read(pattern, step + 1, screen, end, end, true) {
+    :fork(other) => if can_read(pattern, step + 1, screen, end, end, :whole) {
       step + 1
     } else {
       other

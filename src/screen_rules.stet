@@ -58,46 +58,52 @@ pub spec fn is_cut(screen: Screen, at: Int) -> Bool {
   is_ellipsis(screen, at) and (starts_segment(screen, at + 1) or has_char(screen, at + 1, '⟦'))
 }
 
-// A value can't have three imitation letters in a row, or go on after a cut.
-pub spec fn place_in_value(screen: Screen, at: Int) -> InValue {
+// How some cells are taken to show a message.
+pub spec type Reading =
+  | whole      // they're all of it
+  | up_to_cut  // they're its start
+  | past_cuts  // they're its start, and an ellipsis in a value may just have been typed there
+
+// A value can't have three imitation letters in a row. In most readings, it can't go on after a
+// cut either.
+pub spec fn place_in_value(screen: Screen, at: Int, reading: Reading) -> InValue {
   is_imitation = not starts_segment(screen, at)
     and not starts_segment(screen, at + 1)
     and at >= 1
     and is_imitation_letter(Int(screen.cells[at - 1].char))
     and is_imitation_letter(Int(screen.cells[at].char))
     and is_imitation_letter(Int(screen.cells[at + 1].char))
-  if is_imitation { :nowhere } else if is_cut(screen, at) { :only_last } else { :anywhere }
+  if is_imitation { return :nowhere }
+  if is_cut(screen, at) and reading != :past_cuts { :only_last } else { :anywhere }
 }
 
 // For some choice of branches and values, the steps from `step` on show the cells in `at..end`.
-// Unless `is_whole`, the message may have more to show after them.
 pub spec fn can_read(
   pattern: Pattern,
   step: Int,
   screen: Screen,
   at: Int,
   end: Int,
-  is_whole: Bool,
+  reading: Reading,
 ) -> Bool {
   decreases (end - at, pattern.steps.size - step)
 
-  if at == end and (not is_whole or step == pattern.steps.size) { return true }
+  if at == end and (reading != :whole or step == pattern.steps.size) { return true }
   if at > end or not (0 <= step < pattern.steps.size) { return false }
   match pattern.steps[step] {
     :char(c) => at < end
       and has_char(screen, at, c)
-      and can_read(pattern, step + 1, screen, at + 1, end, is_whole)
-    :value => can_read(pattern, step + 1, screen, at, end, is_whole)
-      or (at < end and match place_in_value(screen, at) {
-        :anywhere => can_read(pattern, step, screen, at + 1, end, is_whole)
-        :only_last => can_read(pattern, step + 1, screen, at + 1, end, is_whole)
+      and can_read(pattern, step + 1, screen, at + 1, end, reading)
+    :value => can_read(pattern, step + 1, screen, at, end, reading)
+      or (at < end and match place_in_value(screen, at, reading) {
+        :anywhere => can_read(pattern, step, screen, at + 1, end, reading)
+        :only_last => can_read(pattern, step + 1, screen, at + 1, end, reading)
         :nowhere => false
       })
-    :fork(other) => can_read(pattern, step + 1, screen, at, end, is_whole)
-      or (step < other <= pattern.steps.size
-        and can_read(pattern, other, screen, at, end, is_whole))
+    :fork(other) => can_read(pattern, step + 1, screen, at, end, reading)
+      or (step < other <= pattern.steps.size and can_read(pattern, other, screen, at, end, reading))
     :jump(target) =>
-      step < target <= pattern.steps.size and can_read(pattern, target, screen, at, end, is_whole)
+      step < target <= pattern.steps.size and can_read(pattern, target, screen, at, end, reading)
   }
 }
 
@@ -107,9 +113,9 @@ pub spec fn can_go_on(
   screen: Screen,
   at: Int,
   end: Int,
-  is_whole: Bool,
+  reading: Reading,
 ) -> Bool {
-  any step in progress.steps { can_read(pattern, step, screen, at, end, is_whole) }
+  any step in progress.steps { can_read(pattern, step, screen, at, end, reading) }
 }
 
 // A reading that began at `first` has got to `at`, and has kept the cells before `kept`. It can
@@ -124,16 +130,18 @@ pub spec fn is_on_track(
 ) -> Bool {
   (every end in 0..=screen.cells.size {
     if is_whole_text(pattern, screen, first, end) {
-      at <= end and can_go_on(pattern, progress, screen, at, end, true)
+      at <= end and can_go_on(pattern, progress, screen, at, end, :whole)
     }
   })
     and (every end in 0..=screen.cells.size {
       if is_text_so_far(pattern, screen, first, end) {
-        end <= at or can_go_on(pattern, progress, screen, at, end, false)
+        end <= at or can_go_on(pattern, progress, screen, at, end, :past_cuts)
       }
     })
     and every end in 0..=screen.cells.size {
-      if is_clipped_text(pattern, screen, first, end) { end <= kept or at < end }
+      if is_clipped_text(pattern, screen, first, end) {
+        end <= kept or (at < end and can_go_on(pattern, progress, screen, at, end, :up_to_cut))
+      }
     }
 }
 
@@ -184,18 +192,19 @@ pub spec fn is_message_so_far(screen: Screen, lookup: Lookup, start: Int, end: I
 pub spec fn is_whole_text(pattern: Pattern, screen: Screen, first: Int, end: Int) -> Bool {
   has_no_mark(screen, first, end)
     and has_char(screen, end, '⟧')
-    and can_read(pattern, 0, screen, first, end, true)
+    and can_read(pattern, 0, screen, first, end, :whole)
 }
 
-// They're the start of such a text.
+// They're the start of such a text, wherever its values have dots.
 pub spec fn is_text_so_far(pattern: Pattern, screen: Screen, first: Int, end: Int) -> Bool {
-  has_no_mark(screen, first, end) and can_read(pattern, 0, screen, first, end, false)
+  has_no_mark(screen, first, end) and can_read(pattern, 0, screen, first, end, :past_cuts)
 }
 
 // That start stops at its first cut, however many segments that takes, or else with the segment
 // that it began in.
 pub spec fn is_clipped_text(pattern: Pattern, screen: Screen, first: Int, end: Int) -> Bool {
-  is_text_so_far(pattern, screen, first, end)
+  has_no_mark(screen, first, end)
+    and can_read(pattern, 0, screen, first, end, :up_to_cut)
     and (stops_at_cut(screen, first, end) or stops_with_segment(screen, first, end))
 }
 

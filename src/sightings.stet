@@ -157,7 +157,9 @@ fn follow(edit sighting: Sighting, pattern: Pattern, screen: Screen, later: Sigh
 
       spec before = progress
       progress = pattern.after_char(progress, cell.char, place_in_value(screen, at))
-      proof lemmas.loses_no_reading(pattern, before, progress, screen, at)
+      proof lemmas.loses_no_reading(pattern, before, progress, screen, at, :whole)
+      proof lemmas.loses_no_reading(pattern, before, progress, screen, at, :up_to_cut)
+      proof lemmas.loses_no_reading(pattern, before, progress, screen, at, :past_cuts)
       if progress.has_failed() { break }
 
       // A wrapped value ends at its ellipsis, however many segments it took to get there.
@@ -180,7 +182,7 @@ fn follow(edit sighting: Sighting, pattern: Pattern, screen: Screen, later: Sigh
 
 fn place_in_value(screen: Screen, at: Size) -> InValue {
   proved require at < screen.cells.size
-  claim result == rules.place_in_value(screen, at)
+  claim result == rules.place_in_value(screen, at, :whole)
 
   if screen.is_imitation(at) {
     :nowhere

@@ -115,8 +115,11 @@ test "a screen gets one finding for each fault, and no others" (
   expect found == expected
 }
 
+// `mask` is the text with a * for each character of a value.
+data Wrapped { text: Text, mask: Text }
+
 // Tries each of several messages, wrapped at each of several widths.
-fn each_wrapped_message() -> (Text, Lookup) {
+fn each_wrapped_message() -> (Wrapped, Lookup) {
   source = each(
     `{item} was added to your cart.`,
     `You bought {item}`,
@@ -128,33 +131,53 @@ fn each_wrapped_message() -> (Text, Lookup) {
   english = json.object().text("m", source).finish()
   lookup = Lookup.new(english, 40)
   imitated = json.parse(catalog.imitate(english, 40)).at("m").text()
-  shown = render(imitated, [], each(Value.product, :korean).text)
-  (wrap(shown, each(8, 13, 23, 40)).join("\n"), lookup)
+  value = each(Value.product, :korean).text
+  stars = value.words().map(word => "*".repeat(word.char_count())).join(" ")
+  width = each(8, 13, 23, 40)
+  text = wrap(render(imitated, [], value), width).join("\n")
+  mask = wrap(render(imitated, [], stars), width).join("\n")
+  (Wrapped { text, mask }, lookup)
 }
+
+// `lost` is the rest of the mask.
+data Cut { text: Text, mask: Text, lost: Text }
 
 // Calls `check` with a message that's wrapped and cut. Chance seldom cuts one at the place that
 // matters, so this tries them all.
-fn each_cut(check: fn(Str, Lookup)) {
-  (laid_out, lookup) = each_wrapped_message()
-  for place in 0..laid_out.char_count() - 1 { check(cut(laid_out, place), lookup) }
+fn each_cut(check: fn(Cut, Lookup)) {
+  (whole, lookup) = each_wrapped_message()
+  for place in 0..whole.text.char_count() - 1 {
+    mask = cut(whole.mask, place)
+    check(Cut { text: cut(whole.text, place), lost: whole.mask[mask.size..], mask }, lookup)
+  }
+}
+
+// A value has begun, and nothing since then shows that it has ended.
+fn could_end_in_value(mask: Str) -> Bool {
+  mask.cut_last('*').1 is some(since) and not since.lines().any(line => is_recognizable(line))
+}
+
+// The finding for hard-coded wording below a cut.
+fn Cut.kind_below(self, ellipsis: Ellipsis) -> Kind {
+  // Three dots may also complete the message's own "Loading...".
+  next = @lost.trim_chars(if ellipsis == :dots { ascii_set(". \n") } else { ascii_set(" \n") })
+  if could_end_in_value(@mask) or next.starts_with("*") { :doubtful } else { :untranslated }
 }
 
 test "a shortened message is only reported as clipped, wherever it wraps" {
   each_cut(
-    (text, lookup) => for ellipsis in Ellipsis.all {
-      screen = "{text}{ellipsis.text}\nContact us"
-
-      // The message's own "Loading..." has a value after it.
-      kind: Kind = if screen.contains("ṅǧ...\nContact") { :doubtful } else { :untranslated }
+    (visible, lookup) => for ellipsis in Ellipsis.all {
+      screen = "{visible.text}{ellipsis.text}\nContact us"
       expect (screen, faults(lookup, screen))
-        == (screen, [(1, :clipped), (screen.lines().size, kind)])
+        == (screen, [(1, :clipped), (screen.lines().size, visible.kind_below(ellipsis))])
     }
   )
 }
 
 // NOTES.md says why the lines after that are in doubt.
 test "with no ellipsis, a cut message keeps its lines up to its last imitation letter" {
-  each_cut((text, lookup) => {
+  each_cut((visible, lookup) => {
+    text = visible.text
     lines = text.lines()
     last_own = lines.find_last_where(line => line.chars.any(c => alphabet.is_accented(c))) else 0
     found = faults(lookup, text)
@@ -175,8 +198,8 @@ fn is_recognizable(line: Str) -> Bool {
 }
 
 test "whichever part of a message is visible, none of it is called untranslated" {
-  (laid_out, lookup) = each_wrapped_message()
-  chars = laid_out.char_list()
+  (whole, lookup) = each_wrapped_message()
+  chars = whole.text.char_list()
   for start in 0..chars.size by 5 {
     for end in start + 1..=chars.size {
       visible = text_of(chars[start..end])
