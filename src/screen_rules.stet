@@ -133,11 +133,6 @@ pub spec fn is_on_track(
       at <= end and can_go_on(pattern, progress, screen, at, end, :whole)
     }
   })
-    and (every end in 0..=screen.cells.size {
-      if is_text_so_far(pattern, screen, first, end) {
-        end <= at or can_go_on(pattern, progress, screen, at, end, :past_cuts)
-      }
-    })
     and every end in 0..=screen.cells.size {
       if is_clipped_text(pattern, screen, first, end) {
         end <= kept or (at < end and can_go_on(pattern, progress, screen, at, end, :up_to_cut))

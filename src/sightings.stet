@@ -56,7 +56,13 @@ fn sight(screen: Screen, lookup: Lookup, later: Sightings, start: Size) -> Sight
   if read_id(screen, start) is some(id) and lookup.with_id(id) is some(known) {
     sighting.key = known.key
     sighting.end += id.size + 1
+    first = sighting.end
     follow(edit sighting, known.imitated, screen, later)
+    sighting.reach = if sighting.condition == :whole {
+      sighting.end
+    } else {
+      find_reach(known.imitated, screen, later, first, sighting.end)
+    }
   } else {
     sighting.end = screen.next_stop(start)
   }
@@ -110,10 +116,6 @@ fn follow(edit sighting: Sighting, pattern: Pattern, screen: Screen, later: Sigh
     if rules.is_clipped_text(pattern, screen, old sighting.end, end) { end <= sighting.end }
   }
 
-  claim every end in 0..=screen.cells.size {
-    if rules.is_text_so_far(pattern, screen, old sighting.end, end) { end <= sighting.reach }
-  }
-
   spec first = sighting.end
 
   // `was_cut` means that a value has ended in an ellipsis, so that a later one proves nothing.
@@ -159,7 +161,6 @@ fn follow(edit sighting: Sighting, pattern: Pattern, screen: Screen, later: Sigh
       progress = pattern.after_char(progress, cell.char, place_in_value(screen, at))
       proof lemmas.loses_no_reading(pattern, before, progress, screen, at, :whole)
       proof lemmas.loses_no_reading(pattern, before, progress, screen, at, :up_to_cut)
-      proof lemmas.loses_no_reading(pattern, before, progress, screen, at, :past_cuts)
       if progress.has_failed() { break }
 
       // A wrapped value ends at its ellipsis, however many segments it took to get there.
@@ -175,9 +176,43 @@ fn follow(edit sighting: Sighting, pattern: Pattern, screen: Screen, later: Sigh
     }
   }
 
-  sighting.reach = at
   end = sighting.end
   sighting.inner.retain(start => start < end)
+}
+
+// Returns how far a message could go on if the dots in its values were only typed there. Its text
+// starts at `first`, and it stops at any mark from `kept` on.
+fn find_reach(pattern: Pattern, screen: Screen, later: Sightings, first: Size, kept: Size) -> Size {
+  proved require every at, inner in later { at < inner.end }
+  claim every end in 0..=screen.cells.size {
+    if rules.is_text_so_far(pattern, screen, first, end) { end <= result }
+  }
+
+  var progress = pattern.start(), at = first
+  while screen.cells.get(at) is some(cell) {
+    invariant first <= at and pattern.is_closed(progress)
+    invariant every end in at + 1..=screen.cells.size {
+      if rules.is_text_so_far(pattern, screen, first, end) {
+        rules.can_go_on(pattern, progress, screen, at, end, :past_cuts)
+      }
+    }
+
+    if alphabet.is_mark(cell.char) {
+      inner = later.get(at) else break
+      if at >= kept { break }
+      progress = pattern.after_value(progress)
+      at = inner.end
+    } else {
+      spec before = progress
+      in_value: InValue = if screen.is_imitation(at) { :nowhere } else { :anywhere }
+      progress = pattern.after_char(progress, cell.char, in_value)
+      proof lemmas.loses_no_reading(pattern, before, progress, screen, at, :past_cuts)
+      if progress.has_failed() { break }
+      at += 1
+    }
+  }
+
+  at
 }
 
 fn place_in_value(screen: Screen, at: Size) -> InValue {
