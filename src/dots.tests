@@ -52,3 +52,23 @@ test "a value that goes on after its dots gives possible clipping, even with its
   expect found("{review} Not bad...\nwould buy again⟧\n{whole}\n")
     == ["1:1 clipped {review} Not bad...", "2:1 clipped would buy again⟧"]
 }
+
+test "dots further down than the next two lines don't draw them into a clipping" {
+  expect found("{sold_by} Sams\nContact us\nTerms of use\nSearch...\n{home}\n") == [
+    "1:1 clipped {sold_by} Sams",
+    "2:1 doubtful Contact us",
+    "3:1 doubtful Terms of use",
+    "4:1 doubtful Search...",
+  ]
+
+  expect found("{sold_by} Sams\n{"Contact us\n".repeat(299)}Search...").size == 301
+}
+
+test "a tab ends one of those lines" {
+  expect found("{sold_by} Sams\tFree gift\tNew\nNike Air Max…\n") == [
+    "1:1 clipped {sold_by} Sams",
+    "1:23 doubtful Free gift",
+    "1:33 doubtful New",
+    "2:1 doubtful Nike Air Max…",
+  ]
+}
