@@ -164,14 +164,83 @@ fn Cut.kind_below(self, ellipsis: Ellipsis) -> Kind {
   if could_end_in_value(@mask) or next.starts_with("*") { :doubtful } else { :untranslated }
 }
 
-test "a shortened message is only reported as clipped, wherever it wraps" {
+// The last line with an imitation letter, or with anything else that can't be a value.
+fn Cut.last_own_line(self) -> Int {
+  var line = 1, last_own = 1, so_far = ""
+  for c in @mask.chars {
+    so_far.push_char(c)
+    if c == '\n' {
+      line += 1
+    } else if is_imitation_letter(c) or not could_end_in_value(so_far) {
+      last_own = line
+    }
+  }
+
+  last_own
+}
+
+test "a shortened message keeps its lines if the dots are at most two below its own wording" {
   each_cut(
     (visible, lookup) => for ellipsis in Ellipsis.all {
       screen = "{visible.text}{ellipsis.text}\nContact us"
-      expect (screen, faults(lookup, screen))
-        == (screen, [(1, :clipped), (screen.lines().size, visible.kind_below(ellipsis))])
+      lines = screen.lines()
+      last_own = visible.last_own_line()
+      var expected: List<(Int, Kind)> = [(1, :clipped)]
+      if lines.size - 1 > last_own + 2 {
+        for line in last_own + 1..lines.size {
+          has_wording = not faults(lookup, lines[line - 1]).is_empty()
+          if has_wording { expected.push((line, :doubtful)) }
+        }
+      }
+
+      expected.push((lines.size, visible.kind_below(ellipsis)))
+      expect (screen, faults(lookup, screen)) == (screen, expected)
     }
   )
+}
+
+// What a hard-coded line may start or end with. Messages have most of these in their own wording.
+table Edge  | text: Str {
+  nothing   | ""
+  character | "…"
+  dots      | "..."
+  full_stop | "."
+  comma     | ", "
+  ampersand | "&"
+  korean    | " 서울 "
+}
+
+type Labels = List<(Edge, Edge)> where it.size <= 8
+
+// Puts two plain labels below a clipped message, and then the given ones.
+fn expect_no_label_hidden(source: Str, picks: [u8], place: Size, labels: [(Edge, Edge)]) {
+  english = json.object().text("m", source).finish()
+  imitated = json.parse(catalog.imitate(english, 40)).at("m").text()
+  clipped = cut(render(imitated, picks, "Ann").words().list().join(" "), place)
+  var screen = "{clipped}\nContact us\nTerms of use"
+  for (first, last) in labels { screen.add("\n{first.text}Search{last.text}") }
+  found = diagnosed(english, screen)
+  expect (screen, found.map(((line, _)) => line))
+    == (screen, List.filled_by(labels.size + 3, index => index + 1))
+  expect found[0].1 == :clipped and found[1].1 is :doubtful | :untranslated
+  expect found[1..].all(((_, kind)) => kind == found[1].1)
+}
+
+test "dots more than two lines below a clipped message hide no wording" (
+  sample: Sample,
+  picks: List<u8>,
+  place: u8,
+  labels: Labels,
+) {
+  expect_no_label_hidden(sample.source(), picks, place, labels)
+}
+
+test "nor do they if they, or the signs after them, could be the message's own" {
+  own = each(Edge.all)
+  dots = each(Edge.character, :dots)
+  source = "\{a\}{own.text}" + each("", `{b}`)
+  labels: List<(Edge, Edge)> = [(:nothing, dots), (own, each(Edge.nothing, dots))]
+  expect_no_label_hidden(source, [], "⟦id0·Ann".char_count() - 2, labels)
 }
 
 // NOTES.md says why the lines after that are in doubt.
@@ -186,11 +255,13 @@ test "with no ellipsis, a cut message keeps its lines up to its last imitation l
   })
 }
 
+fn is_imitation_letter(c: Char) -> Bool { alphabet.is_accented(unicode.fold_char(c)) }
+
 // A mark or three imitation letters show that it's from a message.
 fn is_recognizable(line: Str) -> Bool {
   var run = 0
   for c in line.replace(" ", "").chars {
-    run = if alphabet.is_accented(unicode.fold_char(c)) { run + 1 } else { 0 }
+    run = if is_imitation_letter(c) { run + 1 } else { 0 }
     if run == 3 or c is '⟦' | '⟧' { return true }
   }
 
