@@ -10,20 +10,27 @@ pub data Cell {
   char: Char,  // in the form that `comparable` gives
   is_lower_case: Bool,
   gap: Gap,
+  segment: Size,  // the number of its segment
   line: Size,
   column: Size,
   offset: Size,  // where it is in the screen's text
 }
 
 pub type Screen { text: Text, pub readonly cells: List<Cell> }
+  claim every at in 1..@cells.size {
+    @cells[at].segment
+      == @cells[at - 1].segment + if @cells[at].gap == :new_segment { 1 } else { 0 }
+  }
 
 const wide_gap = 3         // spaces
 const longest_quote = 100  // characters
 
 pub fn Screen.new(captured: Str) -> Screen {
   text = unicode.nfc(captured.replace("\r\n", "\n"))
-  var cells = List<Cell>(), line = 1, column = 0, spaces = wide_gap
+  var cells = List<Cell>(), segment = 0, line = 1, column = 0, spaces = wide_gap
   for (offset, c) in unicode.char_indices(text) {
+    invariant cells.is_empty() or cells[cells.size - 1].segment == segment
+
     if c is '\n' | '\r' | '\u{2028}' | '\u{2029}' {
       line += 1
       column = 0
@@ -46,7 +53,9 @@ pub fn Screen.new(captured: Str) -> Screen {
       :new_segment
     }
 
-    cells.push(Cell { char, is_lower_case: unicode.is_lower(c), gap, line, column, offset })
+    if gap == :new_segment { segment += 1 }
+    is_lower_case = unicode.is_lower(c)
+    cells.push(Cell { char, is_lower_case, gap, segment, line, column, offset })
     spaces = 0
   }
 

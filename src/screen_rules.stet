@@ -195,16 +195,53 @@ pub spec fn is_text_so_far(pattern: Pattern, screen: Screen, first: Int, end: In
   has_no_mark(screen, first, end) and can_read(pattern, 0, screen, first, end, :past_cuts)
 }
 
-// That start stops at its first cut, however many segments that takes, or else with the segment
-// that it began in.
+// That start stops at its first cut, if that's near its own wording, or else with the segment that
+// it began in.
 pub spec fn is_clipped_text(pattern: Pattern, screen: Screen, first: Int, end: Int) -> Bool {
   has_no_mark(screen, first, end)
     and can_read(pattern, 0, screen, first, end, :up_to_cut)
-    and (stops_at_cut(screen, first, end) or stops_with_segment(screen, first, end))
+    and ((stops_at_cut(screen, first, end) and ends_near_own_wording(pattern, screen, first, end))
+      or stops_with_segment(screen, first, end))
 }
 
 pub spec fn stops_at_cut(screen: Screen, first: Int, end: Int) -> Bool {
   is_cut(screen, end - 1) and every at in first..end - 1 { not is_cut(screen, at) }
+}
+
+// The text ends in a segment that has its id or its own wording, or else it ends one of the next
+// two.
+pub spec fn ends_near_own_wording(pattern: Pattern, screen: Screen, first: Int, end: Int) -> Bool {
+  1 <= first <= end <= screen.cells.size and any own in first - 1..end {
+    segments_below = screen.cells[end - 1].segment - screen.cells[own].segment
+    not could_be_value(pattern, screen, first, own)
+      and (segments_below <= 0 or (segments_below <= 2 and starts_segment(screen, end)))
+  }
+}
+
+// In a text that starts at `first`, a value could be showing the cell at `at`.
+pub spec fn could_be_value(pattern: Pattern, screen: Screen, first: Int, at: Int) -> Bool {
+  place_in_value(screen, at, :past_cuts) == :anywhere and any step in 0..pattern.steps.size {
+    pattern.steps[step] is :value and can_get_to(pattern, step, screen, first, at)
+  }
+}
+
+// For some choice of branches and values, showing the cells in `first..at` leads to `step`.
+pub spec fn can_get_to(pattern: Pattern, step: Int, screen: Screen, first: Int, at: Int) -> Bool {
+  decreases (at - first, step)
+
+  if at < first or step < 0 { return false }
+  if at == first and step == 0 { return true }
+  (any earlier in 0..step {
+    pattern.free_moves(earlier).has(step) and can_get_to(pattern, earlier, screen, first, at)
+  })
+    or (at > first
+      and pattern.steps.get(step - 1) is some(:char(c))
+      and has_char(screen, at - 1, c)
+      and can_get_to(pattern, step - 1, screen, first, at - 1))
+    or (at > first
+      and pattern.steps.get(step) is some(:value)
+      and place_in_value(screen, at - 1, :past_cuts) == :anywhere
+      and can_get_to(pattern, step, screen, first, at - 1))
 }
 
 pub spec fn stops_with_segment(screen: Screen, first: Int, end: Int) -> Bool {
