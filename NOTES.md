@@ -4,7 +4,6 @@
 - **How much is "the required growth"?** The spec gives no figure. It's 40% unless `--growth` says otherwise. It's counted in characters of a branch's own wording, so neither the marks nor inserted values count toward it.
 - **Where do a branch's marks go?** One pair goes around the whole message, so whichever branches are chosen, the screen shows exactly one opening and one closing mark. A pair inside each branch would make one sentence look like joined fragments.
 - **Which message format?** The spec names none. It's ICU MessageFormat with tags, as FormatJS reads it, in a JSON catalog. printf placeholders are kept too. Other styles, such as `:name`, `$name` or `%name%`, get accents with no warning, so a catalog that uses them needs more work here. Recognizing them by default would misread other text, such as `%dx%d`.
-- **Where does a clipped value end?** Screen text can't always say. A message with no closing mark keeps the rest of its segment as its value. It keeps further ones only up to where its own wording resumes, or up to the first that ends in an ellipsis, however far down that is. So if a value is cut with no ellipsis, and a hard-coded `Loading...` comes before the next message, the lines between are quoted as part of the clipping and aren't called untranslated. The alternative is to report them as `value or untranslated`, which would add a finding for each line of a value that really did wrap.
 - **Does an ellipsis end a value?** One at the end of a segment does, so that a clipped message can't borrow a later closing mark. The price is a false alarm for a value of several lines in which a line ends with an ellipsis. Without an ellipsis, a message cut inside a value still passes as whole if the rest of it seems to follow, as when a later line is just `000⟧`.
 - **Is a sentence still joined if it wraps between its fragments?** It isn't reported, since a line break also separates labels. The alternative is to report a message that starts in lower case on the next line, which would flag labels such as `or`. Likewise, an inserted message that wraps onto a line of its own is reported as two clippings of the outer one.
 - **Which of two nested messages lost its closing mark?** If the inner one is cut in its id, or with no ellipsis, it may take the outer one's mark. The outer one is then reported as clipped, and the inner one perhaps as a mismatch. The alternative would call an inner message from another catalog clipped.
@@ -19,6 +18,7 @@
 6. A screen of whole messages, each in its own place, gets no findings.
 7. The English catalog is never overwritten, and a catalog with a broken message gives no output.
 8. An imitation still reads as its English, and has no brace, tag or mark of its own inside the outer marks.
+9. Dots more than two lines below a clipped message's own wording never hide other wording from the report.
 
 ## Other rules
 Catalogs:
@@ -37,6 +37,8 @@ Screens:
 - A *segment* ends at a line or page break, a tab, or three or more spaces.
 - A value may be any text without marks or three imitation letters in a row.
 - Imitation words or a closing mark with no opening mark are possible clipping too. The text around them in the segment is taken to be a value. So a message with an ellipsis in place of its middle gets a finding for each half.
+- A message with no closing mark keeps the rest of its segment as its value. It keeps further ones up to where its own wording resumes, or up to a value's first ellipsis if that ends one of the next two segments. Those are counted from the last that has the message's id or its own wording, and an inserted message's segments count. Dots before another message in the same segment don't end it.
+- After a value, only imitation letters count as the message's own wording, since the value could have any others, even below its dots.
 - Wording is reported as `value or untranslated` where an unclosed message could go on to show it, up to the next mark. That holds below an ellipsis too, unless it can only be a cut in the message's own wording.
 - All the plain text next to a message with no opening mark is `value or untranslated` too, on a side that has no mark, unless the messages that it could be have no value and no unaccented letters.
 - Two messages in one segment are joined, unless one of `| ｜ • · ㆍ > › » /` is between them, the first is clipped, or a sentence ends there and the second doesn't start in lower case. A `/`, `·` or `ㆍ` doesn't count if it's inside a word or a number, as in `1/9/2027`. A message inserted in another is joined to it, but one that has a segment to itself is never taken for a value.

@@ -41,6 +41,8 @@ Give it the **English** catalog, the same `--growth` as `make` had, and any numb
 - Supply what's visible. A browser copies text that CSS has hidden too, so delete that part.
 - Product names and other data outside any message look like untranslated text. List them in a file, one to a line, and pass it with `--values FILE`.
 
+Cards show three lines at most. So an ellipsis draws further lines into a clipping only if it ends one of the next two, counted from the last line with the message's opening mark or its own wording. A tab or a wide gap ends a line too, and blank lines don't count.
+
 The exit code is 0 if all is well, 1 if there are findings, and 2 for a wrong option or a file that can't be read, parsed or written. NOTES.md has the finer rules.
 
 ## What's proved, and what's tested
@@ -73,6 +75,7 @@ Here a tab or a wide gap ends a line too. The second and third points are for a 
 These proofs start from the screen's visible characters and from each message's pattern, which says what it can show. They end at the list of findings. Only tested:
 - Getting those characters from the text, making the patterns, which are compared with a plain model, and finding one by its id.
 - That untranslated wording, doubtful text, joined fragments, mismatches and lost opening marks are found, and that separate messages aren't called joined.
+- That dots more than two lines below a clipped message's own wording hide no wording, and that a word of one or two imitation letters after a value starts the count again.
 - Messages inside others, and a message that has lost its opening mark, is cut in its id, or has an ellipsis in place of its own wording.
 - Printing the findings, and the exit codes.
 

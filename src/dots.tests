@@ -8,7 +8,10 @@ const english = """
     "by": "Sold by \{seller\}",
     "review": "Review: \{text\}",
     "home": "Home",
-    "pay": "Proceed to checkout"
+    "pay": "Proceed to checkout",
+    "ships": "Ships to \{place\} today",
+    "offer": "\{item\} - \{price\}",
+    "brand": "By (\{brand\})"
   \}
   """
 
@@ -71,4 +74,35 @@ test "a tab ends one of those lines" {
     "1:33 doubtful New",
     "2:1 doubtful Nike Air Max…",
   ]
+}
+
+test "a value may take any number of lines if the message's own wording follows" {
+  dots = each("", "...")
+  expect found("⟦31z·Ṡḣǐǐǐṗṡ ṫǒǒ Jeju\nCity\nHall\nAnnex{dots}\nṫǒǒǒḋ…\nContact us") == [
+    "1:1 clipped ⟦31z·Ṡḣǐǐǐṗṡ ṫǒǒ Jeju City Hall Annex{dots} ṫǒǒǒḋ…",
+    "6:1 untranslated Contact us",
+  ]
+}
+
+test "the lines are counted from wording without accents, where no value could stand" {
+  expect found("⟦zz7·ḂḂẏẏ\n(Samsung\nOfficial\nSt…")
+    == ["1:1 clipped ⟦zz7·ḂḂẏẏ (Samsung Official St…"]
+  expect found("⟦jgn·Coat\n- Sale\nEnds\nSoon…")
+    == ["1:1 clipped ⟦jgn·Coat", "2:1 doubtful - Sale", "3:1 doubtful Ends", "4:1 doubtful Soon…"]
+}
+
+test "the lines of an inserted message count" {
+  expect found("{sold_by} ⟦zka·\nḢǒǒ\nṁẽẽ⟧ Mart\nSearch...").last() == "4:1 doubtful Search..."
+}
+
+test "only a value's first dots draw lines in, and only if they end their line" {
+  expect found("{review} Not bad...\nSearch...")
+    == ["1:1 clipped {review} Not bad...", "2:1 doubtful Search..."]
+  expect found("{sold_by} Sams\nSearch... {home}")
+    == ["1:1 clipped {sold_by} Sams", "2:1 doubtful Search..."]
+}
+
+test "dots that are too far down to end a value still keep it from a stray closing mark" {
+  expect found("{sold_by} Sams\nContact us\nTerms of use\nSearch...\n000⟧")[0]
+    == "1:1 clipped {sold_by} Sams"
 }

@@ -75,11 +75,12 @@ test "an inserted value isn't untranslated, even in a clipped message" {
 }
 
 test "nor is a clipped value that wraps over several lines" {
-  value = each("Samsung Galaxy S24\nUltra Titanium Black", "Samsung\nGalaxy\nS24 Ultra\tBlack")
+  (value, doubts) =
+    each(("Samsung Galaxy S24\nUltra Titanium Black", 0), ("Samsung\nGalaxy\nS24 Ultra\tBlack", 4))
   text = shown_until("and", "added", "{value}\nwith free cover and charger") + each("…", "...")
-  expect found(text) == ["clipped: added has no closing mark"]
-  expect found("{text}\nSign in\nPlease wait...")
-    == ["clipped: added has no closing mark", in_doubt, in_doubt]
+  expected = ["clipped: added has no closing mark"] + List.filled(doubts, "{in_doubt}")
+  expect found(text) == expected
+  expect found("{text}\nSign in\nPlease wait...") == expected + [in_doubt, in_doubt]
 }
 
 test "a clipped message doesn't hide the wording after it" {

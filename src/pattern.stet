@@ -12,6 +12,13 @@ pub type Step =
   | jump(Size)
 
 pub type Pattern { pub readonly steps: List<Step> }
+  // Forks and jumps only go forward.
+  claim every at, step in @steps {
+    match step {
+      :fork(target) | :jump(target) => at < target
+      :char(_) | :value => true
+    }
+  }
 
 // The steps that the text so far could have led to. One past the last step means that it's
 // complete.
@@ -27,6 +34,8 @@ pub fn Pattern.new(parts: [Part]) -> Pattern {
 }
 
 fn Pattern.add_parts(edit self, parts: [Part]) {
+  claim @steps.size >= (old @steps).size
+
   for part in parts {
     match part {
       :wording(text) => @add_text(text)
@@ -43,6 +52,8 @@ fn Pattern.add_text(edit self, text: Str) {
 }
 
 fn Pattern.add_choice(edit self, choice: Choice) {
+  claim @steps.size >= (old @steps).size
+
   var exits = List<Size>()
   for index, branch in choice.branches {
     if index == choice.branches.size - 1 {
@@ -50,10 +61,10 @@ fn Pattern.add_choice(edit self, choice: Choice) {
     } else {
       // The targets of the fork and the jump are filled in once they're known.
       fork = @steps.size
-      @steps.push(:fork(0))
+      @steps.push(:fork(fork + 1))
       @add_parts(branch.parts)
       exits.push(@steps.size)
-      @steps.push(:jump(0))
+      @steps.push(:jump(@steps.size + 1))
       @steps[fork] = :fork(@steps.size)
     }
   }
@@ -92,6 +103,7 @@ pub fn Pattern.matches(self, cells: [Cell]) -> Bool {
 
 pub fn Pattern.start(self) -> Progress {
   claim @is_closed(result) and result.steps.has(0)
+  claim every at in result.steps { at == 0 or @follows_freely(result, at) }
 
   @reach([0])
 }
@@ -99,6 +111,7 @@ pub fn Pattern.start(self) -> Progress {
 // Reads a character of the message's own wording, or of a value.
 pub fn Pattern.after_char(self, progress: Progress, c: Char, in_value: InValue) -> Progress {
   claim @is_closed(result) and @has_read(progress, result, c, in_value)
+  claim if in_value != :only_last { @has_only_read(progress, result, c, in_value) }
 
   @reach(progress.steps.filter_map(at => match try @steps.get(at) {
     :char(wanted) if wanted == c => some(at + 1)
@@ -124,6 +137,11 @@ pub fn Pattern.expects(self, progress: Progress, c: Char) -> Bool {
   progress.steps.any(at => @steps.get(at) is some(:char(wanted)) and wanted == c)
 }
 
+// Returns whether a value could go on, or begin.
+pub fn Pattern.expects_value(self, progress: Progress) -> Bool {
+  progress.steps.any(at => @steps.get(at) is some(:value))
+}
+
 pub fn Pattern.is_complete(self, progress: Progress) -> Bool { progress.steps.has(@steps.size) }
 
 pub fn Progress.has_failed(self) -> Bool { @steps.is_empty() }
@@ -131,12 +149,19 @@ pub fn Progress.has_failed(self) -> Bool { @steps.is_empty() }
 // Adds the steps that can be reached without reading anything.
 fn Pattern.reach(self, take pending: List<Size>) -> Progress {
   claim @is_closed(result) and every at in old pending { result.steps.has(at) }
+  claim every at in result.steps { (old pending).has(at) or @follows_freely(result, at) }
 
   var steps = Set<Size>()
   while pending.pop() is some(at) {
     invariant every first in old pending { steps.has(first) or pending.has(first) }
     invariant every step in steps {
       every next in @free_moves(step) { steps.has(next) or pending.has(next) }
+    }
+
+    invariant every step: Size {
+      if steps.has(step) or pending.has(step) {
+        (old pending).has(step) or any earlier in steps { @free_moves(earlier).has(step) }
+      }
     }
 
     if steps.has(at) { continue }
@@ -184,5 +209,27 @@ pub spec fn Pattern.has_read(
       some(:value) if in_value == :only_last => after.steps.has(at + 1)
       else => true
     }
+  }
+}
+
+pub spec fn Pattern.follows_freely(self, progress: Progress, at: Int) -> Bool {
+  any earlier in progress.steps { @free_moves(earlier).has(at) }
+}
+
+// `after` has no other step, unless `c` had to be the last of a value.
+pub spec fn Pattern.has_only_read(
+  self,
+  before: Progress,
+  after: Progress,
+  c: Char,
+  in_value: InValue,
+) -> Bool {
+  every at in after.steps {
+    @follows_freely(after, at)
+      or (at > 0
+        and before.steps.has(at - 1)
+        and @steps.get(at - 1) is some(:char(wanted))
+        and wanted == c)
+      or (before.steps.has(at) and @steps.get(at) is some(:value) and in_value == :anywhere)
   }
 }

@@ -1,7 +1,8 @@
-// Following all of a pattern's steps at once loses none of the ways to read a screen.
+// Following all of a pattern's steps at once loses none of the ways to read a screen, and makes
+// none up.
 import ./pattern { Pattern, Progress }
 import ./screen { Screen }
-import ./screen_rules { Reading, can_read, can_go_on, place_in_value }
+import ./screen_rules { Reading, can_get_to, can_get_to_all, can_read, can_go_on, place_in_value }
 
 pub proof fn loses_no_reading(
   pattern: Pattern,
@@ -130,4 +131,60 @@ proof fn is_complete_from(
   }
 
   is_complete_from(pattern, progress, next, screen, end)
+}
+
+pub proof fn makes_up_no_start(pattern: Pattern, progress: Progress, screen: Screen, first: Int) {
+  require every step in progress.steps { step == 0 or pattern.follows_freely(progress, step) }
+  claim can_get_to_all(pattern, progress, screen, first, first)
+
+  prove every step in progress.steps { can_get_to(pattern, step, screen, first, first) } by {
+    gets_to(pattern, progress, step, screen, first, first)
+  }
+}
+
+pub proof fn makes_up_no_step(
+  pattern: Pattern,
+  before: Progress,
+  after: Progress,
+  screen: Screen,
+  first: Int,
+  at: Int,
+) {
+  require 0 <= first <= at < screen.cells.size
+  claim if can_get_to_all(pattern, before, screen, first, at)
+      and pattern.has_only_read(
+        before,
+        after,
+        screen.cells[at].char,
+        place_in_value(screen, at, :past_cuts),
+      ) {
+    can_get_to_all(pattern, after, screen, first, at + 1)
+  } by {
+    prove every step in after.steps { can_get_to(pattern, step, screen, first, at + 1) } by {
+      gets_to(pattern, after, step, screen, first, at + 1)
+    }
+  }
+}
+
+proof fn gets_to(
+  pattern: Pattern,
+  progress: Progress,
+  step: Size,
+  screen: Screen,
+  first: Int,
+  at: Int,
+) {
+  require progress.steps.has(step), first <= at
+  require every other in progress.steps {
+    can_get_to(pattern, other, screen, first, at) or pattern.follows_freely(progress, other)
+  }
+
+  claim can_get_to(pattern, step, screen, first, at)
+  decreases step
+
+  prove every earlier in 0..step {
+    if progress.steps.has(earlier) { can_get_to(pattern, earlier, screen, first, at) }
+  } by {
+    if progress.steps.has(earlier) { gets_to(pattern, progress, earlier, screen, first, at) }
+  }
 }

@@ -205,7 +205,11 @@ pub spec fn is_clipped_text(pattern: Pattern, screen: Screen, first: Int, end: I
 }
 
 pub spec fn stops_at_cut(screen: Screen, first: Int, end: Int) -> Bool {
-  is_cut(screen, end - 1) and every at in first..end - 1 { not is_cut(screen, at) }
+  is_cut(screen, end - 1) and has_no_cut(screen, first, end - 1)
+}
+
+pub spec fn has_no_cut(screen: Screen, first: Int, end: Int) -> Bool {
+  every at in first..end { not is_cut(screen, at) }
 }
 
 // The text ends in a segment that has its id or its own wording, or else it ends one of the next
@@ -242,6 +246,34 @@ pub spec fn can_get_to(pattern: Pattern, step: Int, screen: Screen, first: Int, 
       and pattern.steps.get(step) is some(:value)
       and place_in_value(screen, at - 1, :past_cuts) == :anywhere
       and can_get_to(pattern, step, screen, first, at - 1))
+}
+
+pub spec fn can_get_to_all(
+  pattern: Pattern,
+  progress: Progress,
+  screen: Screen,
+  first: Int,
+  at: Int,
+) -> Bool {
+  every step in progress.steps { can_get_to(pattern, step, screen, first, at) }
+}
+
+// A reading of `first..at` has made up no step, and `own_segment` is at least the last that has the
+// id or the message's own wording.
+pub spec fn is_counting_from(
+  pattern: Pattern,
+  progress: Progress,
+  screen: Screen,
+  first: Int,
+  at: Int,
+  own_segment: Int,
+) -> Bool {
+  1 <= first <= at <= screen.cells.size
+    and can_get_to_all(pattern, progress, screen, first, at)
+    and own_segment <= screen.cells[at - 1].segment
+    and every own in first - 1..at {
+      could_be_value(pattern, screen, first, own) or screen.cells[own].segment <= own_segment
+    }
 }
 
 pub spec fn stops_with_segment(screen: Screen, first: Int, end: Int) -> Bool {

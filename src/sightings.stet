@@ -25,6 +25,9 @@ pub data Sighting {
 // Has a sighting for every opening mark, by its position.
 pub type Sightings = Map<Size, Sighting>
 
+// The portal's cards show three lines at most, so a cut is no further than this below the wording.
+const most_segments_to_cut = 2
+
 pub fn find(screen: Screen, lookup: Lookup) -> Sightings {
   claim rules.is_sighted_from(screen, result, 0)
   claim every _, sighting in result { rules.is_faithful(screen, lookup, sighting) }
@@ -118,8 +121,11 @@ fn follow(edit sighting: Sighting, pattern: Pattern, screen: Screen, later: Sigh
 
   spec first = sighting.end
 
-  // `was_cut` means that a value has ended in an ellipsis, so that a later one proves nothing.
+  // `was_cut` means that a value could have shown an ellipsis, and may have gone on. A later one
+  // then proves nothing, and nor does wording without accents.
   var progress = pattern.start(), at = sighting.end, is_doubtful = false, was_cut = false
+  var own_segment = screen.cells[at - 1].segment  // the last with the id or the message's wording
+  proof lemmas.makes_up_no_start(pattern, progress, screen, first)
   while screen.cells.get(at) is some(cell) and not progress.has_failed() {
     invariant sighting.start == old sighting.start and sighting.condition == :unclosed
     invariant rules.is_well_formed(screen, later, sighting)
@@ -127,6 +133,10 @@ fn follow(edit sighting: Sighting, pattern: Pattern, screen: Screen, later: Sigh
       and rules.all_end_by(later, sighting.start + 1, at)
     invariant first <= sighting.end and pattern.is_closed(progress)
     invariant rules.is_on_track(pattern, progress, screen, first, at, sighting.end)
+    invariant if rules.has_no_mark(screen, first, at) and rules.has_no_cut(screen, first, at) {
+      rules.is_counting_from(pattern, progress, screen, first, at, own_segment)
+    }
+
     invariant if was_cut {
       any cut in first..at { rules.is_cut(screen, cut) }
     }
@@ -152,21 +162,30 @@ fn follow(edit sighting: Sighting, pattern: Pattern, screen: Screen, later: Sigh
       if not is_doubtful { sighting.end = at }
     } else {
       is_wording = pattern.expects(progress, cell.char)
-      if (is_doubtful or was_cut) and is_wording and ends_own_word(pattern, progress, screen, at) {
-        is_doubtful = false
-        was_cut = false
+      in_value = place_in_value(screen, at)
+      could_be_value = in_value != :nowhere and (was_cut or pattern.expects_value(progress))
+
+      // Wording without accents, such as a date or Korean, only counts where no value could stand.
+      if not could_be_value or (is_wording and screen.is_accented(at)) {
+        own_segment = cell.segment
+        if (is_doubtful or was_cut) and is_wording and ends_word(screen, at) {
+          is_doubtful = false
+          was_cut = false
+        }
       }
 
       spec before = progress
-      progress = pattern.after_char(progress, cell.char, place_in_value(screen, at))
+      progress = pattern.after_char(progress, cell.char, in_value)
       proof lemmas.loses_no_reading(pattern, before, progress, screen, at, :whole)
       proof lemmas.loses_no_reading(pattern, before, progress, screen, at, :up_to_cut)
+      proof lemmas.makes_up_no_step(pattern, before, progress, screen, first, at)
       if progress.has_failed() { break }
 
-      // A wrapped value ends at its ellipsis, however many segments it took to get there.
+      // A wrapped value ends at its ellipsis, unless that's too far down to be on the same card.
       if is_cut(screen, at) and not was_cut {
-        is_doubtful = false
-        was_cut = not is_wording
+        allowed = if screen.is_boundary(at + 1) { most_segments_to_cut } else { 0 }
+        if cell.segment - own_segment <= allowed { is_doubtful = false }
+        was_cut = could_be_value
       }
 
       at += 1
@@ -234,12 +253,9 @@ fn is_cut(screen: Screen, at: Size) -> Bool {
   screen.is_ellipsis(at) and (screen.is_boundary(at + 1) or screen.has(at + 1, opening_mark))
 }
 
-// Returns whether a cell that the message expects ends a word that's surely its own. One without
-// accents, such as a date or a Korean name, only counts where no value could stand.
-fn ends_own_word(pattern: Pattern, progress: Progress, screen: Screen, at: Size) -> Bool {
-  is_before_gap = screen.cells.get(at + 1)?.gap != :touching
-  if screen.is_accented(at) { return is_before_gap or not screen.is_accented(at + 1) }
-  (is_before_gap or screen.is_ellipsis(at + 1)) and pattern.after_value(progress).has_failed()
+fn ends_word(screen: Screen, at: Size) -> Bool {
+  if screen.cells.get(at + 1)?.gap != :touching { return true }
+  if screen.is_accented(at) { not screen.is_accented(at + 1) } else { screen.is_ellipsis(at + 1) }
 }
 
 // A message that has its segment to itself isn't inside another. Nor does the outer one go on

@@ -59,6 +59,20 @@ fn diagnosed(english: Str, screen: Str) -> List<(Int, Kind)> {
   faults(Lookup.new(english, 40), screen)
 }
 
+// The lines of a shortened message that needn't be part of its clipping, counted from 0. They're
+// those after its last imitation letter, if there are more than two or other dots come first.
+fn loose_lines(shortened: Str) -> List<Int> {
+  lines = shortened.lines()
+  last_own = lines.find_last_where(line => line.chars.any(c => is_imitation_letter(c))) else 0
+  has_other_dots = lines[last_own..lines.size - 1].any(line => line.ends_with("."))
+  count = lines.size - 1 - last_own
+  if count > 2 or has_other_dots {
+    List.filled_by(count, index => last_own + 1 + index)
+  } else {
+    []
+  }
+}
+
 test "a screen gets one finding for each fault, and no others" (
   first: Sample,
   rest: List<Sample>,
@@ -69,7 +83,7 @@ test "a screen gets one finding for each fault, and no others" (
   english = catalog_of(samples)
   imitated = json.parse(catalog.imitate(english, growth))
   var screen = "", expected = List<(Int, Kind)>()
-  var below_a_cut = Set<Int>(), is_below_a_cut = false
+  var below_a_cut = Set<Int>(), is_below_a_cut = false, loose = Set<Int>()
   for row in rows {
     line = screen.count("\n") + 1
     source = imitated.at("m{Int(row.message) % samples.size}").text()
@@ -85,7 +99,9 @@ test "a screen gets one finding for each fault, and no others" (
       }
       :shortened(place, width, ellipsis) => {
         laid_out = if width is some(limit) { wrap(shown, limit).join("\n") } else { on_one_line }
-        screen.add(cut(laid_out, place) + ellipsis.text)
+        shortened = cut(laid_out, place) + ellipsis.text
+        screen.add(shortened)
+        for index in loose_lines(shortened) { loose.add(line + index) }
         expected.push((line, :clipped))
       }
       :hard_coded => {
@@ -103,8 +119,10 @@ test "a screen gets one finding for each fault, and no others" (
     screen.add("\n")
   }
 
-  // Whether the line could be a value depends on where the cut is, which the tests below try.
-  found = faults(Lookup.new(english, growth), screen).map(((line, kind)) => {
+  // Whether these lines could be a value depends on where the cut is, which the tests below try.
+  var reported = faults(Lookup.new(english, growth), screen)
+  reported.retain(((line, kind)) => not (kind == :doubtful and loose.has(line)))
+  found = reported.map(((line, kind)) => {
     if kind == :doubtful and below_a_cut.has(line) {
       (line, Kind.untranslated)
     } else {
