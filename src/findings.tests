@@ -185,3 +185,31 @@ test "data isn't called untranslated just because a message could show it" {
 test "labels on either side of a page break aren't joined" {
   expect found("{shown("add")}\u{c}{shown("have")}") == []
 }
+
+const with_empty_pairs = """
+  \{
+    "each": "<price></price> each",
+    "by.brand": "Made by <a href=\\"/b\\"></a>",
+    "count": "<0></0> left",
+    "two": "First<br></br> line"
+  \}
+  """
+
+fn found_with_empty_pairs(text: Str) -> List<Kind> {
+  diagnose(text, Lookup.new(with_empty_pairs, 40), KnownValues.new("")).map(finding => finding.kind)
+}
+
+test "an empty pair of tags may show any text, or none" {
+  text = each(
+    "⟦aaj·₩3,000 ẽẽȧȧċḣ⟧",
+    "⟦aaj· ẽẽȧȧċḣ⟧",
+    "⟦frr·Ṁȧȧȧḋẽẽẽ ḃẏ Dr. Martens⟧",
+    "⟦kdx·Only two ḻẽẽẽḟṫ⟧",
+  )
+  expect found_with_empty_pairs(text) == []
+}
+
+test "a line break still shows none" {
+  expect found_with_empty_pairs("⟦zwz·Ḟǐǐǐṙṡṫ\nḻǐǐṅẽẽ⟧") == []
+  expect found_with_empty_pairs("⟦zwz·Ḟǐǐǐṙṡṫ Contact us ḻǐǐṅẽẽ⟧") == [:mismatched]
+}
