@@ -35,6 +35,11 @@ test "placeholders, selectors, tags and quotes are left alone" {
     == `⟦id0·<a href="go">Ḣǐǐǐǐǐ</a> {name} '{x}' {g, select, male {ḣẽẽ} other {ǐǐṫ}}⟧`
 }
 
+test "an empty pair of tags is left alone, and adds no growth" {
+  expect imitated(`<price></price> each <a href="go"></a>`)
+    == `⟦id0·<price></price> ẽẽẽȧȧċḣ <a href="go"></a>⟧`
+}
+
 test "whichever branches are chosen, the text has grown and has one pair of marks" (
   sample: samples.Sample,
   picks: List<u8>,

@@ -26,7 +26,7 @@ test "a message matches whatever it shows" (sample: samples.Sample, picks: List<
 }
 
 // The proofs about check take a message's pattern as given, so this compares it with a plain model.
-type Shape = a | b | value | tag | choice(Shapes, Shapes, Shapes?)
+type Shape = a | b | value | tag | empty_pair | choice(Shapes, Shapes, Shapes?)
 type Shapes = List<Shape> where it.size <= 3
 
 fn source_of(shapes: [Shape]) -> Text {
@@ -36,6 +36,7 @@ fn source_of(shapes: [Shape]) -> Text {
       :b => "b"
       :value => `{v}`
       :tag => "<i>"
+      :empty_pair => "<i></i>"
       :choice(first, last, middle) => {
         between: Text = if middle is some(inside) { "y\{{source_of(inside)}\}" } else { "" }
         "\{g, select, x\{{source_of(first)}\}{between}other\{{source_of(last)}\}\}"
@@ -51,7 +52,7 @@ fn left_after(shapes: [Shape], texts: Set<Text>) -> Set<Text> {
     left = match shape {
       :a => Set.of(left.filter_map(text => "{try text.strip_prefix("a")}"))
       :b => Set.of(left.filter_map(text => "{try text.strip_prefix("b")}"))
-      :value =>
+      :value | :empty_pair =>
         Set.of(left.keys().flat_map(text => List.filled_by(text.size + 1, at => "{text[at..]}")))
       :tag => left
       :choice(first, last, middle) => left_after(first, left)
@@ -69,5 +70,37 @@ test "a message matches just the texts that a plain model says it can show" (sha
     text = number.to_radix(2, 1)[1..].replace("0", "a").replace("1", "b")
     expect pattern.matches(screen.Screen.new(text).cells)
       == left_after(shapes, Set.of([text])).has("")
+  }
+}
+
+test "of two tags, just an opening one and its own closing one may show text" {
+  names = ["price", "pricey", "a", "0", "10", "ui.price", "ui.date", "br", "hr", "wbr", "brand"]
+  for opened in names {
+    is_numbered = opened[0].is_digit()
+    for attributes in ["", " ", ` href="/b"`, "\ntitle='a > b' id=\{x\}"] {
+      if is_numbered and not attributes.is_blank() { continue }
+      for closed in names {
+        is_pair = opened == closed and not ["br", "hr", "wbr"].has(opened)
+        opening = "<{opened}{attributes}>"
+        for closing in ["</{closed}>", "</{closed} >", "</{closed.upper_ascii()}>"] {
+          for source in [
+            "x{opening}{closing}y",
+            "<b>x\{n, plural, other \{{opening}{closing}\}\}y</b>",
+          ] {
+            expect (source, can_show(source, "xy")) == (source, true)
+            expect (source, can_show(source, "x ₩3,000 or less y")) == (source, is_pair)
+          }
+
+          for tags in [
+            "{opening} {closing}",
+            "{closing}{opening}",
+            "{closing}{closing}",
+            "{opening}{opening}",
+          ] {
+            expect (tags, can_show(tags, "₩3,000")) == (tags, false)
+          }
+        }
+      }
+    }
   }
 }
