@@ -7,7 +7,6 @@
 - **Does an ellipsis end a value?** One at the end of a segment does, so that a clipped message can't borrow a later closing mark. The price is a false alarm for a value of several lines in which a line ends with an ellipsis. Without an ellipsis, a message cut inside a value still passes as whole if the rest of it seems to follow, as when a later line is just `000⟧`.
 - **Is a sentence still joined if it wraps between its fragments?** It isn't reported, since a line break also separates labels. The alternative is to report a message that starts in lower case on the next line, which would flag labels such as `or`. Likewise, an inserted message that wraps onto a line of its own is reported as two clippings of the outer one.
 - **Which of two nested messages lost its closing mark?** If the inner one is cut in its id, or with no ellipsis, it may take the outer one's mark. The outer one is then reported as clipped, and the inner one perhaps as a mismatch. The alternative would call an inner message from another catalog clipped.
-- **Can an empty pair of tags show text?** `<price></price>` is taken to show none, so one that does gives a mismatch. The alternative is to read it as a value, like `<price/>`.
 
 ## Rules that must always hold
 1. Placeholders, branch selectors and tags stay exactly as they were, and in the same order.
@@ -29,7 +28,8 @@ Catalogs:
 - Quoted text such as `'{x}'`, entities, and tags with their attributes are kept exactly, without accents.
 - The printf placeholders are those of C, Java, Objective-C and Python, with any position or name, flags, width, precision and size, as in `%1$-5s`, `%ld` and `%(user.name)s`. The exception is Java's `%<s` with no flag or width, which can't be told from a tag, and is refused if no `>` follows.
 - A percent sign is wording if it stands between a digit and a word (`20%sale`), or before a word that starts with `o` or `O` (`%off`). So it is before a space or an apostrophe, unless that's the flag of a decimal placeholder, as in `% d`. One with a position, such as `%1$s`, is always a placeholder.
-- `#` is a placeholder anywhere inside a plural. A self-closing tag other than `br`, `hr` and `wbr` may show any text. Tags needn't be paired.
+- `#` is a placeholder anywhere inside a plural. Tags needn't be paired.
+- A self-closing tag may show any text or none. So may an opening tag that's directly followed by its own closing tag, whatever the case of their letters. `br`, `hr` and `wbr` show none.
 - Every broken message is listed at once. Besides ICU's syntax errors, that covers a stray `}`, an unclosed quote, a tag that doesn't end in its own branch, ICU's older `choice`, `⟦` or `⟧`, and branches nested about 200 deep. JSON may nest 100 deep, and can't repeat a name.
 
 Screens:

@@ -19,7 +19,7 @@ Build it with `stet build`, which writes tmp/main, and put that on your PATH as 
 
 The id after `⟦` says which message it is. The wording of every branch gets 40% longer, or what `--growth PERCENT` says (0 to 1000). Without `-o`, the result is printed.
 
-A catalog is a JSON object, flat or nested, whose strings are ICU messages. They may have placeholders, `plural`, `selectordinal` and `select` branches, tags, HTML entities and printf placeholders such as `%s`, `%1$-5s` and `%ld`.
+A catalog is a JSON object, flat or nested, whose strings are ICU messages. They may have placeholders, `plural`, `selectordinal` and `select` branches, tags, HTML entities and printf placeholders such as `%s`, `%1$-5s` and `%ld`. `<price/>` and `<price></price>` stand for a component, which may show any text.
 
 ## Checking screens
 

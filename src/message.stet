@@ -303,9 +303,17 @@ fn parse_tag(edit input: scan.Scanner) -> Part? {
   input = ahead
   spelling = input.text_since(start)
 
-  // A tag such as <price/> stands for a component, which may show any text.
-  is_component = spelling.ends_with("/>") and not void_tags.has(name.lower_ascii())
-  if is_component { :value(spelling) } else { :tag(spelling) }
+  // <price/> and <price></price> stand for a component, which may show any text.
+  is_empty = spelling.ends_with("/>") or is_closed_at_once(spelling, input.rest)
+  if is_empty and not void_tags.has(name.lower_ascii()) { :value(spelling) } else { :tag(spelling) }
+}
+
+// Returns whether `tag` is an opening one, and `rest` starts with its own closing tag.
+fn is_closed_at_once(tag: Str, rest: Str) -> Bool {
+  if tag.starts_with("</") or not rest.starts_with("</") { return false }
+  name_end = tag.find_in(blank) else tag.size - 1
+  (closed, some(_)) = rest[2..].cut('>') else return false
+  closed.trim_end().equals_no_case_ascii(tag[1..name_end])
 }
 
 // Skips to just past the > that ends a tag, and returns false if its branch has none.

@@ -31,6 +31,11 @@ test "a self-closing component is a value" {
   expect parse(spelling) == [:value(spelling)]
 }
 
+test "so is the opening tag of an empty pair" {
+  expect parse("<0></0>") == [:value("<0>"), :tag("</0>")]
+  expect parse("<0></0") == [:tag("<0>"), :wording("</0")]
+}
+
 test "signs that start no syntax are wording" {
   text = each("don't", "Ann'", "in <5 min", "a < b > c", "<3", "Order #1", "'#")
   expect parse(text) == [:wording(text)]
