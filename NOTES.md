@@ -1,12 +1,7 @@
 # Notes
 
 ## Open questions about the spec
-- **How much is "the required growth"?** The spec gives no figure. It's 40% unless `--growth` says otherwise. It's counted in characters of a branch's own wording, so neither the marks nor inserted values count toward it.
-- **Where do a branch's marks go?** One pair goes around the whole message, so whichever branches are chosen, the screen shows exactly one opening and one closing mark. A pair inside each branch would make one sentence look like joined fragments.
-- **Which message format?** The spec names none. It's ICU MessageFormat with tags, as FormatJS reads it, in a JSON catalog. printf placeholders are kept too. Other styles, such as `:name`, `$name` or `%name%`, get accents with no warning, so a catalog that uses them needs more work here. Recognizing them by default would misread other text, such as `%dx%d`.
-- **Does an ellipsis end a value?** One at the end of a segment does, so that a clipped message can't borrow a later closing mark. The price is a false alarm for a value of several lines in which a line ends with an ellipsis. Without an ellipsis, a message cut inside a value still passes as whole if the rest of it seems to follow, as when a later line is just `000⟧`.
-- **Is a sentence still joined if it wraps between its fragments?** It isn't reported, since a line break also separates labels. The alternative is to report a message that starts in lower case on the next line, which would flag labels such as `or`. Likewise, an inserted message that wraps onto a line of its own is reported as two clippings of the outer one.
-- **Which of two nested messages lost its closing mark?** If the inner one is cut in its id, or with no ellipsis, it may take the outer one's mark. The outer one is then reported as clipped, and the inner one perhaps as a mismatch. The alternative would call an inner message from another catalog clipped.
+None.
 
 ## Rules that must always hold
 1. Placeholders, branch selectors and tags stay exactly as they were, and in the same order.
@@ -21,9 +16,12 @@
 
 ## Other rules
 Catalogs:
+- Messages are in ICU MessageFormat with tags, as FormatJS reads it, and with printf placeholders. `:name`, `$name` and `%name%` aren't placeholders, and get no warning.
 - A message's key is its path, such as `cart.add` or `tips.0`. Numbers, booleans, nulls and members whose names start with `@` are kept as they are.
 - Half of a surrogate pair, such as `\ud83d`, becomes U+FFFD.
 - An id is three characters worked out from the key, or more if an earlier message has those.
+- Growth is 40% unless `--growth` says otherwise. It's counted in characters of a branch's own wording, so neither the marks nor inserted values count toward it.
+- One pair of marks goes around the whole message, and none around a branch.
 - Growth repeats vowels, or other English letters in a branch with no vowels. A branch with neither gets `~` at its end. An empty message gets just the marks.
 - Quoted text such as `'{x}'`, entities, and tags with their attributes are kept exactly, without accents.
 - The printf placeholders are those of C, Java, Objective-C and Python, with any position or name, flags, width, precision and size, as in `%1$-5s`, `%ld` and `%(user.name)s`. The exception is Java's `%<s` with no flag or width, which can't be told from a tag, and is refused if no `>` follows.
@@ -37,11 +35,15 @@ Screens:
 - A *segment* ends at a line or page break, a tab, or three or more spaces.
 - A value may be any text without marks or three imitation letters in a row.
 - Imitation words or a closing mark with no opening mark are possible clipping too. The text around them in the segment is taken to be a value. So a message with an ellipsis in place of its middle gets a finding for each half.
+- A value that goes on after an ellipsis at the end of a segment gives possible clipping, even if its closing mark follows, and however far down the ellipsis is. A false alarm is better than a missed cut.
+- A message that's cut in a value with no ellipsis passes as whole if the rest of it seems to follow, as when a later line is just `000⟧`.
 - A message with no closing mark keeps the rest of its segment as its value. It keeps further ones up to where its own wording resumes, or up to a value's first ellipsis if that ends one of the next two segments. Those are counted from the last that has the message's id or its own wording, and an inserted message's segments count. Dots before another message in the same segment don't end it.
 - After a value, only imitation letters count as the message's own wording, since the value could have any others, even below its dots.
 - Wording is reported as `value or untranslated` where an unclosed message could go on to show it, up to the next mark. That holds below an ellipsis too, unless it can only be a cut in the message's own wording.
 - All the plain text next to a message with no opening mark is `value or untranslated` too, on a side that has no mark, unless the messages that it could be have no value and no unaccented letters.
 - Two messages in one segment are joined, unless one of `| ｜ • · ㆍ > › » /` is between them, the first is clipped, or a sentence ends there and the second doesn't start in lower case. A `/`, `·` or `ㆍ` doesn't count if it's inside a word or a number, as in `1/9/2027`. A message inserted in another is joined to it, but one that has a segment to itself is never taken for a value.
+- A sentence that wraps between its fragments isn't called joined, since a line break also separates labels. An inserted message that wraps onto a line of its own is reported as two clippings of the outer one.
+- If an inserted message is cut in its id, or with no ellipsis, it may take the outer one's closing mark. The outer one is then reported as clipped, and the inner one perhaps as a mismatch.
 - Words between joined messages are mentioned in that finding, since they may be a value.
 - Outside the marks, any word in any script is untranslated, apart from words with digits, single Latin letters, web and mail addresses, and `--values`. Text with no such word, such as `Q&A` or `3pcs`, is still untranslated if it's the English of a message that has at least two letters, and all its letters are that message's own.
 - Findings go to standard output, and their count to standard error. A quote of over 100 characters loses its middle.

@@ -17,9 +17,9 @@ Build it with `stet build`, which writes tmp/main, and put that on your PATH as 
 | `Hello, <b>{name}</b>!` | `⟦wxq·Ḣẽẽẽḻḻǒǒǒ, <b>{name}</b>!⟧` |
 | `{n, plural, =0 {Your cart is empty} one {# item} other {# items}}` | `⟦g7p·{n, plural, =0 {Ẏǒǒǒǔǔǔṙ ċȧȧṙṫ ǐǐǐṡ ẽẽṁṗṫẏ} one {# ǐǐṫẽẽṁ} other {# ǐǐǐṫẽẽṁṡ}}⟧` |
 
-The id after `⟦` says which message it is. The wording of every branch gets 40% longer, or what `--growth PERCENT` says (0 to 1000). Without `-o`, the result is printed.
+One pair of marks goes around the whole message, and the id after `⟦` says which message it is. The wording of every branch gets 40% longer, or what `--growth PERCENT` says (0 to 1000). Without `-o`, the result is printed.
 
-A catalog is a JSON object, flat or nested, whose strings are ICU messages. They may have placeholders, `plural`, `selectordinal` and `select` branches, tags, HTML entities and printf placeholders such as `%s`, `%1$-5s` and `%ld`. `<price/>` and `<price></price>` stand for a component, which may show any text.
+A catalog is a JSON object, flat or nested, whose strings are ICU messages. They may have placeholders, `plural`, `selectordinal` and `select` branches, tags, HTML entities and printf placeholders such as `%s`, `%1$-5s` and `%ld`, but `:name`, `$name` and `%name%` aren't placeholders. `<price/>` and `<price></price>` stand for a component, which may show any text.
 
 ## Checking screens
 
@@ -41,7 +41,13 @@ Give it the **English** catalog, the same `--growth` as `make` had, and any numb
 - Supply what's visible. A browser copies text that CSS has hidden too, so delete that part.
 - Product names and other data outside any message look like untranslated text. List them in a file, one to a line, and pass it with `--values FILE`.
 
-Cards show three lines at most. So an ellipsis draws further lines into a clipping only if it ends one of the next two, counted from the last line with the message's opening mark or its own wording. A tab or a wide gap ends a line too, and blank lines don't count.
+Screen text can't say everything, so check has these limits. In them, a tab or a wide gap ends a line too, and blank lines don't count.
+- Cards show three lines at most. So an ellipsis draws further lines into a clipping only if it ends one of the next two, counted from the last line with the message's opening mark or its own wording.
+- Dots in a value may be typed or mark a cut. If the message has no closing mark, the wording below them is `value or untranslated`, down to the next mark.
+- A value that goes on after an ellipsis at the end of a line gives possible clipping, even if its closing mark follows.
+- A stray closing mark may complete a message that's cut in a value with no ellipsis.
+- A sentence that wraps between its fragments isn't called joined.
+- If a message inside another is clipped, the outer one may be blamed.
 
 The exit code is 0 if all is well, 1 if there are findings, and 2 for a wrong option or a file that can't be read, parsed or written. NOTES.md has the finer rules.
 
