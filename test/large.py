@@ -55,3 +55,8 @@ expect_findings("clipped on one line", "… ".join(text[:-3] for text in whole),
 expect_findings("one long sentence", " ".join(whole), {"joined fragments": 1})
 expect_findings("no opening marks", "\n".join(text[12:] for text in whole[:ROWS]), {"possible clipping": ROWS})
 expect_findings("all in English", "\n".join(shown(english)[:ROWS]), {"untranslated": ROWS})
+expect_findings(
+    "names with dots below a clipped value",
+    whole[0][:-3] + "\nXyz 1\nXyz 2" + "\nXyz Max…" * MESSAGES,
+    {"possible clipping": 1, "value or untranslated": MESSAGES + 2},
+)
