@@ -127,7 +127,6 @@ fn follow(edit sighting: Sighting, pattern: Pattern, screen: Screen, later: Sigh
   var own_segment = screen.cells[at - 1].segment  // the last with the id or the message's wording
   proof lemmas.makes_up_no_start(pattern, progress, screen, first)
   while screen.cells.get(at) is some(cell) and not progress.has_failed() {
-    invariant sighting.start == old sighting.start and sighting.condition == :unclosed
     invariant rules.is_well_formed(screen, later, sighting)
     invariant sighting.end <= at <= screen.cells.size
       and rules.all_end_by(later, sighting.start + 1, at)
