@@ -106,3 +106,12 @@ test "dots that are too far down to end a value still keep it from a stray closi
   expect found("{sold_by} Sams\nContact us\nTerms of use\nSearch...\n000⟧")[0]
     == "1:1 clipped {sold_by} Sams"
 }
+
+test "a full stop doesn't become an ellipsis because dots start the next line" {
+  expect found("{sold_by} Sams\nContact us\nReturns are free.\n...more") == [
+    "1:1 clipped {sold_by} Sams",
+    "2:1 doubtful Contact us",
+    "3:1 doubtful Returns are free.",
+    "4:1 doubtful ...more",
+  ]
+}
