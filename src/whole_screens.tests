@@ -230,12 +230,12 @@ table Edge  | text: Str {
 
 type Labels = List<(Edge, Edge)> where it.size <= 8
 
-// Puts two plain labels below a clipped message, and then the given ones.
+// Puts two labels with no ellipsis below a clipped message, and then the given ones.
 fn expect_no_label_hidden(source: Str, picks: [u8], place: Size, labels: [(Edge, Edge)]) {
   english = json.object().text("m", source).finish()
   imitated = json.parse(catalog.imitate(english, 40)).at("m").text()
   clipped = cut(render(imitated, picks, "Ann").words().list().join(" "), place)
-  var screen = "{clipped}\nContact us\nTerms of use"
+  var screen = "{clipped}\nContact us{each("", ".")}\nTerms of use{each("", ".")}"
   for (first, last) in labels { screen.add("\n{first.text}Search{last.text}") }
   found = diagnosed(english, screen)
   expect (screen, found.map(((line, _)) => line))
