@@ -212,14 +212,21 @@ pub spec fn has_no_cut(screen: Screen, first: Int, end: Int) -> Bool {
   every at in first..end { not is_cut(screen, at) }
 }
 
-// The text ends in a segment that has its id or its own wording, or else it ends one of the next
-// two.
+// The text ends in a segment that has its id or its own wording, or else its ellipsis ends one of
+// the next two.
 pub spec fn ends_near_own_wording(pattern: Pattern, screen: Screen, first: Int, end: Int) -> Bool {
   1 <= first <= end <= screen.cells.size and any own in first - 1..end {
     segments_below = screen.cells[end - 1].segment - screen.cells[own].segment
     not could_be_value(pattern, screen, first, own)
-      and (segments_below <= 0 or (segments_below <= 2 and starts_segment(screen, end)))
+      and (segments_below <= 0 or (segments_below <= 2 and ends_with_ellipsis(screen, end)))
   }
+}
+
+// A segment ends at `end`, with more than a full stop.
+pub spec fn ends_with_ellipsis(screen: Screen, end: Int) -> Bool {
+  starts_segment(screen, end)
+    and (has_char(screen, end - 1, '…')
+      or (has_char(screen, end - 1, '.') and has_char(screen, end - 2, '.')))
 }
 
 // In a text that starts at `first`, a value could be showing the cell at `at`.

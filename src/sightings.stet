@@ -182,7 +182,7 @@ fn follow(edit sighting: Sighting, pattern: Pattern, screen: Screen, later: Sigh
 
       // A wrapped value ends at its ellipsis, unless that's too far down to be on the same card.
       if is_cut(screen, at) and not was_cut {
-        allowed = if screen.is_boundary(at + 1) { most_segments_to_cut } else { 0 }
+        allowed = if ends_segment_with_dots(screen, at) { most_segments_to_cut } else { 0 }
         if cell.segment - own_segment <= allowed { is_doubtful = false }
         was_cut = could_be_value
       }
@@ -250,6 +250,11 @@ fn place_in_value(screen: Screen, at: Size) -> InValue {
 // message.
 fn is_cut(screen: Screen, at: Size) -> Bool {
   screen.is_ellipsis(at) and (screen.is_boundary(at + 1) or screen.has(at + 1, opening_mark))
+}
+
+// A cut doesn't if it's before a message, or is a full stop with more dots in the next segment.
+fn ends_segment_with_dots(screen: Screen, at: Size) -> Bool {
+  screen.is_boundary(at + 1) and (screen.has(at, '…') or screen.has(at - 1, '.'))
 }
 
 fn ends_word(screen: Screen, at: Size) -> Bool {
