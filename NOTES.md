@@ -37,7 +37,7 @@ Screens:
 - Imitation words or a closing mark with no opening mark are possible clipping too. The text around them in the segment is taken to be a value. So a message with an ellipsis in place of its middle gets a finding for each half.
 - A value that goes on after an ellipsis at the end of a segment gives possible clipping, even if its closing mark follows, and however far down the ellipsis is. A false alarm is better than a missed cut.
 - A message that's cut in a value with no ellipsis passes as whole if the rest of it seems to follow, as when a later line is just `000⟧`.
-- A message with no closing mark keeps the rest of its segment as its value. It keeps further ones up to where its own wording resumes, or up to a value's first ellipsis if that ends one of the next two segments. Those are counted from the last that has the message's id or its own wording, and an inserted message's segments count. Dots before another message in the same segment don't end it.
+- A message with no closing mark keeps the rest of its segment as its value. It keeps further ones up to where its own wording resumes, or up to a value's first ellipsis if that ends one of the next two segments. Those are counted from the last that has the message's id or its own wording, and an inserted message's segments count. Dots that have another message after them in their segment draw no further segment in.
 - After a value, only imitation letters count as the message's own wording, since the value could have any others, even below its dots.
 - Wording is reported as `value or untranslated` where an unclosed message could go on to show it, up to the next mark. That holds below an ellipsis too, unless it can only be a cut in the message's own wording.
 - All the plain text next to a message with no opening mark is `value or untranslated` too, on a side that has no mark, unless the messages that it could be have no value and no unaccented letters.

@@ -72,9 +72,9 @@ Only tested:
 Proved, for every screen and catalog:
 - Every opening mark is reported as possible clipping, at its line and column, unless it's paired with a later closing mark that no other opening mark is paired with. That may be a stray one, as NOTES.md explains.
 - Nothing in a whole message is called untranslated, however it wraps, and the message isn't called clipped or a mismatch.
-- Nor is any line that a message which has lost its end could be showing, however it wraps and wherever its values have dots. That's proved for whole lines, down to the next mark.
+- Nothing that a message could be showing is called untranslated once it has lost its end, however it wraps and wherever its values have dots. That's proved for whole lines, down to the next mark.
 - Nothing between a pair of marks on one line is called untranslated, even if the catalog lacks the message, unless there's an ellipsis or another mark between them.
-- Nothing in those messages is called `value or untranslated` either. For one that has lost its end, that's proved for its first line, and up to the first ellipsis that ends a line if that's at most two lines below its opening mark, or below wording that can't be a value.
+- Nothing in those messages is called `value or untranslated` either. For one that has lost its end, that's proved for its first line. It's also proved up to the first ellipsis that ends a line, if that's in a value and at most two lines below the id, or below wording that can't be a value.
 
 Here a tab or a wide gap ends a line too. The second and third points are for a message that shows its whole id, and whose values have no mark, and no imitation letter that stands between two others. In a whole message, a value may end in an ellipsis, but can't go on after one that ends a line.
 
