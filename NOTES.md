@@ -13,6 +13,9 @@ None.
 7. The English catalog is never overwritten, and a catalog with a broken message gives no output.
 8. An imitation still reads as its English, and has no brace, tag or mark of its own inside the outer marks.
 9. Dots more than two lines below a clipped message's own wording never hide other wording from the report.
+10. Where values have no imitation letters, a branch that `report` calls seen was really shown, and one that was shown whole is never called unseen. A showing is whole if `check` judges it so.
+11. Every finding that `check` gives is counted in exactly one of `report`'s faults.
+12. The order of the screens never changes the gaps, and a further screen never makes anything less seen.
 
 ## Other rules
 Catalogs:
@@ -47,3 +50,11 @@ Screens:
 - Words between joined messages are mentioned in that finding, since they may be a value.
 - Outside the marks, any word in any script is untranslated, apart from words with digits, single Latin letters, web and mail addresses, and `--values`. Text with no such word, such as `Q&A` or `3pcs`, is still untranslated if it's the English of a message that has at least two letters, and all its letters are that message's own.
 - Findings go to standard output, and their count to standard error. A quote of over 100 characters loses its middle.
+
+Reports:
+- A finding's whole text is all that the screen shows there, even if its quote loses its middle.
+- Messages that run together are the same fault as the first one with the others inserted in it, since both are joined fragments that name them in that order.
+- Two messages with one key, as in `{"a.b": …, "a": {"b": …}}`, are told apart by their ids. Each has its own faults and gaps.
+- A screen that's named twice counts as two.
+- In the readings of a whole showing, a value may go on after an ellipsis that ends a segment. Otherwise rule 10 would fail where another branch fits the same text.
+- Every `--only` KEY that covers no message is named at once. A KEY's case matters, and what `--only` leaves out of the gaps doesn't affect the exit code.
