@@ -26,6 +26,7 @@ pub data Finding {
   kind: Kind,
   quote: Text,
   reason: Text,
+  ids: List<Text?>,  // of the messages that it names by id, in order, with none for an unknown one
 }
 
 const most_keys_named = 3
@@ -166,28 +167,34 @@ fn damage(screen: Screen, sighting: Sighting) -> Finding? {
     )
   }
 
-  finding_at(screen, sighting.start, sighting.end, kind, reason)
+  finding_at(screen, sighting.start, sighting.end, kind, reason, [sighting.id])
 }
 
 fn nesting_finding(screen: Screen, outer: Sighting, found: Sightings) -> Finding {
-  names =
-    outer.inner.map(start => name(found.get(start) else panic("an inner message was sighted")))
+  var names = List<Text>(), ids: List<Text?> = [outer.id]
+  for start in outer.inner {
+    inner = found.get(start) else panic("an inner message was sighted")
+    names.push(name(inner))
+    ids.push(inner.id)
+  }
+
   reason = "{name(outer)} has {names.join(" and ")} inserted in it"
-  finding_at(screen, outer.start, outer.end, :joined, reason)
+  finding_at(screen, outer.start, outer.end, :joined, reason, ids)
 }
 
 fn chain_finding(screen: Screen, chain: [Stretch], values: KnownValues) -> Finding {
-  var names = List<Text>(), asides = ""
+  var names = List<Text>(), ids = List<Text?>(), asides = ""
   for stretch in chain {
     if stretch.content is :message(sighting) {
       names.push(name(sighting))
+      ids.push(sighting.id)
     } else if wording.has_wording(screen.cells[stretch.start..stretch.end], values) {
       asides.add("; \"{screen.quote(stretch.start, stretch.end)}\" is a value or is untranslated")
     }
   }
 
   reason = "{names.join(" + ")} run together{asides}"
-  finding_at(screen, chain[0].start, chain[chain.size - 1].end, :joined, reason)
+  finding_at(screen, chain[0].start, chain[chain.size - 1].end, :joined, reason, ids)
 }
 
 fn remnant_finding(screen: Screen, remnant: Stretch, lookup: Lookup) -> Finding {
@@ -241,7 +248,14 @@ fn alternatives(keys: [Text]) -> Text {
 
 fn name(sighting: Sighting) -> Str { sighting.key else "an unknown message" }
 
-fn finding_at(screen: Screen, start: Size, end: Size, kind: Kind, take reason: Text) -> Finding {
+fn finding_at(
+  screen: Screen,
+  start: Size,
+  end: Size,
+  kind: Kind,
+  take reason: Text,
+  take ids: List<Text?> = [],
+) -> Finding {
   cell = screen.cells[start]
   Finding {
     start,
@@ -251,5 +265,6 @@ fn finding_at(screen: Screen, start: Size, end: Size, kind: Kind, take reason: T
     kind,
     quote: screen.quote(start, end),
     reason,
+    ids,
   }
 }

@@ -18,7 +18,8 @@ pub data Sighting {
   end: Size,
   reach: Size,  // how far the screen agrees with the message, which may be past `end`
   condition: Condition,
-  key: Text?,         // none if the id is cut off or unknown
+  id: Text?,          // none if it's cut off or unknown
+  key: Text?,         // likewise
   inner: List<Size>,  // the starts of the messages that were inserted in it as values
 }
 
@@ -52,11 +53,13 @@ fn sight(screen: Screen, lookup: Lookup, later: Sightings, start: Size) -> Sight
     end: start + 1,
     reach: start + 1,
     condition: :unclosed,
+    id: none,
     key: none,
     inner: [],
   }
 
   if read_id(screen, start) is some(id) and lookup.with_id(id) is some(known) {
+    sighting.id = id
     sighting.key = known.key
     sighting.end += id.size + 1
     first = sighting.end
