@@ -80,7 +80,18 @@ pub fn diagnose(captured: Str, lookup: Lookup, values: KnownValues) -> List<Find
   }
 
   screen = Screen.new(captured)
-  found = sightings.find(screen, lookup)
+  from_sightings(screen, sightings.find(screen, lookup), lookup, values)
+}
+
+// The same, for a caller that needs the sightings too.
+pub fn from_sightings(
+  screen: Screen,
+  found: Sightings,
+  lookup: Lookup,
+  values: KnownValues,
+) -> List<Finding> {
+  proved require rules.is_sighted_from(screen, found, 0)
+
   var findings = in_messages(screen, found) + around_messages(screen, found, lookup, values)
   findings.sort_by(finding => (finding.line, finding.column))
   findings

@@ -8,11 +8,11 @@ import ./pattern { Pattern }
 import ./screen { Cell, Screen }
 import ./wording
 
-pub data Known { key: Text, english: Pattern, imitated: Pattern, imitated_wording: Text }
+pub data Known { id: Text, key: Text, english: Pattern, imitated: Pattern, imitated_wording: Text }
 
 // The maps hold positions in `messages`.
 pub type Lookup {
-  messages: List<Known> = [],
+  pub readonly messages: List<Known> = [],  // in the catalog's order
   by_id: Map<Text, Size> = Map(),
   by_english_word: Map<Text, List<Size>> = Map(),
 }
@@ -34,7 +34,13 @@ fn Lookup.add(edit self, entry: catalog.Entry) {
 
   english = Pattern.new(entry.translation.english)
   imitated = Pattern.new(entry.translation.imitated)
-  @messages.push(Known { key: entry.key, english, imitated_wording: imitated.wording(), imitated })
+  @messages.push(Known {
+    id: entry.id,
+    key: entry.key,
+    english,
+    imitated_wording: imitated.wording(),
+    imitated,
+  })
 }
 
 pub fn Lookup.with_id(self, id: Str) -> read Known? {

@@ -6,6 +6,7 @@ import ./catalog
 import ./findings
 import ./imitation { Growth }
 import ./lookup { Lookup }
+import ./round { Round }
 import ./wording { KnownValues }
 
 // Makes pretend translations of a catalog's messages, and checks screens that show them.
@@ -13,6 +14,8 @@ type Command =
   | make(catalog: cli.File, MakeOptions)  // write a JSON catalog in the imitation language
   // report what's wrong in text that was copied from screens (- is standard input)
   | check(catalog: cli.File, screens: Screens, CheckOptions)
+  // sum up a round of screens: what to mend, and what they never showed
+  | report(catalog: cli.File, screens: Screens, CheckOptions)
 
 type Screens = List<cli.FileOrDash> where it.size > 0
 
@@ -60,6 +63,7 @@ fn run(command: Command) -> u8 {
   match command {
     :make(catalog_file, options) => make(catalog_file, options)
     :check(catalog_file, screens, options) => check(catalog_file, screens, options)
+    :report(catalog_file, screens, options) => report(catalog_file, screens, options)
   }
 }
 
@@ -82,23 +86,45 @@ fn make(catalog_file: cli.File, options: MakeOptions) -> u8 {
 }
 
 fn check(catalog_file: cli.File, screens: [cli.FileOrDash], options: CheckOptions) -> u8 {
-  source = io.read(catalog_file.path())
-  lookup = Lookup.new(source, options.growth) catch e { fail trouble_in(catalog_file, e) }
-  values =
-    KnownValues.new(if options.values is some(file) { io.read_text(file.path()) } else { "" })
-  var report = "", count = 0
+  lookup = read_lookup(catalog_file, options.growth)
+  values = read_values(options.values)
+  var output = "", count = 0
   for screen in screens {
     for finding in findings.diagnose(read_screen(screen), lookup, values) {
-      report.add(printf.replace_control_chars("{screen.text()}:{finding.describe()}") + "\n")
+      output.add(safe_line("{screen.text()}:{finding.describe()}"))
       count += 1
     }
   }
 
-  io.write_stdout(report)
+  io.write_stdout(output)
   io.print_error(
     "{count.with_noun("finding", "findings")} in {screens.size.with_noun("screen", "screens")}"
   )
   if count == 0 { 0 } else { exit_findings }
+}
+
+fn report(catalog_file: cli.File, screens: [cli.FileOrDash], options: CheckOptions) -> u8 {
+  lookup = read_lookup(catalog_file, options.growth)
+  values = read_values(options.values)
+  var round = Round.new()
+  for screen in screens {
+    round.add(screen.text(), read_screen(screen), lookup, values)
+  }
+
+  summary = round.sum_up(lookup)
+  io.write_stdout(summary.lines.map(line => safe_line(line)).join(""))
+  if summary.needs_work { exit_findings } else { 0 }
+}
+
+fn safe_line(text: Str) -> Text { printf.replace_control_chars(text) + "\n" }
+
+fn read_lookup(catalog_file: cli.File, growth: Growth) -> Lookup {
+  source = io.read(catalog_file.path())
+  Lookup.new(source, growth) catch e { fail trouble_in(catalog_file, e) }
+}
+
+fn read_values(values_file: cli.File?) -> KnownValues {
+  KnownValues.new(if values_file is some(file) { io.read_text(file.path()) } else { "" })
 }
 
 fn read_screen(screen: cli.FileOrDash) -> Text {

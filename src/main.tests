@@ -81,3 +81,60 @@ test "check takes a list of values" with scenarios {
     expect run_command("check en.json - --values values.txt", input: "Wool Coat").exit_code == 0
   })
 }
+
+const whole_save = "⟦3j4·Ṡȧȧṽẽẽ⟧"
+const whole_hello = "⟦0nj·Ḣẽẽẽḻḻǒǒ, Ann⟧"
+
+fn reported(exit_code: u8, lines: [Str]) -> CommandResult {
+  CommandResult { exit_code, stdout: lines.join("\n") + "\n" }
+}
+
+test "report exits with 1 for a fault or for a gap, and else with 0" with scenarios {
+  with_tool(() => {
+    write_file("save.txt", whole_save)
+    expect run_command("report en.json save.txt -", input: whole_hello)
+      == reported(0, ["faults: 0, messages seen: 2/2"])
+    expect run_command("report en.json save.txt")
+      == reported(1, ["unseen: hello", "faults: 0, messages seen: 1/2"])
+    expect run_command("report en.json - save.txt", input: "{whole_hello}\n⟦3j4·Ṡȧ…")
+      == reported(1, [
+        `-:2:1: possible clipping: "⟦3j4·Ṡȧ…": save has no closing mark [times: 1, screens: 1]`,
+        "faults: 1, messages seen: 2/2",
+      ])
+  })
+}
+
+test "report counts a screen each time that it's named, and prints no control character"
+    with scenarios {
+  with_tool(() => {
+    write_file("odd.json", `{"save": "Save", "a\nb": "Go"}`)
+    write_file("cut.txt", "⟦3j4·Ṡȧ…")
+    expect run_command("report odd.json cut.txt cut.txt") == reported(1, [
+      `cut.txt:1:1: possible clipping: "⟦3j4·Ṡȧ…": save has no closing mark [times: 2, screens: 2]`,
+      "never whole: save",
+      "unseen: a\u{fffd}b",
+      "faults: 1, messages seen: 0/2",
+    ])
+  })
+}
+
+test "whatever stops check stops report, which then prints nothing" with scenarios {
+  with_tool(() => {
+    write_file("bad.json", `{"a": "}"}`)
+    write_file("fault.txt", "Contact us")
+    write_file("binary.txt", [0xff, 0xfe])
+    for arguments in [
+      "bad.json fault.txt",
+      "none.json fault.txt",
+      "en.json fault.txt none.txt",
+      "en.json fault.txt binary.txt",
+      "en.json fault.txt --values none.txt",
+    ] {
+      result = run_command("report {arguments}")
+      expect result.exit_code == 2 and result.stdout == ""
+      expect result == run_command("check {arguments}")
+    }
+
+    expect run_command("report en.json").exit_code == 2
+  })
+}
