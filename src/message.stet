@@ -2,6 +2,7 @@
 // parsed message gives back the same text.
 import html
 import scan
+import unicode
 import ./directives
 
 pub type Part =
@@ -103,6 +104,10 @@ pub fn wordings(parts: [Part]) -> List<Text> {
     :escape(_) | :value(_) | :tag(_) => List<Text>()
   })
 }
+
+pub fn Choice.argument(self) -> Str { unicode.trim(@head.trim_prefix("\{").cut(',').0) }
+
+pub fn Branch.name(self) -> Str { unicode.trim(@selector) }
 
 // Reads up to the end of the message, or the brace that ends the branch.
 fn parse_parts(edit input: scan.Scanner, is_in_plural: Bool) -> List<Part> {

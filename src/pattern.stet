@@ -11,7 +11,17 @@ pub type Step =
   | fork(Size)  // go on, and also go to that step
   | jump(Size)
 
-pub type Pattern { pub readonly steps: List<Step> }
+// Each branch ends with a jump, so even an empty one has a step that no other way through has.
+pub data Branch {
+  name: Text,     // its argument and its selector, such as "n =0"
+  parent: Size?,  // the number of the branch around it
+  last_step: Size,
+}
+
+pub type Pattern {
+  pub readonly steps: List<Step> = [],
+  pub readonly branches: List<Branch> = [],  // at every depth, in the order written
+}
   // Forks and jumps only go forward.
   claim every at, step in @steps {
     match step {
@@ -28,12 +38,12 @@ pub type Progress { pub readonly steps: Set<Size> }
 pub type InValue = anywhere | only_last | nowhere
 
 pub fn Pattern.new(parts: [Part]) -> Pattern {
-  var pattern = Pattern { steps: [] }
-  pattern.add_parts(parts)
+  var pattern = Pattern {}
+  pattern.add_parts(parts, none)
   pattern
 }
 
-fn Pattern.add_parts(edit self, parts: [Part]) {
+fn Pattern.add_parts(edit self, parts: [Part], parent: Size?) {
   claim @steps.size >= (old @steps).size
 
   for part in parts {
@@ -42,7 +52,7 @@ fn Pattern.add_parts(edit self, parts: [Part]) {
       :escape(escape) => @add_text(escape.shown)
       :value(_) => @steps.push(:value)
       :tag(_) => {}
-      :choice(choice) => @add_choice(choice)
+      :choice(choice) => @add_choice(choice, parent)
     }
   }
 }
@@ -51,25 +61,31 @@ fn Pattern.add_text(edit self, text: Str) {
   for c in unicode.nfc(text).chars { @steps.push(:char(screen.comparable(c) else continue)) }
 }
 
-fn Pattern.add_choice(edit self, choice: Choice) {
+fn Pattern.add_choice(edit self, choice: Choice, parent: Size?) {
   claim @steps.size >= (old @steps).size
 
   var exits = List<Size>()
   for index, branch in choice.branches {
-    if index == choice.branches.size - 1 {
-      @add_parts(branch.parts)
-    } else {
-      // The targets of the fork and the jump are filled in once they're known.
-      fork = @steps.size
-      @steps.push(:fork(fork + 1))
-      @add_parts(branch.parts)
-      exits.push(@steps.size)
-      @steps.push(:jump(@steps.size + 1))
-      @steps[fork] = :fork(@steps.size)
-    }
+    // The fork's target, the jump's target and the last step are filled in once they're known.
+    fork = @steps.size
+    has_fork = index < choice.branches.size - 1
+    if has_fork { @steps.push(:fork(fork + 1)) }
+    number = @branches.size
+    @branches.push(Branch { name: "{choice.argument()} {branch.name()}", parent, last_step: 0 })
+    @add_parts(branch.parts, number)
+    @branches[number].last_step = @steps.size
+    exits.push(@steps.size)
+    @steps.push(:jump(@steps.size + 1))
+    if has_fork { @steps[fork] = :fork(@steps.size) }
   }
 
   for exit in exits { @steps[exit] = :jump(@steps.size) }
+}
+
+// Names a branch after those around it, as in "who other > n one".
+pub fn Pattern.path_to(self, branch: Branch) -> Text {
+  parent = branch.parent else return branch.name
+  "{@path_to(@branches[parent])} > {branch.name}"
 }
 
 // The wording of all the branches, run together.

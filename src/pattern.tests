@@ -25,6 +25,23 @@ test "a message matches whatever it shows" (sample: samples.Sample, picks: List<
   expect can_show(sample.source(), render(sample.source(), picks, each("", "Your cart")))
 }
 
+fn branch_names(source: Str) -> List<Text> {
+  pattern = Pattern.new(message.parse(source))
+  pattern.branches.map(branch => pattern.path_to(branch))
+}
+
+test "branches are named in the order written, after those around them" {
+  expect branch_names(`Hi {name}, '{n, plural, other {x}}'`) == []
+  expect branch_names(
+    `{g,select,a{{n,plural,=0{}other{{g,select,other{}}}}}other{}}{g,select,other{}}`
+  ) == ["g a", "g a > n =0", "g a > n other", "g a > n other > g other", "g other", "g other"]
+}
+
+test "a branch's name has no white space or offset" {
+  expect branch_names("\{\n  수 ,\tplural , offset:1\r\n  =1.0\t\{\}\n  other \{\}\n\}")
+    == ["수 =1.0", "수 other"]
+}
+
 // The proofs about check take a message's pattern as given, so this compares it with a plain model.
 type Shape = a | b | value | tag | empty_pair | choice(Shapes, Shapes, Shapes?)
 type Shapes = List<Shape> where it.size <= 3
