@@ -1,25 +1,63 @@
-// Keeps track of how well a round of screens has shown each message.
+// Keeps track of how well a round of screens has shown each message, and each of its branches.
+import ./lookup { Lookup }
+import ./readings { Showing }
+import ./screen { Screen }
 import ./sightings { Sightings }
 
 // From the least seen to the most.
 pub table Status | label: Str    | needs_work: Bool {
   unseen         | "unseen"      | true
-  never_whole    | "never whole" | true
+  never_whole    | "never whole" | true   // only for a message
+  maybe_seen     | "maybe seen"  | false  // only for a branch
   seen           | "seen"        | false
 }
 
-// Has the best that any screen has done for each id.
-pub type Coverage { best: Map<Text, Status> }
+// A message by its id, or the branch of it that has that number.
+pub type Subject = message(Text) | branch(Text, Size)
+
+// How well one place on a screen shows a subject.
+pub data Evidence { subject: Subject, status: Status }
+
+pub type Coverage { best: Map<Subject, Status> }
 
 pub fn Coverage.new() -> Coverage { Coverage { best: Map() } }
 
-pub fn Coverage.status(self, id: Str) -> Status { @best.get(id) else :unseen }
+pub fn Coverage.status(self, subject: Subject) -> Status { @best.get(subject) else :unseen }
 
-// A message that isn't whole always gets a finding, which names it by its id.
-pub fn Coverage.add(edit self, found: Sightings) {
+pub fn Coverage.add(edit self, evidence: [Evidence]) {
+  for item in evidence {
+    if Int(item.status) > Int(@status(item.subject)) { @best[item.subject] = item.status }
+  }
+}
+
+pub fn evidence_on(screen: Screen, found: Sightings, lookup: Lookup) -> List<Evidence> {
+  var evidence = List<Evidence>()
   for _, sighting in found {
     id = sighting.id else continue
+
+    // A message that isn't whole always gets a finding, which names it by its id.
     status: Status = if sighting.condition == :whole { :seen } else { :never_whole }
-    if Int(status) > Int(@status(id)) { @best[id] = status }
+    evidence.push(Evidence { subject: :message(id), status })
+    if status == :seen {
+      pattern = (lookup.with_id(id) else panic("a sighting's id is in the catalog")).imitated
+      first = sighting.start + id.size + 2  // past the opening mark, the id and its dot
+      showing = Showing { pattern, screen, found, first, end: sighting.end - 1 }
+      evidence.append(evidence_of_branches(id, showing))
+    }
   }
+
+  evidence
+}
+
+fn evidence_of_branches(id: Str, showing: Showing) -> List<Evidence> {
+  if showing.pattern.branches.is_empty() { return [] }
+  kept = readings.find(showing)
+  var evidence = List<Evidence>()
+  for number, branch in showing.pattern.branches {
+    if not kept.any_takes(branch.last_step) { continue }
+    status: Status = if kept.all_take(branch.last_step) { :seen } else { :maybe_seen }
+    evidence.push(Evidence { subject: :branch(id, number), status })
+  }
+
+  evidence
 }

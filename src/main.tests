@@ -93,13 +93,13 @@ test "report exits with 1 for a fault or for a gap, and else with 0" with scenar
   with_tool(() => {
     write_file("save.txt", whole_save)
     expect run_command("report en.json save.txt -", input: whole_hello)
-      == reported(0, ["faults: 0, messages seen: 2/2"])
+      == reported(0, ["faults: 0, messages seen: 2/2, branches seen: 0/0"])
     expect run_command("report en.json save.txt")
-      == reported(1, ["unseen: hello", "faults: 0, messages seen: 1/2"])
+      == reported(1, ["unseen: hello", "faults: 0, messages seen: 1/2, branches seen: 0/0"])
     expect run_command("report en.json - save.txt", input: "{whole_hello}\n⟦3j4·Ṡȧ…")
       == reported(1, [
         `-:2:1: possible clipping: "⟦3j4·Ṡȧ…": save has no closing mark [times: 1, screens: 1]`,
-        "faults: 1, messages seen: 2/2",
+        "faults: 1, messages seen: 2/2, branches seen: 0/0",
       ])
   })
 }
@@ -113,7 +113,7 @@ test "report counts a screen each time that it's named, and prints no control ch
       `cut.txt:1:1: possible clipping: "⟦3j4·Ṡȧ…": save has no closing mark [times: 2, screens: 2]`,
       "never whole: save",
       "unseen: a\u{fffd}b",
-      "faults: 1, messages seen: 0/2",
+      "faults: 1, messages seen: 0/2, branches seen: 0/0",
     ])
   })
 }

@@ -2,7 +2,7 @@
 import ./coverage { Coverage, Status }
 import ./faults { Faults }
 import ./findings
-import ./lookup { Lookup }
+import ./lookup { Known, Lookup }
 import ./screen { Screen }
 import ./sightings
 import ./wording { KnownValues }
@@ -20,22 +20,43 @@ pub fn Round.add(edit self, screen_name: Str, captured: Str, lookup: Lookup, val
   screen = Screen.new(captured)
   found = sightings.find(screen, lookup)
   @faults.add(screen_name, screen, findings.from_sightings(screen, found, lookup, values))
-  @coverage.add(found)
+  @coverage.add(coverage.evidence_on(screen, found, lookup))
 }
 
 pub fn Round.sum_up(self, lookup: Lookup) -> Summary {
-  var gaps = List<Gap>(), messages = Tally {}
+  var gaps = List<Gap>(), messages = Tally {}, branches = Tally {}
   for known in lookup.messages {
-    status = @coverage.status(known.id)
-    messages.count(status)
-    if status != :seen { gaps.push(Gap { status, name: known.key }) }
+    gaps.append(@gaps_in(known))
+    messages.count(@coverage.status(:message(known.id)))
+    for number in 0..known.imitated.branches.size {
+      branches.count(@coverage.status(:branch(known.id, number)))
+    }
   }
 
   faults = @faults.list()
   var lines = faults.map(fault => fault.describe())
   for gap in gaps { lines.push("{gap.status.label}: {gap.name}") }
-  lines.push("faults: {faults.size}, messages seen: {messages.describe()}")
+  totals = "messages seen: {messages.describe()}, branches seen: {branches.describe()}"
+  lines.push("faults: {faults.size}, {totals}")
   Summary { lines, needs_work: not faults.is_empty() or gaps.any(gap => gap.status.needs_work) }
+}
+
+// Nothing is listed inside a message that isn't seen, or inside an unseen branch.
+fn Round.gaps_in(self, known: Known) -> List<Gap> {
+  of_message = @coverage.status(:message(known.id))
+  if of_message != :seen { return [Gap { status: of_message, name: known.key }] }
+
+  var gaps = List<Gap>()
+  for number, branch in known.imitated.branches {
+    status = @coverage.status(:branch(known.id, number))
+    is_hidden =
+      branch.parent is some(parent) and @coverage.status(:branch(known.id, parent)) == :unseen
+    if status != :seen and not is_hidden {
+      gaps.push(Gap { status, name: "{known.key}: {known.imitated.path_to(branch)}" })
+    }
+  }
+
+  gaps
 }
 
 type Tally { seen: Size = 0, total: Size = 0 }
