@@ -7,6 +7,7 @@ import ./findings
 import ./imitation { Growth }
 import ./lookup { Lookup }
 import ./round { Round }
+import ./scope { Scope }
 import ./wording { KnownValues }
 
 // Makes pretend translations of a catalog's messages, and checks screens that show them.
@@ -15,7 +16,7 @@ type Command =
   // report what's wrong in text that was copied from screens (- is standard input)
   | check(catalog: cli.File, screens: Screens, CheckOptions)
   // sum up a round of screens: what to mend, and what they never showed
-  | report(catalog: cli.File, screens: Screens, CheckOptions)
+  | report(catalog: cli.File, screens: Screens, ReportOptions)
 
 type Screens = List<cli.FileOrDash> where it.size > 0
 
@@ -29,9 +30,16 @@ data CheckOptions {
   growth: Growth = default_growth,  // the growth that make was given
 }
 
+data ReportOptions {
+  values: cli.File?,  // product names and other data that needs no translating, one to a line
+  growth: Growth = default_growth,  // the growth that make was given
+  only: List<Text>,  // list just the gaps at this key and below it (may be repeated)
+}
+
 Command is cli.Cli
 CheckOptions is cli.Cli { growth as "--growth PERCENT" }
 MakeOptions is cli.Cli { out as "-o --out", growth as "--growth PERCENT" }
+ReportOptions is cli.Cli { growth as "--growth PERCENT", only as "--only KEY" }
 
 const default_growth = 40
 const exit_findings: u8 = 1
@@ -103,15 +111,21 @@ fn check(catalog_file: cli.File, screens: [cli.FileOrDash], options: CheckOption
   if count == 0 { 0 } else { exit_findings }
 }
 
-fn report(catalog_file: cli.File, screens: [cli.FileOrDash], options: CheckOptions) -> u8 {
+fn report(catalog_file: cli.File, screens: [cli.FileOrDash], options: ReportOptions) -> u8 {
   lookup = read_lookup(catalog_file, options.growth)
+  scope = Scope.new(options.only, lookup) catch e {
+    fail Trouble {
+      reasons: e.keys.map(key => "--only {key}: no message has this key, or one below it"),
+    }
+  }
+
   values = read_values(options.values)
   var round = Round.new()
   for screen in screens {
     round.add(screen.text(), read_screen(screen), lookup, values)
   }
 
-  summary = round.sum_up(lookup)
+  summary = round.sum_up(lookup, scope)
   io.write_stdout(summary.lines.map(line => safe_line(line)).join(""))
   if summary.needs_work { exit_findings } else { 0 }
 }

@@ -138,3 +138,31 @@ test "whatever stops check stops report, which then prints nothing" with scenari
     expect run_command("report en.json").exit_code == 2
   })
 }
+
+test "--only limits the gaps, the totals and the exit code, but not the faults" with scenarios {
+  with_tool(() => {
+    totals = "messages seen: 1/1, branches seen: 0/0"
+    expect run_command("report en.json - --only save --only save", input: whole_save)
+      == reported(0, ["faults: 0, {totals}"])
+    expect run_command("report en.json - --only hello", input: "{whole_hello}\n⟦3j4·Ṡȧ…")
+      == reported(1, [
+        `-:2:1: possible clipping: "⟦3j4·Ṡȧ…": save has no closing mark [times: 1, screens: 1]`,
+        "faults: 1, {totals}",
+      ])
+  })
+}
+
+test "each key that covers no message is refused, and check takes none" with scenarios {
+  with_tool(() => {
+    expect run_command("report en.json - --only sav --only hello --only save.x") == CommandResult {
+      exit_code: 2,
+      stderr: """
+        pretend: --only sav: no message has this key, or one below it
+        pretend: --only save.x: no message has this key, or one below it
+
+        """,
+    }
+
+    expect run_command("check en.json - --only save").exit_code == 2
+  })
+}

@@ -3,6 +3,7 @@ import ./coverage { Coverage, Status }
 import ./faults { Faults }
 import ./findings
 import ./lookup { Known, Lookup }
+import ./scope { Scope }
 import ./screen { Screen }
 import ./sightings
 import ./wording { KnownValues }
@@ -23,9 +24,11 @@ pub fn Round.add(edit self, screen_name: Str, captured: Str, lookup: Lookup, val
   @coverage.add(coverage.evidence_on(screen, found, lookup))
 }
 
-pub fn Round.sum_up(self, lookup: Lookup) -> Summary {
+// The scope limits the gaps and their totals, but not the faults.
+pub fn Round.sum_up(self, lookup: Lookup, scope: Scope) -> Summary {
   var gaps = List<Gap>(), messages = Tally {}, branches = Tally {}
   for known in lookup.messages {
+    if not scope.has(known.key) { continue }
     gaps.append(@gaps_in(known))
     messages.count(@coverage.status(:message(known.id)))
     for number in 0..known.imitated.branches.size {

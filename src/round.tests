@@ -4,7 +4,7 @@ import ./shop { shop_lookup, shown, shown_until }
 fn summary_of(lookup: Lookup, screens: [Text]) -> Summary {
   var round = Round.new()
   for index, text in screens { round.add("{index}", text, lookup, KnownValues.new("")) }
-  round.sum_up(lookup)
+  round.sum_up(lookup, Scope.new([], lookup))
 }
 
 // The gaps of one of the shop's messages.
