@@ -25,9 +25,29 @@ pub fn Coverage.new() -> Coverage { Coverage { best: Map() } }
 pub fn Coverage.status(self, subject: Subject) -> Status { @best.get(subject) else :unseen }
 
 pub fn Coverage.add(edit self, evidence: [Evidence]) {
+  // Nothing gets less seen, and each status is the best that there's evidence for.
+  claim every subject: Subject { Int(@status(subject)) >= Int((old self).status(subject)) }
+  claim every item in evidence { Int(@status(item.subject)) >= Int(item.status) }
+  claim every subject: Subject {
+    @status(subject) == (old self).status(subject)
+      or any item in evidence { item.subject == subject and item.status == @status(subject) }
+  }
+
   for item in evidence {
     if Int(item.status) > Int(@status(item.subject)) { @best[item.subject] = item.status }
   }
+}
+
+// Any order can be made by swapping neighbors, so the order of the screens changes no status.
+pub fn order_is_ignored(before: Coverage, a: [Evidence], b: [Evidence], subject: Subject) -> Bool {
+  claim result
+
+  var forward = copy before, backward = copy before
+  forward.add(a)
+  forward.add(b)
+  backward.add(b)
+  backward.add(a)
+  forward.status(subject) == backward.status(subject)
 }
 
 pub fn evidence_on(screen: Screen, found: Sightings, lookup: Lookup) -> List<Evidence> {

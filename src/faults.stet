@@ -19,6 +19,13 @@ pub fn Faults.new() -> Faults { Faults { by_identity: Map() } }
 
 // Takes all of one screen's findings.
 pub fn Faults.add(edit self, screen_name: Str, screen: Screen, found: [Finding]) {
+  // Each finding is counted once, in the fault that has its identity.
+  claim @total_times() == (old self).total_times() + found.size
+  claim every identity: Identity {
+    @times(identity)
+      == (old self).times(identity) + found.count(finding => identify(screen, finding) == identity)
+  }
+
   var on_screen = Set<Identity>()
   for finding in found {
     identity = identify(screen, finding)
@@ -31,7 +38,16 @@ pub fn Faults.add(edit self, screen_name: Str, screen: Screen, found: [Finding])
 }
 
 // Those on more screens come first. The sort is stable, so ties keep check's order.
-pub fn Faults.list(self) -> List<Fault> { @by_identity.values().sorted_by(fault => -fault.screens) }
+pub fn Faults.list(self) -> List<Fault> {
+  claim result.sum(fault => fault.times) == @total_times()
+  claim every at in 1..result.size { result[at - 1].screens >= result[at].screens }
+
+  @by_identity.values().sorted_by(fault => -fault.screens)
+}
+
+spec fn Faults.times(self, identity: Identity) -> Int { @by_identity.get(identity)?.times else 0 }
+
+spec fn Faults.total_times(self) -> Int { @by_identity.values().sum(fault => fault.times) }
 
 pub fn Fault.describe(self) -> Text {
   "{@screen_name}:{@first.describe()} [times: {@times}, screens: {@screens}]"
