@@ -1,6 +1,8 @@
 // Works out which ways through its pattern a whole message may have taken. There may be too many
 // readings to try in turn, so this searches the places that they share.
 import ./pattern { Pattern }
+import ./reading_lemmas as lemmas
+import ./reading_rules as rules
 import ./screen { Screen }
 import ./sightings { Sightings }
 
@@ -18,25 +20,41 @@ pub data Showing {
 pub type Readings { furthest_next: Map<Size, Size> }
 
 // A reading has shown the cells before `at`, and has got to `step`.
-data Place { at: Size, step: Size }
+pub data Place { at: Size, step: Size }
 
 data Move { to: Place, letters: Size }  // the imitation letters that it puts in a value
 
 pub fn find(showing: Showing) -> Readings {
-  fewest = showing.fewest_letters()
-  var kept = Set.of([showing.finish()]), furthest_next = Map<Size, Size>()
-
-  // Every move goes forward, so in this order a place comes after all those that it leads to.
-  for place in reverse fewest.keys().sorted_by(place => (place.at, place.step)) {
-    for move in showing.moves(place) {
-      if kept.has(move.to) and fewest[move.to] == fewest[place] + move.letters {
-        kept.add(place)
-        edit next = furthest_next.get_or_insert(place.step, move.to.step)
-        next = max(next, move.to.step)
+  // If the values have no imitation letters, then whichever way the message was really shown, each
+  // step that it took is found, and none that it missed is thought to be certain.
+  claim every path: List<Place> {
+    every step in 0..showing.pattern.steps.size {
+      if rules.is_plain_reading(showing, path) {
+        if rules.takes(path, step) { result.any_takes(step) } else { not result.all_take(step) }
       }
     }
   }
 
+  fewest = showing.fewest_letters()
+  var kept = Set.of([showing.finish()]), furthest_next = Map<Size, Size>()
+
+  // Every move goes forward, so in this order a place comes after all those that it leads to.
+  places = fewest.keys().sorted_by(place => (place.at, place.step))
+  for index, place in reverse places {
+    invariant kept.has(showing.finish())
+    invariant every later in index..places.size {
+      if fewest.get(places[later]) == 0 {
+        rules.keeps_plain_moves(showing, places[later], kept, furthest_next)
+      }
+    }
+
+    next = showing.furthest_kept(place, fewest, kept) else continue
+    kept.add(place)
+    edit furthest = furthest_next.get_or_insert(place.step, next)
+    furthest = max(furthest, next)
+  }
+
+  proof lemmas.keeps_plain_readings(showing, fewest, kept, furthest_next)
   Readings { furthest_next }
 }
 
@@ -47,18 +65,51 @@ pub fn Readings.all_take(self, step: Size) -> Bool {
   @any_takes(step) and not @furthest_next.any((from, to) => from < step < to)
 }
 
+// Returns the furthest step that a kept reading goes to from a place, or none if none passes there.
+fn Showing.furthest_kept(self, from: Place, fewest: Map<Place, Size>, kept: Set<Place>) -> Size? {
+  claim every to in kept {
+    if rules.is_plain_move(self, from, to) and fewest.get(from) == 0 and fewest.get(to) == 0 {
+      result is some(step) and to.step <= step
+    }
+  }
+
+  @moves(from)
+    .filter(move => kept.has(move.to) and fewest[move.to] == fewest[from] + move.letters)
+    .map(move => move.to.step)
+    .max()
+}
+
 // Returns the fewest letters that it takes to get to each place. It leaves out those that take more
 // than the finish does, which is most of them.
 fn Showing.fewest_letters(self) -> Map<Place, Size> {
+  claim rules.has_plain_places(self, result)
+
   var fewest = Map<Place, Size>(), letters = 0
   var pending: List<Place> = [Place { at: @first, step: 0 }]
   while not fewest.has(@finish()) {
+    invariant if letters == 0 {
+      fewest.is_empty() and rules.is_finding_plain_places(self, fewest, pending)
+    } else {
+      rules.has_plain_places(self, fewest)
+    }
+
     if pending.is_empty() { panic("a whole message has a reading") }
     var one_more = List<Place>()
     while pending.pop() is some(place) {
+      invariant if letters == 0 {
+        rules.is_finding_plain_places(self, fewest, pending)
+      } else {
+        rules.has_plain_places(self, fewest)
+      }
+
       if fewest.has(place) { continue }
       fewest[place] = letters
-      for move in @moves(place) {
+      moves = @moves(place)
+      spec before = pending
+      for index, move in moves {
+        invariant every waiting in before { pending.has(waiting) }
+        invariant every done in moves[..index] { done.letters > 0 or pending.has(done.to) }
+
         if move.letters == 0 { pending.push(move.to) } else { one_more.push(move.to) }
       }
     }
@@ -73,6 +124,10 @@ fn Showing.fewest_letters(self) -> Map<Place, Size> {
 fn Showing.finish(self) -> Place { Place { at: @end, step: @pattern.steps.size } }
 
 fn Showing.moves(self, from: Place) -> List<Move> {
+  claim every to: Place {
+    if rules.is_plain_move(self, from, to) { result.has(Move { to, letters: 0 }) }
+  }
+
   Place { at, step } = from
   match @pattern.steps.get(step) else return [] {
     :char(c) => if at < @end and @screen.has(at, c) { [move_to(at + 1, step + 1)] } else { [] }
