@@ -27,6 +27,8 @@ pub proof fn keeps_plain_readings(
   } by {
     if is_plain_reading(showing, path) {
       is_kept(showing, fewest, kept, furthest_next, path, 0)
+
+      // The prover can do without this, but it's why looking for a jump over the step is enough.
       takes_or_skips(path, furthest_next, step, path.size - 1)
     }
   }
