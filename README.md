@@ -4,6 +4,7 @@ Finds out what will break when an interface is translated, before anyone transla
 
 - `pretend make` turns a catalog of English messages into a readable imitation language, with accents, longer words and boundary marks.
 - `pretend check` reads text that testers copied from screens showing that language. It reports clipped messages, untranslated wording and sentences assembled from fragments.
+- `pretend report` sums up a round of such screens. It lists each thing to mend once, and the messages and branches that are still to be tested.
 
 Build it with `stet build`, which writes tmp/main, and put that on your PATH as `pretend`. The examples run in example/.
 
@@ -51,6 +52,35 @@ Screen text can't say everything, so check has these limits. In them, a tab or a
 
 The exit code is 0 if all is well, 1 if there are findings, and 2 for a wrong option or a file that can't be read, parsed or written. NOTES.md has the finer rules.
 
+## Summing up a round
+
+    pretend report en.json screen.txt --only cart
+
+```
+screen.txt:4:1: possible clipping: "⟦m5b·Ṗṙǒǒǒċẽẽẽẽḋ ṫǒǒ ċḣ…": cart.checkout has no closing mark [times: 1, screens: 1]
+(and five more faults)
+unseen: cart.add
+unseen: cart.count: n =0
+unseen: cart.count: n one
+never whole: cart.checkout
+faults: 6, messages seen: 1/3, branches seen: 1/3
+```
+
+It takes screens, `--values` and `--growth` as `check` does, writes no file, and prints three parts.
+
+1. **Faults** are `check`'s findings, with repeats merged. Findings are one fault if they have the same kind and name the same messages, in the same order, by the ids on the screen. One that names no message by id, or an unknown one, is compared by its kind and its text instead, ignoring case and white space. Each fault has its first finding's line, and those on more screens come first.
+2. **Gaps** are in the catalog's order. A message is seen if some screen shows it whole, even wrapped, joined or inside another. Otherwise it's `never whole` if a finding names it by id, and else `unseen`. Its English doesn't count. A seen message's branches are judged from its whole showings, and named as in `gift: who other > n one`. Nothing is listed inside an unseen branch.
+3. **Totals** count every branch at every depth, listed or not. `maybe seen` doesn't count as seen.
+
+`--only KEY`, which may be repeated, limits the gaps and their totals to that key and those below it, so `cart` covers `cart.add` but not `cartoon`. Faults are still all listed. A KEY that covers no message is refused.
+
+Screen text doesn't say which branch was chosen. So `report` takes all the ways to read a showing, and keeps those with the fewest imitation letters inside values. A branch is seen if all the kept readings of some showing go through it, `maybe seen` if only some do, and else `unseen`. That has these limits:
+- Branches that show the same text, as in `one {# P} other {# P}`, stay `maybe seen` however often they're tested. Check those by hand.
+- A value with imitation letters may be taken for wording, and so credit the wrong branch.
+- So may a cut message that a stray closing mark completes, since `check` takes that for whole.
+
+The exit code is 1 if there's a fault, or a gap that's `unseen` or `never whole`, and else 0. A refused KEY, or anything that would stop `check`, gives 2 and no report.
+
 ## What's proved, and what's tested
 
 ### make
@@ -86,3 +116,16 @@ These proofs start from the screen's visible characters and from each message's 
 - Printing the findings, and the exit codes.
 
 The tests use examples, garbled screens, and generated screens with known faults, which are wrapped at a drawn width and cut with or without an ellipsis. A catalog of 50,000 messages and a screen with all of them take about a second. With that catalog, each thousand lines that lack an opening mark take about three seconds more, and each thousand hard-coded lines of common words about six.
+
+### report
+Proved:
+- Each of a screen's findings adds one to the `times` of just one fault. The list of faults loses none of those counts, and is in order of its `screens` counts.
+- Adding a screen's evidence never makes a message or a branch less seen, and adding two screens' evidence in either order gives each the same status.
+- If a whole showing's values have no imitation letters and no inserted message, the way that it was really shown is among the kept readings. So each step of the pattern that it took is found, and none that it missed is taken to be in all of them.
+
+Only tested:
+- Which findings are one fault, counting their screens, and the order of ties. These are compared with a plain model on garbled screens.
+- Getting the evidence from a screen, which step stands for which branch, and that just the readings with the fewest letters are kept. The gaps are compared with a model that tries every reading, and with the branches that generated screens really showed.
+- Listing the gaps, the totals, `--only` and the exit codes.
+
+A round of 1,000 screens that show 50,000 messages with plurals takes about a second. So do 1,000 showings of a message with 40 choices in a row.

@@ -33,7 +33,7 @@ data CheckOptions {
 data ReportOptions {
   values: cli.File?,  // product names and other data that needs no translating, one to a line
   growth: Growth = default_growth,  // the growth that make was given
-  only: List<Text>,  // list just the gaps at this key and below it (may be repeated)
+  only: List<Text>,  // list just the gaps at this key and below it
 }
 
 Command is cli.Cli
