@@ -1,7 +1,7 @@
 # Notes
 
 ## Open questions about the spec
-None.
+- Should an address count toward the length that a branch grows from? For now it does, since rule 2 has no exception and an address is part of its message. So the wording around a long address stretches a lot, and a branch with no other English letters gets `~` straight after it, as in `www.hanmall.kr~~~~~~`. Such a message may still overflow a box that a real translation fits. Leaving addresses out of the count would mend that, but would weaken rule 2.
 
 ## Rules that must always hold
 1. Placeholders, branch selectors and tags stay exactly as they were, and in the same order.
@@ -16,6 +16,8 @@ None.
 10. Where values have no imitation letters, a branch that `report` calls seen was really shown, and one that was shown whole is never called unseen. A showing is whole if `check` judges it so.
 11. Every finding that `check` gives is counted in exactly one of `report`'s faults.
 12. The order of the screens never changes the gaps, and a further screen never makes anything less seen.
+13. Every web or mail address reads in the imitation exactly as it does in the English, at any growth and in any branch.
+14. The rules for addresses change nothing in the imitation of a message that has none.
 
 ## Other rules
 Catalogs:
@@ -23,9 +25,13 @@ Catalogs:
 - A message's key is its path, such as `cart.add` or `tips.0`. Numbers, booleans, nulls and members whose names start with `@` are kept as they are.
 - Half of a surrogate pair, such as `\ud83d`, becomes U+FFFD.
 - An id is three characters worked out from the key, or more if an earlier message has those.
-- Growth is 40% unless `--growth` says otherwise. It's counted in characters of a branch's own wording, so neither the marks nor inserted values count toward it.
+- Growth is 40% unless `--growth` says otherwise. It's counted in characters of a branch's own wording, with its addresses, so neither the marks nor inserted values count toward it.
 - One pair of marks goes around the whole message, and none around a branch.
-- Growth repeats vowels, or other English letters in a branch with no vowels. A branch with neither gets `~` at its end. An empty message gets just the marks.
+- Growth repeats vowels, or other English letters in a branch with no vowels. A branch with neither gets `~` at its end. The letters of addresses count as neither. An empty message gets just the marks.
+- Where addresses overlap, as in `care@www.hanmall.kr/help`, all of each is kept.
+- Addresses are looked for in plain text. A placeholder, tag, choice, entity or quoted text is never the letter or digit before a web address, and ends a mail address.
+- Any Unicode white space ends a web address, even in quoted text, and so does a tag that stands for a component. Other quoted text and `''` don't. `&#38;` and `&AMP;` are other entities than `&amp;`, so they do.
+- Syntax is read before addresses. So `<care@hanmall.kr>` is a tag, and a percent escape that looks like a printf placeholder, such as `%20d`, is one, and may show any text.
 - Quoted text such as `'{x}'`, entities, and tags with their attributes are kept exactly, without accents.
 - The printf placeholders are those of C, Java, Objective-C and Python, with any position or name, flags, width, precision and size, as in `%1$-5s`, `%ld` and `%(user.name)s`. The exception is Java's `%<s` with no flag or width, which can't be told from a tag, and is refused if no `>` follows.
 - A percent sign is wording if it stands between a digit and a word (`20%sale`), or before a word that starts with `o` or `O` (`%off`). So it is before a space or an apostrophe, unless that's the flag of a decimal placeholder, as in `% d`. One with a position, such as `%1$s`, is always a placeholder.
@@ -36,6 +42,7 @@ Catalogs:
 Screens:
 - Matching ignores white space, case, invisible characters and how accents are encoded, but `ß` doesn't match `SS`. Columns count characters, even invisible ones.
 - A *segment* ends at a line or page break, a tab, or three or more spaces.
+- An address is matched as other wording is, so its case is ignored and it may wrap. Its letters are unaccented ones, like Korean, in the rules below.
 - A value may be any text without marks or three imitation letters in a row.
 - Imitation words or a closing mark with no opening mark are possible clipping too. The text around them in the segment is taken to be a value. So a message with an ellipsis in place of its middle gets a finding for each half.
 - A value that goes on after an ellipsis at the end of a segment gives possible clipping, even if its closing mark follows, and however far down the ellipsis is. A false alarm is better than a missed cut.
