@@ -1,4 +1,5 @@
 // Finds the web and mail addresses in a message's wording, which no translator would touch.
+import ./address_rules as rules
 import ./message { Part }
 
 // Says whether each character of a part's wording is in an address. Other parts have an empty one.
@@ -11,6 +12,9 @@ const web_prefixes: List<Text> = ["http://", "https://", "www."]
 
 // Returns a mask for each part of a message or a branch, without looking inside its choices.
 pub fn find(parts: [Part]) -> List<Mask> {
+  claim result.size == parts.size
+  claim every index in 0..parts.size { result[index] == rules.mask(parts, index) }
+
   var masks = List<Mask>(), is_in_web = false
   for part in parts {
     if part is :wording(text) {

@@ -1,5 +1,7 @@
 // Turns an English message into the imitation language.
 import html
+import ./address_rules
+import ./addresses { Mask }
 import ./alphabet
 import ./imitation_lemmas as lemmas
 import ./imitation_rules as rules
@@ -60,22 +62,26 @@ fn with_marks(id: Str, parts: [Part]) -> Text {
 }
 
 // Accents and lengthens the wording of a message or a branch. Each branch grows by itself, so any
-// combination of branches has grown enough too.
+// combination of branches has grown enough too. An address counts toward the length, but is copied.
 fn imitate(parts: [Part], growth: Growth) -> List<Part> {
   claim rules.keeps_syntax(parts, result)
   claim rules.has_grown(parts, result, growth)
 
-  var stretcher = Stretcher.new(parts, growth), imitated = List<Part>()
+  masks = addresses.find(parts)
+  var stretcher = Stretcher.new(parts, masks, growth), imitated = List<Part>()
   spec extra = stretcher.owed
   for at, part in parts {
     invariant imitated.size == at
-    invariant every i in 0..at { rules.keeps_part(parts[i], imitated[i]) }
+    invariant every i in 0..at {
+      rules.keeps_part(parts[i], address_rules.mask(parts, i), imitated[i])
+    }
+
     invariant every i in 0..at { rules.part_has_grown(parts[i], imitated[i], growth) }
     invariant rules.branch_length(imitated) + stretcher.owed
       == rules.branch_length(parts[..at]) + extra
 
     imitated.push(match part {
-      :wording(text) => :wording(stretcher.stretch(text))
+      :wording(text) => :wording(stretcher.stretch(text, masks[at]))
       :choice(choice) => :choice(imitate_choice(choice, growth))
       :escape(_) | :value(_) | :tag(_) => part
     })
@@ -110,6 +116,7 @@ fn own_length(part: Part) -> Int {
 }
 
 // Spreads one branch's extra characters evenly over its vowels, or its letters if it has no vowel.
+// Those in addresses are left out.
 type Stretcher {
   has_vowels: Bool,
   extra: Size,   // the characters to add in all
@@ -118,40 +125,43 @@ type Stretcher {
   places_left: Size,
 }
 
-fn Stretcher.new(parts: [Part], growth: Growth) -> Stretcher {
+fn Stretcher.new(parts: [Part], masks: [Mask], growth: Growth) -> Stretcher {
   claim result.owed == (rules.branch_length(parts) * growth).ceil_div(100)
 
   extra = (parts.sum(part => own_length(part)) * growth).ceil_div(100)
-  has_vowels = count_places(parts, true) > 0
-  places = count_places(parts, has_vowels)
+  has_vowels = count_places(parts, masks, true) > 0
+  places = count_places(parts, masks, has_vowels)
   Stretcher { has_vowels, extra, places, owed: extra, places_left: places }
 }
 
-fn Stretcher.stretch(edit self, text: Str) -> Text {
+fn Stretcher.stretch(edit self, text: Str, mask: Mask) -> Text {
   claim result.char_count() + @owed == text.char_count() + old @owed
-  claim rules.reads_as(utf8_chars(text), utf8_chars(result))
+  claim rules.reads_as(utf8_chars(text), mask, utf8_chars(result))
 
-  var stretched = ""
+  var stretched = "", at = 0
   spec var done = List<Int>()
   for c in text.chars {
     invariant stretched.char_count() + _rest.char_count() + @owed == text.char_count() + old @owed
-    invariant utf8_chars(text) == done + utf8_chars(_rest)
-    invariant rules.reads_as(done, utf8_chars(stretched))
+    invariant utf8_chars(text) == done + utf8_chars(_rest) and done.size == at
+    invariant rules.reads_as(done, mask, utf8_chars(stretched))
 
-    repeats = if can_repeat(c, @has_vowels) { @next_share() } else { 0 }
+    shown = if mask[at] { c } else { alphabet.accented(c) }
+    repeats = if not mask[at] and can_repeat(c, @has_vowels) { @next_share() } else { 0 }
     spec length = stretched.char_count()
     for copies in 0..repeats + 1 {
       invariant stretched.char_count() == length + copies
       invariant rules.reads_as(
         if copies == 0 { done } else { done + [Int(c)] },
+        mask,
         utf8_chars(stretched),
       )
 
       spec before = utf8_chars(stretched)
-      stretched.push_char(alphabet.accented(c))
-      prove utf8_chars(stretched) == before + [rules.with_accent(Int(c))]
+      stretched.push_char(shown)
+      prove utf8_chars(stretched) == before + [Int(shown)]
     }
 
+    at += 1
     spec done = done + [Int(c)]
   }
 
@@ -165,11 +175,16 @@ fn Stretcher.next_share(edit self) -> Size {
   replace(edit @owed, owed_after) - owed_after
 }
 
-fn count_places(parts: [Part], has_vowels: Bool) -> Int {
-  parts.sum(part => {
-    :wording(text) = part else return 0
-    text.char_list().count(c => can_repeat(c, has_vowels))
-  })
+fn count_places(parts: [Part], masks: [Mask], has_vowels: Bool) -> Int {
+  var count = 0
+  for index, part in parts {
+    :wording(text) = part else continue
+    for at, c in text.char_list() {
+      if not masks[index][at] and can_repeat(c, has_vowels) { count += 1 }
+    }
+  }
+
+  count
 }
 
 fn can_repeat(c: Char, has_vowels: Bool) -> Bool {

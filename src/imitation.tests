@@ -40,6 +40,29 @@ test "an empty pair of tags is left alone, and adds no growth" {
     == `⟦id0·<price></price> ẽẽẽȧȧċḣ <a href="go"></a>⟧`
 }
 
+test "an address is copied, and the wording around it takes all the growth" {
+  expect imitated("Write to care@hanmall.kr", 0) == "⟦id0·Ẇṙǐṫẽ ṫǒ care@hanmall.kr⟧"
+  expect imitated("Write to care@hanmall.kr") == "⟦id0·Ẇṙǐǐǐǐǐṫẽẽẽẽ ṫǒǒǒǒ care@hanmall.kr⟧"
+  expect imitated("My www.a.kr") == "⟦id0·ṀṀṀṀẏẏẏ www.a.kr⟧"
+}
+
+test "a branch whose only letters are in addresses is padded" {
+  expect imitated("www.hanmall.kr") == "⟦id0·www.hanmall.kr~~~~~~⟧"
+  expect imitated(`Ask {g, select, a {문의: a@b.kr} other {us}}`)
+    == `⟦id0·ȦȦȦṡǩ {g, select, a {문의: a@b.kr~~~~} other {ǔǔṡ}}⟧`
+}
+
+test "an address reads as it does in the English, at any growth and in any branch" (
+  before: samples.Sample,
+  after: samples.Sample,
+  growth: Growth,
+) {
+  address = each("Care.team+kr@hanmall.co.kr", `https://hanmall.kr/%s/{id}?a=1&amp;lang=en`)
+  form = each("X", `{g, select, her {{n, plural, other {X}}} other {}}`)
+  source = form.replace("X", "{before.source()} {address} {after.source()}")
+  expect imitated(source, growth).contains(" {address} ")
+}
+
 test "whichever branches are chosen, the text has grown and has one pair of marks" (
   sample: samples.Sample,
   picks: List<u8>,

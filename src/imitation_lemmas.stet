@@ -1,4 +1,5 @@
 // Carries what's proved of an imitation's parts over to its text.
+import ./address_rules
 import ./imitation_rules { is_sign, keeps_choice, keeps_part, keeps_syntax, marks, reads_as, signs }
 import ./imitation_rules as rules
 import ./message { Branch, Part, source_of, source_of_branches, source_of_part }
@@ -26,7 +27,7 @@ proof fn in_first_parts(source: [Part], imitated: [Part], count: Int) {
   in_first_parts(source, imitated, last)
   prove source_of(imitated[..count]) == source_of(imitated[..last]) + source_of_part(imitated[last])
   if last < source.size {
-    in_part(source[last], imitated[last])
+    in_part(source[last], address_rules.mask(source, last), imitated[last])
     joined(
       source_of(source[..last]),
       source_of(imitated[..last]),
@@ -39,12 +40,12 @@ proof fn in_first_parts(source: [Part], imitated: [Part], count: Int) {
   }
 }
 
-proof fn in_part(source: Part, imitated: Part) {
-  require keeps_part(source, imitated)
+proof fn in_part(source: Part, mask: [Bool], imitated: Part) {
+  require keeps_part(source, mask, imitated)
   claim is_alike(source_of_part(source), source_of_part(imitated))
 
   if source is :wording(text) and imitated is :wording(other) {
-    in_wording(utf8_chars(text), utf8_chars(other))
+    in_wording(utf8_chars(text), mask, utf8_chars(other))
   } else if source is :choice(choice) and imitated is :choice(other) {
     in_first_branches(choice.branches, other.branches, choice.branches.size)
     enclosed(
@@ -79,15 +80,15 @@ proof fn in_first_branches(source: [Branch], imitated: [Branch], count: Int) {
   )
 }
 
-proof fn in_wording(english: [Int], imitated: [Int]) {
-  require reads_as(english, imitated)
+proof fn in_wording(english: [Int], mask: [Bool], imitated: [Int]) {
+  require reads_as(english, mask, imitated)
   claim english.filter(c => is_sign(c)) == imitated.filter(c => is_sign(c))
   decreases imitated.size
 
   if english.is_empty() or imitated.is_empty() { return }
   before = imitated[..imitated.size - 1]
   shorter = english[..english.size - 1]
-  in_wording(if reads_as(shorter, before) { shorter } else { english }, before)
+  in_wording(if reads_as(shorter, mask, before) { shorter } else { english }, mask, before)
 }
 
 proof fn in_padding(text: [u8]) {

@@ -1,4 +1,5 @@
 // What an imitation has to be. The claims in imitation.stet use these terms, and no code does.
+import ./address_rules
 import ./message { Choice, Part }
 
 // What stands for a to z, and for A to Z. This is written out apart from alphabet.stet, so
@@ -27,17 +28,19 @@ pub spec fn is_mark(c: Int) -> Bool { c == Int('⟦') or c == Int('⟧') }
 pub spec fn signs(text: [u8]) -> [Int] { utf8_chars(text).filter(c => is_sign(c)) }
 pub spec fn marks(text: [u8]) -> [Int] { utf8_chars(text).filter(c => is_mark(c)) }
 
-// The imitation can still be read as the English. Each English letter has its accent and may be
-// repeated, and every other character is there once, unchanged.
-pub spec fn reads_as(english: [Int], imitated: [Int]) -> Bool {
+// The imitation can still be read as the English. Each English letter that the mask doesn't put in
+// an address has its accent and may be repeated, and every other character is there once,
+// unchanged.
+pub spec fn reads_as(english: [Int], mask: [Bool], imitated: [Int]) -> Bool {
   decreases imitated.size
 
   if english.is_empty() or imitated.is_empty() { return english.is_empty() and imitated.is_empty() }
   last = english[english.size - 1]
   before = imitated[..imitated.size - 1]
-  imitated[imitated.size - 1] == with_accent(last)
-    and (reads_as(english[..english.size - 1], before)
-      or (is_english_letter(last) and reads_as(english, before)))
+  is_imitated = is_english_letter(last) and mask.get(english.size - 1) != true
+  imitated[imitated.size - 1] == (if is_imitated { with_accent(last) } else { last })
+    and (reads_as(english[..english.size - 1], mask, before)
+      or (is_imitated and reads_as(english, mask, before)))
 }
 
 pub spec fn is_padding(part: Part) -> Bool {
@@ -48,13 +51,16 @@ pub spec fn is_padding(part: Part) -> Bool {
 // repeated letters and any padding at the end of a branch.
 pub spec fn keeps_syntax(source: [Part], imitated: [Part]) -> Bool {
   source.size <= imitated.size
-    and (every i in 0..source.size { keeps_part(source[i], imitated[i]) })
+    and (every i in 0..source.size {
+      keeps_part(source[i], address_rules.mask(source, i), imitated[i])
+    })
     and every i in source.size..imitated.size { is_padding(imitated[i]) }
 }
 
-pub spec fn keeps_part(source: Part, imitated: Part) -> Bool {
+pub spec fn keeps_part(source: Part, mask: [Bool], imitated: Part) -> Bool {
   match source {
-    :wording(text) => imitated is :wording(other) and reads_as(utf8_chars(text), utf8_chars(other))
+    :wording(text) =>
+      imitated is :wording(other) and reads_as(utf8_chars(text), mask, utf8_chars(other))
     :choice(choice) => imitated is :choice(other) and keeps_choice(choice, other)
     :escape(_) | :value(_) | :tag(_) => imitated == source
   }
