@@ -76,3 +76,53 @@ test "what only looks like an address is imitated as before" with scenarios {
     ("each", `Socks@3.50 each`, `⟦aaj·Ṡǒǒǒċǩṡ@3.50 ẽẽẽȧȧȧċḣ⟧`),
   ])
 }
+
+fn with_screen(screen: Str, scene: fn()) {
+  english = catalog_of([
+    `"help": "See https://hanmall.kr/help/returns for more"`,
+    `"care": "Write to care@hanmall.kr today"`,
+    `"home": "Visit www.hanmall.kr now"`,
+  ])
+  scenarios.run(
+    main.main,
+    autostart: false,
+    files: [("en.json", english), ("screen.txt", screen)],
+    scene,
+  )
+}
+
+test "report sees a message whose address is wrapped or in capitals" with scenarios {
+  screen = """
+    ⟦kwq·Ṡẽẽ https://hanmall.kr/help/
+    returns ḟǒṙ ṁǒṙẽ⟧
+    ⟦hc2·ẆṘǏṪẼ ṪǑ CARE@HANMALL.KR ṪǑḊȦẎ⟧
+    ⟦zka·Ṽǐṡǐṫ www.hanmall.kr ṅǒẇ⟧
+    www.hanmall.kr/about
+
+    """
+  with_screen(screen, () => {
+    expect run_command("report en.json screen.txt --growth 0")
+      == CommandResult { stdout: "faults: 0, messages seen: 3/3, branches seen: 0/0\n" }
+  })
+}
+
+test "check finds a cut address, a different one, and the English around one" with scenarios {
+  screen = """
+    ⟦kwq·Ṡẽẽ https://hanmall.kr/help/re…
+    ⟦hc2·Ẇṙǐṫẽ ṫǒ sales@hanmall.kr ṫǒḋȧẏ⟧
+    Visit www.hanmall.kr now
+
+    """
+  with_screen(screen, () => {
+    expect run_command("check en.json screen.txt --growth 0") == CommandResult {
+      exit_code: 1,
+      stdout: """
+        screen.txt:1:1: possible clipping: "⟦kwq·Ṡẽẽ https://hanmall.kr/help/re…": help has no closing mark
+        screen.txt:2:1: mismatch: "⟦hc2·Ẇṙǐṫẽ ṫǒ sales@hanmall.kr ṫǒḋȧẏ⟧": care has other wording, so it's cut in the middle, or the catalog or --growth differs
+        screen.txt:3:1: untranslated: "Visit www.hanmall.kr now": it looks like the English of home
+
+        """,
+      stderr: "3 findings in 1 screen\n",
+    }
+  })
+}

@@ -213,3 +213,38 @@ test "a line break still shows none" {
   expect found_with_empty_pairs("⟦zwz·Ḟǐǐǐṙṡṫ\nḻǐǐṅẽẽ⟧") == []
   expect found_with_empty_pairs("⟦zwz·Ḟǐǐǐṙṡṫ Contact us ḻǐǐṅẽẽ⟧") == [:mismatched]
 }
+
+const with_addresses = """
+  \{
+    "care": "Email:care@hanmall.kr,or call",
+    "you": "You are \{user\}@hanmall.kr",
+    "track": "www.hanmall.kr/\{id\}/track is open",
+    "thanks": "Thank you."
+  \}
+  """
+
+fn found_with_addresses(text: Str) -> List<Kind> {
+  diagnose(text, Lookup.new(with_addresses, 0), KnownValues.new("")).map(finding => finding.kind)
+}
+
+test "an address isn't a value, though it may have one in it" {
+  (text, part) = each(
+    ("⟦hc2·Ẽṁȧǐḻ:care@hanmall.kr,ǒṙ ċȧḻḻ⟧", "care"),
+    ("⟦k9b·Ẏǒǔ ȧṙẽ ann.lee@hanmall.kr⟧", "hanmall"),
+    ("⟦kze·www.hanmall.kr/A17/track ǐṡ ǒṗẽṅ⟧", "track"),
+  )
+  expect found_with_addresses(text) == []
+  other = each("", "other", "{part}s", "ċȧṙẽ")
+  expect found_with_addresses(text.replace(part, other)) == [:mismatched]
+}
+
+test "a line of an address isn't untranslated when its message has lost a mark" {
+  expect found_with_addresses("⟦kze·www.\nhanmall.kr/\nA17/\ntrack") == [:clipped, :doubtful]
+  expect found_with_addresses("hanmall.kr/\nA17/track ǐṡ ǒṗẽṅ⟧") == [:doubtful, :clipped]
+}
+
+test "the English of a message with an address is still traced to it" {
+  lookup = Lookup.new(with_addresses, 0)
+  found = diagnose("You are ann@hanmall.kr\ncare@hanmall.kr", lookup, KnownValues.new(""))
+  expect found.map(finding => finding.reason) == ["it looks like the English of you"]
+}

@@ -18,6 +18,8 @@ pub table Scrap | text: Str {
   long_decimal  | "ld"
   minus         | "-"
   at_sign       | "@"
+  web_start     | "www."
+  domain        | ".kr"
   entity_start  | "&amp"
   semicolon     | ";"
   plural_start  | `{n, plural, other {`
@@ -36,6 +38,8 @@ pub table Piece | source: Str     | shown: Str {
   apostrophe    | "it's"          | "it's"
   doubled       | " '' "          | " ' "
   quoted        | ` '{a}' `       | ` {a} `
+  web           | "www.a.kr/go"   | "www.a.kr/go"
+  mail          | "care@a.kr"     | "care@a.kr"
   entity        | "&amp;"         | "&"
   printf        | "%1$s"          | "*"
   long_printf   | " %-5ld"        | " *"

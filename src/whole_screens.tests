@@ -145,6 +145,7 @@ fn each_wrapped_message() -> (Wrapped, Lookup) {
     `Loading... {item} for you`,
     `Open 9:00 - 18:00 (서울, 부산) today`,
     `From 10,000 (서울 부산) {item}`,
+    `Visit https://hanmall.kr/help/returns today`,
   )
   english = json.object().text("m", source).finish()
   lookup = Lookup.new(english, 40)
