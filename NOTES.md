@@ -52,6 +52,8 @@ Screens:
 - Wording is reported as `value or untranslated` where an unclosed message could go on to show it, up to the next mark. That holds below an ellipsis too, unless it can only be a cut in the message's own wording.
 - All the plain text next to a message with no opening mark is `value or untranslated` too, on a side that has no mark, unless the messages that it could be have no value and no unaccented letters.
 - Two messages in one segment are joined, unless one of `| ｜ • · ㆍ > › » /` is between them, the first is clipped, or a sentence ends there and the second doesn't start in lower case. A `/`, `·` or `ㆍ` doesn't count if it's inside a word or a number, as in `1/9/2027`. A message inserted in another is joined to it, but one that has a segment to itself is never taken for a value.
+- An address that starts a message gives it its case, unless the message could start with a value.
+- A message with other wording or another address is only a `mismatch` if its closing mark is in the last segment that it keeps. Otherwise it can't be told from two messages that are cut at opposite ends, and is reported as those.
 - A sentence that wraps between its fragments isn't called joined, since a line break also separates labels. An inserted message that wraps onto a line of its own is reported as two clippings of the outer one.
 - If an inserted message is cut in its id, or with no ellipsis, it may take the outer one's closing mark. The outer one is then reported as clipped, and the inner one perhaps as a mismatch.
 - Words between joined messages are mentioned in that finding, since they may be a value.

@@ -144,7 +144,7 @@ fn around_messages(
   stretches = layout.divide(screen, found)
   in_doubt = doubts.find(screen, found, stretches, lookup)
   var is_in_chain = List.filled(stretches.size, false)
-  for chain in joins.find(screen, stretches) {
+  for chain in joins.find(screen, stretches, lookup) {
     findings.push(chain_finding(screen, stretches[chain.first..chain.last + 1], values))
     for index in chain.first..=chain.last { is_in_chain[index] = true }
   }

@@ -219,6 +219,7 @@ const with_addresses = """
     "care": "Email:care@hanmall.kr,or call",
     "you": "You are \{user\}@hanmall.kr",
     "track": "www.hanmall.kr/\{id\}/track is open",
+    "home": "\{name\} www.hanmall.kr",
     "thanks": "Thank you."
   \}
   """
@@ -247,4 +248,13 @@ test "the English of a message with an address is still traced to it" {
   lookup = Lookup.new(with_addresses, 0)
   found = diagnose("You are ann@hanmall.kr\ncare@hanmall.kr", lookup, KnownValues.new(""))
   expect found.map(finding => finding.reason) == ["it looks like the English of you"]
+}
+
+test "a message that starts with an address in lower case goes on from a full stop" {
+  thanks = `⟦9br·Ṫḣȧṅǩ ẏǒǔ.⟧`
+  expect found_with_addresses("{thanks} ⟦kze·www.hanmall.kr/A17/track ǐṡ ǒṗẽṅ⟧") == [:joined]
+  expect found_with_addresses("{thanks} ⟦kze·WWW.HANMALL.KR/A17/TRACK ǏṠ ǑṖẼṄ⟧") == []
+
+  // The w is a value's here, though the message's own wording could start with one.
+  expect found_with_addresses("{thanks} ⟦zka·wendy www.hanmall.kr⟧") == []
 }
