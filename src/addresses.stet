@@ -10,13 +10,18 @@ data Span { start: Size, end: Size }
 
 const web_prefixes: List<Text> = ["http://", "https://", "www."]
 
+spec fn codes(chars: [Char]) -> [Int] { chars.map(c => Int(u32(c))) }
+
 // Returns a mask for each part of a message or a branch, without looking inside its choices.
 pub fn find(parts: [Part]) -> List<Mask> {
   claim result.size == parts.size
   claim every index in 0..parts.size { result[index] == rules.mask(parts, index) }
 
   var masks = List<Mask>(), is_in_web = false
-  for part in parts {
+  for index, part in parts {
+    invariant masks.size == index and is_in_web == rules.ends_in_web(parts[..index])
+    invariant every done in 0..index { masks[done] == rules.mask(parts, done) }
+
     if part is :wording(text) {
       chars = text.char_list()
       var mask = web_mask(chars, is_in_web)
@@ -34,8 +39,14 @@ pub fn find(parts: [Part]) -> List<Mask> {
 
 // `continues` means that a web address has begun in an earlier part, and hasn't ended.
 fn web_mask(chars: [Char], continues: Bool) -> Mask {
+  claim result.size == chars.size
+  claim every at in 0..chars.size { result[at] == rules.is_in_web(codes(chars), continues, at) }
+
   var mask = List<Bool>(), is_in_web = continues
   for at, c in chars {
+    invariant mask.size == at and is_in_web == rules.is_in_web(codes(chars), continues, at - 1)
+    invariant every done in 0..at { mask[done] == rules.is_in_web(codes(chars), continues, done) }
+
     is_in_web = if is_in_web { not c.is_space() } else { starts_web(chars, at) }
     mask.push(is_in_web)
   }
@@ -44,14 +55,19 @@ fn web_mask(chars: [Char], continues: Bool) -> Mask {
 }
 
 fn starts_web(chars: [Char], at: Size) -> Bool {
+  claim result == rules.starts_web(codes(chars), at)
+
   if at > 0 and is_letter_or_digit(chars[at - 1]) { return false }
-  web_prefixes.any(prefix => starts_with_any_case(chars[at..], prefix))
+  web_prefixes.any(prefix => spells(chars, at, prefix))
 }
 
-fn starts_with_any_case(chars: [Char], prefix: [u8]) -> Bool {
-  if chars.size < prefix.size { return false }
-  for at, byte in prefix {
-    if chars[at].lower_ascii() != Char(byte) { return false }
+// Returns whether `word`, which is in lower case, is at that place in any case.
+fn spells(chars: [Char], at: Size, word: [u8]) -> Bool {
+  claim result == rules.spells(codes(chars), at, word)
+
+  for index, byte in word {
+    c = chars.get(at + index) else return false
+    if c.lower_ascii() != Char(byte) { return false }
   }
 
   true
@@ -68,17 +84,43 @@ fn ends_web(part: Part) -> Bool {
   }
 }
 
-fn has_space(text: Str) -> Bool { text.char_list().any(c => c.is_space()) }
+fn has_space(text: Str) -> Bool {
+  claim result == not rules.has_no_space(utf8_chars(text))
+
+  text.char_list().any(c => c.is_space())
+}
 
 fn add_mail(edit mask: Mask, chars: [Char]) {
+  proved require mask.size == chars.size
+  claim mask.size == chars.size
+  claim every at in 0..chars.size {
+    mask[at] == ((old mask)[at] or rules.is_in_mail(codes(chars), at))
+  }
+
+  spec text = codes(chars)
   for sign in 0..chars.size {
+    invariant mask.size == chars.size
+    invariant every at in 0..chars.size {
+      mask[at]
+        == ((old mask)[at] or any done in 0..sign {
+          rules.is_mail_sign(text, done) and rules.adjoins(text, done, at)
+        })
+    }
+
     span = mail_around(chars, sign) else continue
-    for at in span.start..span.end { mask[at] = true }
+    mask[span.start..span.end].fill(true)
   }
 }
 
 // Returns the mail address whose @ is at `sign`, if there is one.
 fn mail_around(chars: [Char], sign: Size) -> Span? {
+  claim (result is not none) == rules.is_mail_sign(codes(chars), sign)
+  claim if result is some(span) {
+    span.start <= span.end <= chars.size and every at in 0..chars.size {
+      (span.start <= at < span.end) == rules.adjoins(codes(chars), sign, at)
+    }
+  }
+
   if chars[sign] != '@' { return none }
   var start = sign, end = sign + 1, has_domain = false
   while start > 0 and is_mail_char(chars[start - 1]) { start -= 1 }
