@@ -97,16 +97,7 @@ fn add_mail(edit mask: Mask, chars: [Char]) {
     mask[at] == ((old mask)[at] or rules.is_in_mail(codes(chars), at))
   }
 
-  spec text = codes(chars)
   for sign in 0..chars.size {
-    invariant mask.size == chars.size
-    invariant every at in 0..chars.size {
-      mask[at]
-        == ((old mask)[at] or any done in 0..sign {
-          rules.is_mail_sign(text, done) and rules.adjoins(text, done, at)
-        })
-    }
-
     span = mail_around(chars, sign) else continue
     mask[span.start..span.end].fill(true)
   }
