@@ -8,8 +8,6 @@ pub type Mask = List<Bool>
 // The characters from `start` up to `end`.
 data Span { start: Size, end: Size }
 
-const web_prefixes: List<Text> = ["http://", "https://", "www."]
-
 spec fn codes(chars: [Char]) -> [Int] { chars.map(c => Int(u32(c))) }
 
 // Returns a mask for each part of a message or a branch, without looking inside its choices.
@@ -43,6 +41,7 @@ fn web_mask(chars: [Char], continues: Bool) -> Mask {
   claim every at in 0..chars.size { result[at] == rules.is_in_web(codes(chars), continues, at) }
 
   var mask = List<Bool>(), is_in_web = continues
+  mask.reserve(chars.size)
   for at, c in chars {
     invariant mask.size == at and is_in_web == rules.is_in_web(codes(chars), continues, at - 1)
     invariant every done in 0..at { mask[done] == rules.is_in_web(codes(chars), continues, done) }
@@ -58,7 +57,7 @@ fn starts_web(chars: [Char], at: Size) -> Bool {
   claim result == rules.starts_web(codes(chars), at)
 
   if at > 0 and is_letter_or_digit(chars[at - 1]) { return false }
-  web_prefixes.any(prefix => spells(chars, at, prefix))
+  spells(chars, at, "http://") or spells(chars, at, "https://") or spells(chars, at, "www.")
 }
 
 // Returns whether `word`, which is in lower case, is at that place in any case.

@@ -179,8 +179,10 @@ fn count_places(parts: [Part], masks: [Mask], has_vowels: Bool) -> Int {
   var count = 0
   for index, part in parts {
     :wording(text) = part else continue
-    for at, c in text.char_list() {
+    var at = 0
+    for c in text.chars {
       if not masks[index][at] and can_repeat(c, has_vowels) { count += 1 }
+      at += 1
     }
   }
 
