@@ -16,11 +16,18 @@ Build it with `stet build`, which writes tmp/main, and put that on your PATH as 
 |-|-|
 | `Add to cart` | `⟦vps·ȦȦȦḋḋ ṫǒǒǒ ċȧȧṙṫ⟧` |
 | `Hello, <b>{name}</b>!` | `⟦wxq·Ḣẽẽẽḻḻǒǒǒ, <b>{name}</b>!⟧` |
+| `Write to care@hanmall.kr` | `⟦hc2·Ẇṙǐǐǐǐǐṫẽẽẽẽ ṫǒǒǒǒ care@hanmall.kr⟧` |
 | `{n, plural, =0 {Your cart is empty} one {# item} other {# items}}` | `⟦g7p·{n, plural, =0 {Ẏǒǒǒǔǔǔṙ ċȧȧṙṫ ǐǐǐṡ ẽẽṁṗṫẏ} one {# ǐǐṫẽẽṁ} other {# ǐǐǐṫẽẽṁṡ}}⟧` |
 
 One pair of marks goes around the whole message, and the id after `⟦` says which message it is. The wording of every branch gets 40% longer, or what `--growth PERCENT` says (0 to 1000). Without `-o`, the result is printed.
 
 A catalog is a JSON object, flat or nested, whose strings are ICU messages. They may have placeholders, `plural`, `selectordinal` and `select` branches, tags, HTML entities and printf placeholders such as `%s`, `%1$-5s` and `%ld`, but `:name`, `$name` and `%name%` aren't placeholders. `<price/>` and `<price></price>` stand for a component, which may show any text.
+
+Web and mail addresses are copied exactly, with no accents and no repeated letters.
+- A **web address** starts at `http://`, `https://` or `www.`, in any case, unless an English letter or a digit is just before it. It runs to the next white space, tag or choice, or to the end of its branch or message. A placeholder or `&amp;` doesn't end it, but any other entity does.
+- A **mail address** is an `@` with all the English letters, digits and `. _ + -` that adjoin it on either side, if those after it include a dot followed by a letter. There may be none before it, as in `{user}@hanmall.kr`.
+
+Anything else is still wording, and is imitated, such as a bare `hanmall.kr` or the handle `@hanmall`. An address counts toward its branch's length, so the other wording takes all the growth. A branch with no other English letters gets `~` at its end instead, as in `www.hanmall.kr~~~~~~`. That padding isn't part of the address.
 
 ## Checking screens
 
@@ -36,7 +43,7 @@ screen.txt:9:1: value or untranslated: "January": it may belong to the clipped m
 6 findings in 1 screen
 ```
 
-Give it the **English** catalog, the same `--growth` as `make` had, and any number of UTF-8 files, or `-` for standard input. A `mismatch` is a message with both marks but other wording, which usually means that the catalog or the growth differs. `value or untranslated` is text that a clipped message could have wrapped onto, so mend the clipping and check again.
+Give it the **English** catalog, the same `--growth` as `make` had, and any number of UTF-8 files, or `-` for standard input. A `mismatch` is a message with both marks but other wording, which usually means that the catalog or the growth differs. An address is part of its message and isn't a value, so a different one is a `mismatch` too. `value or untranslated` is text that a clipped message could have wrapped onto, so mend the clipping and check again.
 
 - Put separate labels on separate lines, or put tabs between them. A message may wrap over several lines.
 - Supply what's visible. A browser copies text that CSS has hidden too, so delete that part.
@@ -48,6 +55,8 @@ Screen text can't say everything, so check has these limits. In them, a tab or a
 - A value that goes on after an ellipsis at the end of a line gives possible clipping, even if its closing mark follows.
 - A stray closing mark may complete a message that's cut in a value with no ellipsis.
 - A sentence that wraps between its fragments isn't called joined.
+- A message that wraps and has other wording, or another address, may give possible clipping instead of a `mismatch`.
+- A value beside an address may be any text, so extra characters on that side are taken for part of it.
 - If a message inside another is clipped, the outer one may be blamed.
 
 The exit code is 0 if all is well, 1 if there are findings, and 2 for a wrong option or a file that can't be read, parsed or written. NOTES.md has the finer rules.
@@ -87,14 +96,16 @@ The exit code is 1 if there's a fault, or a gap that's `unseen` or `never whole`
 Proved, for every message that's accepted, from its English text to its finished text:
 - The finished text is `⟦`, the id, `·`, the imitation and `⟧`. It has no other mark.
 - Whatever the parser takes for a placeholder, a selector or a tag is kept, in the same order and spelling. Parsing loses no character.
-- The wording still reads as the English. Each English letter has its own accent and may be repeated, every other character is unchanged, and all that's added is `~` at the end of a branch. So no brace, quote, `<` or `>` is added or lost.
-- The message's own wording, and that of every branch at any depth, grows by the required percentage, rounded up to a whole character.
+- The wording still reads as the English. Each English letter outside an address has its own accent and may be repeated, every other character is there once and unchanged, and all that's added is `~` at the end of a branch. So no brace, quote, `<` or `>` is added or lost.
+- Every address is copied exactly, at any growth and in any branch. The letters of the wording that get no accent are just those of web and mail addresses as they're defined above, given what the parser takes for placeholders, tags, entities and quoted text.
+- The message's own wording, and that of every branch at any depth, counted with its addresses, grows by the required percentage, rounded up to a whole character.
 - A new id differs from every id that's recorded as taken.
 
 Checked on every run, and proved to be checked before anything is written: the output isn't the catalog's own file. It's also proved that only `make` writes a file.
 
 Only tested:
 - That the parser accepts valid messages and recognizes their syntax. It's compared with another ICU parser on examples, and with the grammars of C, Java and Objective-C and with Python's formatter for printf placeholders.
+- Which letters are repeated, and so that a message with no address is imitated as it was before addresses were kept. Generated messages, with and without addresses, are compared with a plain model.
 - That the finished text parses as the English did, and shows its growth and one pair of marks whichever branches are chosen. A mark that's written as an HTML entity is refused.
 - Reading and writing catalogs: that every message is reached and gets its own id, and that a broken one stops the output.
 
@@ -110,7 +121,7 @@ Here a tab or a wide gap ends a line too. The second and third points are for a 
 
 These proofs start from the screen's visible characters and from each message's pattern, which says what it can show. They end at the list of findings. Only tested:
 - Getting those characters from the text, making the patterns, which are compared with a plain model, and finding one by its id.
-- That untranslated wording, doubtful text, joined fragments, mismatches and lost opening marks are found, and that separate messages aren't called joined.
+- That untranslated wording, doubtful text, joined fragments, mismatches, such as a different address, and lost opening marks are found, and that separate messages aren't called joined.
 - That dots more than two lines below a clipped message's own wording hide no wording, and that a word of one or two imitation letters after a value starts the count again.
 - Messages inside others, and a message that has lost its opening mark, is cut in its id, or has an ellipsis in place of its own wording.
 - Printing the findings, and the exit codes.
