@@ -97,7 +97,8 @@ Proved, for every message that's accepted, from its English text to its finished
 - The finished text is `⟦`, the id, `·`, the imitation and `⟧`. It has no other mark.
 - Whatever the parser takes for a placeholder, a selector or a tag is kept, in the same order and spelling. Parsing loses no character.
 - The wording still reads as the English. Each English letter outside an address has its own accent and may be repeated, every other character is there once and unchanged, and all that's added is `~` at the end of a branch. So no brace, quote, `<` or `>` is added or lost.
-- Every address is copied exactly, at any growth and in any branch. The letters of the wording that get no accent are just those of web and mail addresses as they're defined above, given what the parser takes for placeholders, tags, entities and quoted text.
+- Every address is copied exactly, at any growth and in any branch. But `~` may follow one that ends its branch, with no space between, so it may not work as a link.
+- The only English letters of the wording that get no accent are those of addresses, as defined above. Wording is whatever the parser doesn't take for a placeholder, a tag, an entity or quoted text.
 - The message's own wording, and that of every branch at any depth, counted with its addresses, grows by the required percentage, rounded up to a whole character.
 - A new id differs from every id that's recorded as taken.
 
@@ -105,7 +106,7 @@ Checked on every run, and proved to be checked before anything is written: the o
 
 Only tested:
 - That the parser accepts valid messages and recognizes their syntax. It's compared with another ICU parser on examples, and with the grammars of C, Java and Objective-C and with Python's formatter for printf placeholders.
-- Which letters are repeated, and so that a message with no address is imitated as it was before addresses were kept. Generated messages, with and without addresses, are compared with a plain model.
+- Which letters are repeated, that `~` is used only where none can be, and that the rules for addresses change nothing in a message that has none. Generated messages, with and without addresses, are compared with a plain model.
 - That the finished text parses as the English did, and shows its growth and one pair of marks whichever branches are chosen. A mark that's written as an HTML entity is refused.
 - Reading and writing catalogs: that every message is reached and gets its own id, and that a broken one stops the output.
 
@@ -115,9 +116,9 @@ Proved, for every screen and catalog:
 - Nothing in a whole message is called untranslated, however it wraps, and the message isn't called clipped or a mismatch.
 - Nothing that a message could be showing is called untranslated once it has lost its end, however it wraps and wherever its values have dots. That's proved for whole lines, down to the next mark.
 - Nothing between a pair of marks on one line is called untranslated, even if the catalog lacks the message, unless there's an ellipsis or another mark between them.
-- Nothing in those messages is called `value or untranslated` either. For one that has lost its end, that's proved for its first line. It's also proved up to the first ellipsis that ends a line, if that's in a value and at most two lines below the id, or below wording that can't be a value.
+- Nothing in those messages is called `value or untranslated` either. For one that has lost its end, that's proved for its first line. It's also proved down to the first ellipsis that ends a line, if that's in a value and at most two lines below a line with the message's id, or with wording that can't be a value.
 
-Here a tab or a wide gap ends a line too. The second and third points are for a message that shows its whole id, and whose values have no mark, and no imitation letter that stands between two others. In a whole message, a value may end in an ellipsis, but can't go on after one that ends a line.
+Here a tab or a wide gap ends a line too. The points about a whole message, or one that has lost its end, hold if it shows its whole id, and its values have no mark, and no imitation letter that stands between two others. In a whole message, a value may end in an ellipsis, but can't go on after one that ends a line.
 
 These proofs start from the screen's visible characters and from each message's pattern, which says what it can show. They end at the list of findings. Only tested:
 - Getting those characters from the text, making the patterns, which are compared with a plain model, and finding one by its id.
@@ -130,13 +131,14 @@ The tests use examples, garbled screens, and generated screens with known faults
 
 ### report
 Proved:
-- Each of a screen's findings adds one to the `times` of just one fault. The list of faults loses none of those counts, and is in order of its `screens` counts.
-- Adding a screen's evidence never makes a message or a branch less seen, and adding two screens' evidence in either order gives each the same status.
-- If a whole showing's values have no imitation letters and no inserted message, the way that it was really shown is among the kept readings. So each step of the pattern that it took is found, and none that it missed is taken to be in all of them.
+- Each finding adds one to the `times` of just one fault. The list of faults loses none of those counts, and has the highest `screens` counts first.
+- A further screen never makes a message or a branch less seen, and the order of the screens doesn't change how well it's seen.
+- The way that a whole message was really shown is always among the kept readings, if its values have no imitation letters and no inserted message.
 
-Only tested:
+These proofs cover the counting and the search for readings, but not the code around them. Only tested:
+- That `report` gets all of `check`'s findings, from every screen.
 - Which findings are one fault, counting their screens, and the order of ties. These are compared with a plain model on garbled screens.
-- Getting the evidence from a screen, which step stands for which branch, and that just the readings with the fewest letters are kept. The gaps are compared with a model that tries every reading, and with the branches that generated screens really showed.
+- Which messages a screen shows whole, that just the readings with the fewest letters are kept, and which branches a reading goes through. So it's only tested that a branch that's called seen was really shown, and that one that was shown isn't called unseen. The gaps are compared with a model that tries every reading, and with the branches that generated screens really showed.
 - Listing the gaps, the totals, `--only` and the exit codes.
 
 A round of 1,000 screens that show 50,000 messages with plurals takes about a second. So do 1,000 showings of a message with 40 choices in a row.
