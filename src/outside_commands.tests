@@ -1,0 +1,39 @@
+// Text outside the marks, from the command line.
+import server/scenarios { CommandResult, run_command }
+import ./main
+
+const hard_coded = "it matches no message, so it may be hard-coded"
+
+// Each finding is given without the screen's name.
+fn expect_checked(english: Str, screen: Str, findings: [Text]) {
+  files = [("en.json", english.bytes), ("screen.txt", screen.bytes)]
+  scenarios.run(main.main, autostart: false, files: files, () => {
+    expect run_command("check en.json screen.txt") == CommandResult {
+      exit_code: if findings.is_empty() { 0 } else { 1 },
+      stdout: findings.map(finding => "screen.txt:{finding}\n").join(""),
+      stderr: "{findings.size.with_noun("finding", "findings")} in 1 screen\n",
+    }
+  })
+}
+
+test "wording that touches an address is untranslated, and the address isn't" with scenarios {
+  screen = """
+    Email:care@hanmall.kr
+    고객센터(care@hanmall.kr)
+    Link:http://old.hanmall.kr
+    @hanmall
+    (www.hanmall.kr)
+    "www.hanmall.kr"
+    <care@hanmall.kr>
+    https://hanmall.kr/help?topic=returns
+    care@hanmall.kr,or
+
+    """
+  expect_checked(`{"mail": "Email:care@hanmall.kr"}`, screen, [
+    `1:1: untranslated: "Email:care@hanmall.kr": it looks like the English of mail`,
+    "2:1: untranslated: \"고객센터(care@hanmall.kr)\": {hard_coded}",
+    "3:1: untranslated: \"Link:http://old.hanmall.kr\": {hard_coded}",
+    "4:1: untranslated: \"@hanmall\": {hard_coded}",
+    "9:1: untranslated: \"care@hanmall.kr,or\": {hard_coded}",
+  ])
+}
