@@ -18,6 +18,7 @@
 12. The order of the screens never changes the gaps, and a further screen never makes anything less seen.
 13. Every web or mail address reads in the imitation exactly as it does in the English, at any growth and in any branch.
 14. The rules for addresses change nothing in the imitation of a message that has none.
+15. Outside the marks, an address never hides untranslated wording, and is never itself called untranslated.
 
 ## Other rules
 Catalogs:
@@ -58,6 +59,7 @@ Screens:
 - If an inserted message is cut in its id, or with no ellipsis, it may take the outer one's closing mark. The outer one is then reported as clipped, and the inner one perhaps as a mismatch.
 - Words between joined messages are mentioned in that finding, since they may be a value.
 - Outside the marks, any word in any script is untranslated, apart from words with digits, single Latin letters, web and mail addresses, and `--values`. Text with no such word, such as `Q&A` or `3pcs`, is still untranslated if it's the English of a message that has at least two letters, and all its letters are that message's own.
+- Outside the marks, an address is what it is for `make`, and it also ends at a mark. So the rest of one that wraps is wording, and so is `ftp://hanmall.kr`.
 - Findings go to standard output, and their count to standard error. A quote of over 100 characters loses its middle.
 
 Reports:

@@ -1,4 +1,4 @@
-// Finds the web and mail addresses in a message's wording, which no translator would touch.
+// Finds the web and mail addresses in a message or on a screen, which no translator would touch.
 import ./address_rules as rules
 import ./message { Part }
 
@@ -33,6 +33,18 @@ pub fn find(parts: [Part]) -> List<Mask> {
   }
 
   masks
+}
+
+// The same for text that has no syntax, such as a screen's.
+pub fn find_in_text(chars: [Char]) -> Mask {
+  claim result.size == chars.size
+  claim every at in 0..chars.size {
+    result[at] == (rules.is_in_web(codes(chars), false, at) or rules.is_in_mail(codes(chars), at))
+  }
+
+  var mask = web_mask(chars, false)
+  add_mail(edit mask, chars)
+  mask
 }
 
 // `continues` means that a web address has begun in an earlier part, and hasn't ended.

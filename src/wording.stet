@@ -1,5 +1,6 @@
 // Tells wording that needs translating from other text outside the marks, such as prices.
 import unicode
+import ./addresses
 import ./alphabet
 import ./screen { Cell, Screen }
 
@@ -53,18 +54,37 @@ pub fn runs_of_letters(cells: [Cell]) -> Set<Text> {
 
 // The runs of letters and digits, apart from those in web and mail addresses.
 fn words(cells: [Cell]) -> List<Text> {
-  screen.words(cells, _ => true).filter(token => not is_address(token)).flat_map(token => {
-    runs(token, c => unicode.is_letter(c) or unicode.is_digit(c))
-  })
+  in_address = find_addresses(cells)
+  var found = List<Text>(), is_in_word = false
+  for at, cell in cells {
+    goes_on = is_in_word and cell.gap == :touching
+    is_in_word =
+      not in_address[at] and (unicode.is_letter(cell.char) or unicode.is_digit(cell.char))
+    if not is_in_word { continue }
+    if not goes_on { found.push("") }
+    found[found.size - 1].push_char(cell.char)
+  }
+
+  found
+}
+
+// Says whether each cell is in an address. None goes on past a gap.
+fn find_addresses(cells: [Cell]) -> addresses.Mask {
+  var mask = List<Bool>(), token = List<Char>()
+  for at, cell in cells {
+    token.push(cell.char)
+    if cells.get(at + 1)?.gap != :touching {
+      mask.append(addresses.find_in_text(token))
+      token.clear()
+    }
+  }
+
+  mask
 }
 
 fn runs(text: Str, belongs: fn(Char) -> Bool) -> List<Text> {
   parts = unicode.split_where(text, c => not belongs(c))
   parts.filter(part => not part.is_empty()).map(part => "{part}")
-}
-
-fn is_address(token: Str) -> Bool {
-  token.contains("://") or token.starts_with("www.") or token.has('@')
 }
 
 // A word with a digit is an amount or a code, and a single Latin letter is a size or a sign.
