@@ -37,3 +37,13 @@ test "wording that touches an address is untranslated, and the address isn't" wi
     "9:1: untranslated: \"care@hanmall.kr,or\": {hard_coded}",
   ])
 }
+
+const menu = `{"home": "Home", "help": "Help", "qa": "Q&A", "service": "A/S"}`
+const home = "⟦zka·Ḣǒǒṁẽẽ⟧"
+const help = "⟦kwq·Ḣẽẽẽḻṗ⟧"
+
+test "ㆍ and ℹ️ aren't letters" with scenarios {
+  expect_checked(menu, "{home} ㆍ {help}\n{home}ㆍ{help}\nℹ️\n남ㆍ여\n", [
+    "4:1: untranslated: \"남ㆍ여\": {hard_coded}",
+  ])
+}
