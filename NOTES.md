@@ -42,6 +42,7 @@ Catalogs:
 
 Screens:
 - Matching ignores white space, case, invisible characters and how accents are encoded, but `ß` doesn't match `SS`. Columns count characters, even invisible ones.
+- A letter is whatever Unicode classes as one, except the separator `ㆍ` and the emoji `ℹ️`.
 - A *segment* ends at a line or page break, a tab, or three or more spaces.
 - An address is matched as other wording is, so its case is ignored and it may wrap. Its letters are unaccented ones, like Korean, in the rules below.
 - A value may be any text without marks or three imitation letters in a row.

@@ -1,5 +1,4 @@
 // The catalog's messages, arranged for recognizing them on a screen.
-import unicode
 import ./alphabet
 import ./catalog
 import ./imitation { Growth }
@@ -81,7 +80,7 @@ pub fn Lookup.sources_of_short_label(self, cells: [Cell]) -> List<Text> {
   runs = wording.runs_of_letters(cells)
   @with_english(cells).filter_map(index => {
     own = @messages[index].english.wording()
-    letter_count = own.char_list().count(c => unicode.is_letter(c))
+    letter_count = own.char_list().count(c => screen.is_letter(c))
     if letter_count > 1 and runs.all(run => own.contains(run)) {
       some(@messages[index].key)
     } else {

@@ -102,7 +102,7 @@ pub fn Pattern.wording(self) -> Text {
 pub fn Pattern.has_plain_words(self) -> Bool {
   @steps.any(step => match step {
     :value => true
-    :char(c) => unicode.is_letter(c) and not alphabet.is_accented(c)
+    :char(c) => screen.is_letter(c) and not alphabet.is_accented(c)
     :fork(_) | :jump(_) => false
   })
 }

@@ -67,6 +67,9 @@ pub fn comparable(c: Char) -> Char? {
   if c.is_space() or unicode.is_default_ignorable(c) { none } else { unicode.fold_char(c) }
 }
 
+// Unicode classes the separator ㆍ and the emoji ℹ️ as letters, but nobody reads them as such.
+pub fn is_letter(c: Char) -> Bool { unicode.is_letter(c) and c is not 'ㆍ' | 'ℹ' }
+
 // Returns whether a segment ends just before `at`.
 pub fn Screen.is_boundary(self, at: Size) -> Bool {
   at == @cells.size or @cells[at].gap == :new_segment

@@ -27,7 +27,7 @@ pub fn has_wording(cells: [Cell], known: KnownValues) -> Bool {
 }
 
 pub fn has_letters(cells: [Cell], known: KnownValues) -> Bool {
-  unlisted_words(cells, known).any(word => word.chars.any(c => unicode.is_letter(c)))
+  unlisted_words(cells, known).any(word => word.chars.any(c => screen.is_letter(c)))
 }
 
 // The words that aren't part of a known value.
@@ -49,7 +49,7 @@ fn unlisted_words(cells: [Cell], known: KnownValues) -> List<Text> {
 
 // The words without their digits, so that "3pcs" has something in common with "{n}pcs".
 pub fn runs_of_letters(cells: [Cell]) -> Set<Text> {
-  Set.of(words(cells).flat_map(word => runs(word, c => unicode.is_letter(c))))
+  Set.of(words(cells).flat_map(word => runs(word, c => screen.is_letter(c))))
 }
 
 // The runs of letters and digits, apart from those in web and mail addresses.
@@ -58,8 +58,7 @@ fn words(cells: [Cell]) -> List<Text> {
   var found = List<Text>(), is_in_word = false
   for at, cell in cells {
     goes_on = is_in_word and cell.gap == :touching
-    is_in_word =
-      not in_address[at] and (unicode.is_letter(cell.char) or unicode.is_digit(cell.char))
+    is_in_word = not in_address[at] and (screen.is_letter(cell.char) or unicode.is_digit(cell.char))
     if not is_in_word { continue }
     if not goes_on { found.push("") }
     found[found.size - 1].push_char(cell.char)
