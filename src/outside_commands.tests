@@ -5,10 +5,10 @@ import ./main
 const hard_coded = "it matches no message, so it may be hard-coded"
 
 // Each finding is given without the screen's name.
-fn expect_checked(english: Str, screen: Str, findings: [Text]) {
-  files = [("en.json", english.bytes), ("screen.txt", screen.bytes)]
+fn expect_checked(english: Str, screen: Str, findings: [Text], values: Str = "") {
+  files = [("en.json", english.bytes), ("screen.txt", screen.bytes), ("values.txt", values.bytes)]
   scenarios.run(main.main, autostart: false, files: files, () => {
-    expect run_command("check en.json screen.txt") == CommandResult {
+    expect run_command("check en.json screen.txt --values values.txt") == CommandResult {
       exit_code: if findings.is_empty() { 0 } else { 1 },
       stdout: findings.map(finding => "screen.txt:{finding}\n").join(""),
       stderr: "{findings.size.with_noun("finding", "findings")} in 1 screen\n",
@@ -46,4 +46,45 @@ test "ㆍ and ℹ️ aren't letters" with scenarios {
   expect_checked(menu, "{home} ㆍ {help}\n{home}ㆍ{help}\nℹ️\n남ㆍ여\n", [
     "4:1: untranslated: \"남ㆍ여\": {hard_coded}",
   ])
+}
+
+const products = "Samsung Galaxy Buds Pro\n무선 이어폰\nNike\n"
+
+test "a listed name passes however it's spaced or wrapped" with scenarios {
+  screen = """
+    Samsung Galaxy
+    Buds Pro
+    ₩189,000
+    무선이어폰
+    {home}
+    무선 이어
+    폰
+    SAMSUNG
+    Galaxy Bu
+
+    ds Pro
+
+    """
+  expect_checked(menu, screen, [], products)
+}
+
+test "but it has to be whole, with no other word or mark in it" with scenarios {
+  screen = """
+    Samsung Galaxy
+    Contact us
+    Buds Pro
+    Samsung Galaxy
+    {home}
+    Buds Pro
+    Samsung Galaxy
+    Buds Pro with free gift
+    Nikes
+    Samsung Galaxy Bu…
+
+    """
+  findings = [1, 2, 3, 4, 6, 8, 9, 10].map(line => {
+    "{line}:1: untranslated: \"{screen.lines()[line - 1]}\": {hard_coded}"
+  })
+
+  expect_checked(menu, screen, findings, products)
 }
