@@ -5,8 +5,8 @@ import ./findings
 import ./lookup { Lookup }
 
 // The numbers of the lines that get a finding.
-fn reported_lines(screen: Str) -> List<Int> {
-  findings.diagnose(screen, Lookup.new(`{}`, 40), KnownValues.new(""))
+fn reported_lines(screen: Str, values: Str = "") -> List<Int> {
+  findings.diagnose(screen, Lookup.new(`{"home": "Home"}`, 40), KnownValues.new(values))
     .map(finding => Int(finding.line))
 }
 
@@ -60,4 +60,69 @@ test "nor is one a letter in a message" {
   lookup = Lookup.new("\{\"size\": \"M {sign}\", \"save\": \"Save {sign}\"\}", 0)
   found = findings.diagnose("M {sign}\nSign in\nṠȧṽẽ", lookup, KnownValues.new(""))
   expect found.map(finding => (finding.line, finding.kind)) == [(2, :untranslated), (3, :clipped)]
+}
+
+table Spacing | text: Str {
+  touching    | ""
+  space       | " "
+  tab         | "\t"
+  line_break  | "\n"
+  blank_line  | "\n\n"
+}
+
+// `spacings` are those after the name's first characters. The rest of it has none.
+test "a whole listed name is never untranslated, wherever it has gaps" (
+  scraps: List<Scrap>,
+  spacings: List<Spacing>,
+) {
+  name = scraps.map(scrap => scrap.text).join("").replace("\n", " ")
+  var screen = ""
+  for at, c in name.replace(" ", "").char_list() {
+    screen.add("{c}{spacings.get(at)?.text else ""}")
+  }
+
+  expect (screen, reported_lines(screen, name)) == (screen, [])
+}
+
+// Each is one word, or a whole message on a line of its own.
+table Token | text: Str          | is_wording: Bool {
+  ga        | "ga"               | true
+  laxy      | "laxy"             | true
+  galaxy    | "galaxy"           | true
+  buds      | "buds"             | true
+  number    | "2"                | false
+  address   | "buds@a.kr"        | false
+  message   | "\n⟦zka·Ḣǒǒṁẽẽ⟧\n" | false
+}
+
+table Name | text: Str {
+  short    | "galaxy"
+  long     | "galaxy buds"
+  numbered | "buds 2 ga"
+  repeated | "laxy laxy"
+  mail     | "ga buds@a.kr"
+}
+
+type Tokens = List<(Token, Bool)> where it.size <= 12
+
+// Each token says whether it ends its line.
+test "listed names hide just the words that spell them out" (tokens: Tokens, names: List<Name>) {
+  spellings = names.map(name => name.text.replace(" ", ""))
+  var is_listed = List.filled(tokens.size, false)
+  for start in 0..tokens.size {
+    for end in start..=tokens.size {
+      spelling = tokens[start..end].map(((token, _)) => token.text).join("")
+      if spellings.has(spelling) { is_listed[start..end].fill(true) }
+    }
+  }
+
+  var screen = "", expected = List<Int>()
+  for at, (token, ends_line) in tokens {
+    if token.is_wording and not is_listed[at] { expected.push_unique(screen.count("\n") + 1) }
+    screen.add(token.text)
+    screen.add(if ends_line { "\n" } else { " " })
+  }
+
+  values = names.map(name => name.text).join("\n")
+  expect (screen, reported_lines(screen, values)) == (screen, expected)
 }
