@@ -19,6 +19,7 @@
 13. Every web or mail address reads in the imitation exactly as it does in the English, at any growth and in any branch.
 14. The rules for addresses change nothing in the imitation of a message that has none.
 15. Outside the marks, an address never hides untranslated wording, and is never itself called untranslated.
+16. A whole listed name is never called untranslated, wherever its lines break.
 
 ## Other rules
 Catalogs:
@@ -61,6 +62,7 @@ Screens:
 - Words between joined messages are mentioned in that finding, since they may be a value.
 - Outside the marks, any word in any script is untranslated, apart from words with digits, single Latin letters, web and mail addresses, and `--values`. Text with no such word, such as `Q&A` or `3pcs`, is still untranslated if it's the English of a message that has at least two letters, and all its letters are that message's own.
 - Outside the marks, an address is what it is for `make`, and it also ends at a mark. So the rest of one that wraps is wording, and so is `ftp://hanmall.kr`.
+- Only a listed name's letters and digits are compared, so signs and separators in it or between its parts make no difference. An address counts as one word. A name may start in a clipped message, or end in one that has lost its opening mark.
 - Findings go to standard output, and their count to standard error. A quote of over 100 characters loses its middle.
 
 Reports:

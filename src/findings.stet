@@ -143,9 +143,10 @@ fn around_messages(
   var findings = List<Finding>()
   stretches = layout.divide(screen, found)
   in_doubt = doubts.find(screen, found, stretches, lookup)
+  is_listed = values.find(screen, stretches)
   var is_in_chain = List.filled(stretches.size, false)
   for chain in joins.find(screen, stretches, lookup) {
-    findings.push(chain_finding(screen, stretches[chain.first..chain.last + 1], values))
+    findings.push(chain_finding(screen, stretches[chain.first..chain.last + 1], is_listed))
     for index in chain.first..=chain.last { is_in_chain[index] = true }
   }
 
@@ -155,7 +156,7 @@ fn around_messages(
       :remnant => findings.push(remnant_finding(screen, stretch, lookup))
       // Text between fragments is often a value, so their finding mentions it instead.
       :plain if is_in_chain[index] => {}
-      :plain => if wording_finding(screen, stretch, in_doubt, lookup, values) is some(finding) {
+      :plain => if wording_finding(screen, stretch, in_doubt, lookup, is_listed) is some(finding) {
         findings.push(finding)
       }
     }
@@ -193,14 +194,15 @@ fn nesting_finding(screen: Screen, outer: Sighting, found: Sightings) -> Finding
   finding_at(screen, outer.start, outer.end, :joined, reason, ids)
 }
 
-fn chain_finding(screen: Screen, chain: [Stretch], values: KnownValues) -> Finding {
+fn chain_finding(screen: Screen, chain: [Stretch], is_listed: [Bool]) -> Finding {
   var names = List<Text>(), ids = List<Text?>(), asides = ""
   for stretch in chain {
+    (start, end) = (stretch.start, stretch.end)
     if stretch.content is :message(sighting) {
       names.push(name(sighting))
       ids.push(sighting.id)
-    } else if wording.has_wording(screen.cells[stretch.start..stretch.end], values) {
-      asides.add("; \"{screen.quote(stretch.start, stretch.end)}\" is a value or is untranslated")
+    } else if wording.has_wording(screen.cells[start..end], is_listed[start..end]) {
+      asides.add("; \"{screen.quote(start, end)}\" is a value or is untranslated")
     }
   }
 
@@ -225,11 +227,11 @@ fn wording_finding(
   plain: Stretch,
   in_doubt: Set<Size>,
   lookup: Lookup,
-  values: KnownValues,
+  is_listed: [Bool],
 ) -> Finding? {
-  cells = screen.cells[plain.start..plain.end]
-  if not wording.has_letters(cells, values) { return none }
-  has_wording = wording.has_wording(cells, values)
+  (cells, listed) = (screen.cells[plain.start..plain.end], is_listed[plain.start..plain.end])
+  if not wording.has_letters(cells, listed) { return none }
+  has_wording = wording.has_wording(cells, listed)
   keys = if has_wording {
     lookup.sources_of_english(cells)
   } else {

@@ -2,66 +2,118 @@
 import unicode
 import ./addresses
 import ./alphabet
+import ./layout { Stretch }
 import ./screen { Cell, Screen }
+
+// A run of letters and digits, or a whole address, in the cells from `start` up to `end`.
+data Word {
+  start: Size,
+  end: Size,
+  text: Text,  // just its letters and digits
+  is_address: Bool,
+}
 
 // Data that the tester says a screen shows outside any message, such as the names of products.
 pub type KnownValues {
-  values: Set<List<Text>> = Set(),  // each as its words
-  word_counts: Set<Size> = Set(),
+  spellings: List<Text>,  // sorted, and each has its value's words run together
 }
 
 // Reads one value from each line.
 pub fn KnownValues.new(text: Str) -> KnownValues {
-  var known = KnownValues {}
-  for line in text.lines() {
-    value = words(Screen.new(line).cells)
-    known.word_counts.add(value.size)
-    known.values.add(value)
+  spellings =
+    text.lines().map(line => words(Screen.new(line).cells).map(word => word.text).join(""))
+  KnownValues { spellings: spellings.sorted() }
+}
+
+// Says whether each of the screen's cells is in a known value, which may take several stretches.
+pub fn KnownValues.find(self, screen: Screen, stretches: [Stretch]) -> List<Bool> {
+  var is_listed = List.filled(screen.cells.size, false)
+  if @spellings.is_empty() { return is_listed }
+
+  var all_words = List<Word>()
+  for stretch in stretches {
+    if stretch.content is :message(sighting) and sighting.condition != :unclosed { continue }
+    for word in words(screen.cells[stretch.start..stretch.end]) {
+      all_words.push(Word {
+        ..word,
+        start: stretch.start + word.start,
+        end: stretch.start + word.end,
+      })
+    }
   }
 
-  known
+  for index, first in all_words {
+    if @end_of_longest(screen, all_words[index..]) is some(end) {
+      is_listed[first.start..end].fill(true)
+    }
+  }
+
+  is_listed
 }
 
-pub fn has_wording(cells: [Cell], known: KnownValues) -> Bool {
-  unlisted_words(cells, known).any(word => needs_translating(word))
+// Returns where the longest value ends that the first few words spell, with no mark among them.
+fn KnownValues.end_of_longest(self, screen: Screen, following: [Word]) -> Size? {
+  var spelling = "", end: Size? = none
+  for index, word in following {
+    spelling.add(word.text)
+    nearest = @spellings.get(@spellings.partition_point(other => other < spelling)) else break
+    if not nearest.starts_with(spelling) { break }
+    if index > 0 and has_mark(screen.cells[following[index - 1].start..word.start]) { break }
+    if nearest == spelling { end = word.end }
+  }
+
+  end
 }
 
-pub fn has_letters(cells: [Cell], known: KnownValues) -> Bool {
-  unlisted_words(cells, known).any(word => word.chars.any(c => screen.is_letter(c)))
+fn has_mark(cells: [Cell]) -> Bool { cells.any(cell => alphabet.is_mark(cell.char)) }
+
+// `is_listed` says whether each of the cells is in a known value.
+pub fn has_wording(cells: [Cell], is_listed: [Bool]) -> Bool {
+  unlisted_words(cells, is_listed).any(word => needs_translating(word.text))
 }
 
-// The words that aren't part of a known value.
-fn unlisted_words(cells: [Cell], known: KnownValues) -> List<Text> {
-  all_words = words(cells)
-  var unlisted = List<Text>(), value_end = 0
-  for at, word in all_words {
-    for count in known.word_counts {
-      if at + count <= all_words.size and known.values.has(all_words[at..at + count]) {
-        value_end = max(value_end, at + count)
-      }
+pub fn has_letters(cells: [Cell], is_listed: [Bool]) -> Bool {
+  unlisted_words(cells, is_listed).any(word => word.text.chars.any(c => screen.is_letter(c)))
+}
+
+// The words that are neither an address nor part of a known value.
+fn unlisted_words(cells: [Cell], is_listed: [Bool]) -> List<Word> {
+  words(cells).filter(word => not word.is_address and not is_listed[word.start])
+}
+
+// The words without their digits, so that "3pcs" has something in common with "{n}pcs". Addresses
+// are left out.
+pub fn runs_of_letters(cells: [Cell]) -> Set<Text> {
+  var runs = Set<Text>()
+  for word in words(cells) {
+    if word.is_address { continue }
+    for run in unicode.split_where(word.text, c => unicode.is_digit(c)) {
+      if not run.is_empty() { runs.add(run) }
+    }
+  }
+
+  runs
+}
+
+fn words(cells: [Cell]) -> List<Word> {
+  in_address = find_addresses(cells)
+  var found = List<Word>()
+  for at, cell in cells {
+    is_address = in_address[at]
+    is_sign = not screen.is_letter(cell.char) and not unicode.is_digit(cell.char)
+    if is_sign and not is_address { continue }
+
+    goes_on = cell.gap == :touching
+      and found.last() is some(last)
+      and last.end == at
+      and last.is_address == is_address
+    if not goes_on {
+      found.push(Word { start: at, end: at, text: "", is_address })
     }
 
-    if at >= value_end { unlisted.push(word) }
-  }
-
-  unlisted
-}
-
-// The words without their digits, so that "3pcs" has something in common with "{n}pcs".
-pub fn runs_of_letters(cells: [Cell]) -> Set<Text> {
-  Set.of(words(cells).flat_map(word => runs(word, c => screen.is_letter(c))))
-}
-
-// The runs of letters and digits, apart from those in web and mail addresses.
-fn words(cells: [Cell]) -> List<Text> {
-  in_address = find_addresses(cells)
-  var found = List<Text>(), is_in_word = false
-  for at, cell in cells {
-    goes_on = is_in_word and cell.gap == :touching
-    is_in_word = not in_address[at] and (screen.is_letter(cell.char) or unicode.is_digit(cell.char))
-    if not is_in_word { continue }
-    if not goes_on { found.push("") }
-    found[found.size - 1].push_char(cell.char)
+    edit word = found[found.size - 1]
+    word.end = at + 1
+    if not is_sign { word.text.push_char(cell.char) }
   }
 
   found
@@ -79,11 +131,6 @@ fn find_addresses(cells: [Cell]) -> addresses.Mask {
   }
 
   mask
-}
-
-fn runs(text: Str, belongs: fn(Char) -> Bool) -> List<Text> {
-  parts = unicode.split_where(text, c => not belongs(c))
-  parts.filter(part => not part.is_empty()).map(part => "{part}")
 }
 
 // A word with a digit is an amount or a code, and a single Latin letter is a size or a sign.
