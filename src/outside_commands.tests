@@ -88,3 +88,27 @@ test "but it has to be whole, with no other word or mark in it" with scenarios {
 
   expect_checked(menu, screen, findings, products)
 }
+
+test "a short label is found beside a separator or a count" with scenarios {
+  screen = """
+    {home} | Q&A | {help}
+    • Q&A
+    Q&A (12)
+    A/S >
+    S | M | L
+    R&D (3)
+    {home}ㆍQ&Aㆍ{help}
+    1 | Q&A 12 | M
+    남ㆍ여
+
+    """
+  expect_checked(menu, screen, [
+    `1:14: untranslated: "| Q&A |": it looks like the English of qa`,
+    `2:1: untranslated: "• Q&A": it looks like the English of qa`,
+    `3:1: untranslated: "Q&A (12)": it looks like the English of qa`,
+    `4:1: untranslated: "A/S >": it looks like the English of service`,
+    `7:13: untranslated: "ㆍQ&Aㆍ": it looks like the English of qa`,
+    `8:1: untranslated: "1 | Q&A 12 | M": it looks like the English of qa`,
+    "9:1: untranslated: \"남ㆍ여\": {hard_coded}",
+  ])
+}
