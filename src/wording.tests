@@ -1,4 +1,5 @@
 // What's called untranslated outside the marks, on generated screens.
+import json
 import unicode
 import ./addresses
 import ./findings
@@ -125,4 +126,49 @@ test "listed names hide just the words that spell them out" (tokens: Tokens, nam
 
   values = names.map(name => name.text).join("\n")
   expect (screen, reported_lines(screen, values)) == (screen, expected)
+}
+
+// None has a word that's reported by itself, and some have signs or numbers at their own ends.
+table Label | source: Str   | shown: Str {
+  qa        | "Q&A"         | "Q&A"
+  service   | "A/S"         | "A/S"
+  pieces    | `{n}pcs`      | "3pcs"
+  asked     | "(R&D?)"      | "(R&D?)"
+  private   | "1:1 P2P"     | "1:1 P2P"
+  mail      | "B2B: b@a.kr" | "B2B: b@a.kr"
+  unlisted  | ""            | "S/M"
+  size      | "L"           | "L"
+}
+
+table Trimming | text: Str {
+  nothing      | ""
+  count        | " (12) "
+  number       | " 1,200 "
+  star         | " ★ "
+  address      | " www.a.kr/ "
+  listed_name  | " Nike "
+}
+
+data Item { before: Trimming, label: Label, after: Trimming, separator: u8 }
+type Items = List<Item> where it.size <= 3
+
+test "a menu's finding names just the labels that are reported alone" (items: Items) {
+  var writer = json.object()
+  for label in Label.all { writer = writer.text(label.name, label.source) }
+  lookup = Lookup.new(writer.finish(), 40)
+
+  signs = separators.char_list()
+  var screen = "", keys = List<Text>()
+  for item in items {
+    separator = signs[Int(item.separator) % signs.size]
+    screen.add("{item.before.text}{item.label.shown}{item.after.text} {separator} ")
+    if not findings.diagnose(item.label.shown, lookup, KnownValues.new("")).is_empty() {
+      keys.push_unique(item.label.name)
+    }
+  }
+
+  found = findings.diagnose(screen, lookup, KnownValues.new("Nike"))
+  expected: List<Text> = ["it looks like the English of {keys.join(" or ")}"]
+  expect (screen, found.map(finding => finding.reason))
+    == (screen, if keys.is_empty() { [] } else { expected })
 }
