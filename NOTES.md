@@ -18,7 +18,7 @@
 12. The order of the screens never changes the gaps, and a further screen never makes anything less seen.
 13. Every web or mail address reads in the imitation exactly as it does in the English, at any growth and in any branch.
 14. The rules for addresses change nothing in the imitation of a message that has none.
-15. Outside the marks, an address never hides untranslated wording, and is never itself called untranslated.
+15. Outside the marks, an address or a separator never hides untranslated wording, and is never itself called untranslated.
 16. A whole listed name is never called untranslated, wherever its lines break.
 
 ## Other rules
@@ -61,6 +61,8 @@ Screens:
 - If an inserted message is cut in its id, or with no ellipsis, it may take the outer one's closing mark. The outer one is then reported as clipped, and the inner one perhaps as a mismatch.
 - Words between joined messages are mentioned in that finding, since they may be a value.
 - Outside the marks, any word in any script is untranslated, apart from words with digits, single Latin letters, web and mail addresses, and `--values`. Text with no such word, such as `Q&A` or `3pcs`, is still untranslated if it's the English of a message that has at least two letters, and all its letters are that message's own.
+- If such text isn't a message as it is, its parts are judged alone: those between separators, or else between listed names, or else between addresses, or else beside a `·` or `ㆍ` inside a word. A `/` inside a word never divides it. The one finding quotes all the text, and names the messages of all its parts.
+- If no part is a message either, any of the signs, numbers and addresses at the text's ends may be left off. A number that touches a word only may if the word has one letter, so `Q&A12` is found, but `5kg` isn't the message `kg`.
 - Outside the marks, an address is what it is for `make`, and it also ends at a mark. So the rest of one that wraps is wording, and so is `ftp://hanmall.kr`.
 - Only a listed name's letters and digits are compared, so signs and separators in it or between its parts make no difference. An address counts as one word. A name may start in a clipped message, or end in one that has lost its opening mark.
 - Findings go to standard output, and their count to standard error. A quote of over 100 characters loses its middle.

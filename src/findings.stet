@@ -2,6 +2,7 @@
 import ./alphabet
 import ./doubts
 import ./joins
+import ./labels
 import ./layout { Stretch }
 import ./lookup { Lookup }
 import ./screen { Screen }
@@ -230,12 +231,11 @@ fn wording_finding(
   is_listed: [Bool],
 ) -> Finding? {
   (cells, listed) = (screen.cells[plain.start..plain.end], is_listed[plain.start..plain.end])
-  if not wording.has_letters(cells, listed) { return none }
   has_wording = wording.has_wording(cells, listed)
   keys = if has_wording {
     lookup.sources_of_english(cells)
   } else {
-    lookup.sources_of_short_label(cells)
+    labels.find(cells, listed, lookup)
   }
 
   if keys.is_empty() and not has_wording { return none }

@@ -36,19 +36,23 @@ fn next_fragment(screen: Screen, stretches: [Stretch], index: Size, lookup: Look
   next
 }
 
-// A separator stands between the items of a menu or a trail of links. Some of the same signs are
-// also written inside a value, as in 1/9/2027 or 남·여.
 fn has_separator(between: [Cell]) -> Bool {
-  for at, cell in between {
-    is_inside = at > 0 and cell.gap == :touching and between.get(at + 1)?.gap == :touching
-    match cell.char {
-      '|' | '｜' | '•' | '>' | '›' | '»' => return true
-      '/' | '·' | 'ㆍ' if not is_inside => return true
-      else => {}
-    }
+  for at in 0..between.size {
+    if is_separator(between, at) { return true }
   }
 
   false
+}
+
+// A separator stands between the items of a menu or a trail of links. Some of the same signs are
+// also written inside a value, as in 1/9/2027 or 남·여.
+pub fn is_separator(text: [Cell], at: Size) -> Bool {
+  is_inside = at > 0 and text[at].gap == :touching and text.get(at + 1)?.gap == :touching
+  match text[at].char {
+    '|' | '｜' | '•' | '>' | '›' | '»' => true
+    '/' | '·' | 'ㆍ' => not is_inside
+    else => false
+  }
 }
 
 fn ends_sentence(screen: Screen, end: Size) -> Bool {

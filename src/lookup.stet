@@ -71,14 +71,14 @@ fn Lookup.with_imitation_words(self, cells: [Cell]) -> List<Size> {
 }
 
 pub fn Lookup.sources_of_english(self, cells: [Cell]) -> List<Text> {
-  @with_english(cells).map(index => @messages[index].key)
+  @with_english(cells, english => english.matches(cells)).map(index => @messages[index].key)
 }
 
 // The same for text that looks like data, such as Q&A or 3pcs. It only counts as a message's
 // English if all its letters are the message's own, and the message has more than one.
-pub fn Lookup.sources_of_short_label(self, cells: [Cell]) -> List<Text> {
+pub fn Lookup.sources_of_short_label(self, cells: [Cell], fits: fn(Pattern) -> Bool) -> List<Text> {
   runs = wording.runs_of_letters(cells)
-  @with_english(cells).filter_map(index => {
+  @with_english(cells, fits).filter_map(index => {
     own = @messages[index].english.wording()
     letter_count = own.char_list().count(c => screen.is_letter(c))
     if letter_count > 1 and runs.all(run => own.contains(run)) {
@@ -89,9 +89,9 @@ pub fn Lookup.sources_of_short_label(self, cells: [Cell]) -> List<Text> {
   })
 }
 
-// Finds the messages whose English could show `cells`. A message that's mostly a placeholder could
+// Finds the messages whose English `fits` the cells. A message that's mostly a placeholder could
 // show almost anything, so only those that share the most words are returned.
-fn Lookup.with_english(self, cells: [Cell]) -> List<Size> {
+fn Lookup.with_english(self, cells: [Cell], fits: fn(Pattern) -> Bool) -> List<Size> {
   var shared_words = Map<Size, Int>()
   for word in wording.runs_of_letters(cells) {
     for index in @by_english_word.get(word) else continue { shared_words.increment(index) }
@@ -100,7 +100,7 @@ fn Lookup.with_english(self, cells: [Cell]) -> List<Size> {
   var found = List<Size>(), best = 0
   for entry in shared_words.entry_list().sorted_by(entry => (-entry.value, entry.key)) {
     if entry.value < best { break }
-    if @messages[entry.key].english.matches(cells) {
+    if fits(@messages[entry.key].english) {
       best = entry.value
       found.push(entry.key)
     }

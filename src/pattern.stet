@@ -117,6 +117,20 @@ pub fn Pattern.matches(self, cells: [Cell]) -> Bool {
   @is_complete(progress)
 }
 
+// Returns whether it matches the cells from any of the `starts` up to any of the `ends`.
+pub fn Pattern.matches_between(self, cells: [Cell], starts: Set<Size>, ends: Set<Size>) -> Bool {
+  initial = @start()
+  var progress = Progress { steps: Set() }
+  for at, cell in cells {
+    if starts.has(at) { progress.steps.add_all(initial.steps) }
+    if progress.has_failed() { continue }
+    progress = @after_char(progress, cell.char, :anywhere)
+    if ends.has(at + 1) and @is_complete(progress) { return true }
+  }
+
+  false
+}
+
 pub fn Pattern.start(self) -> Progress {
   claim @is_closed(result) and result.steps.has(0)
   claim every at in result.steps { at == 0 or @follows_freely(result, at) }

@@ -6,12 +6,14 @@ import ./layout { Stretch }
 import ./screen { Cell, Screen }
 
 // A run of letters and digits, or a whole address, in the cells from `start` up to `end`.
-data Word {
+pub data Word {
   start: Size,
   end: Size,
   text: Text,  // just its letters and digits
   is_address: Bool,
 }
+
+pub fn Word.has_letter(self) -> Bool { @text.chars.any(c => screen.is_letter(c)) }
 
 // Data that the tester says a screen shows outside any message, such as the names of products.
 pub type KnownValues {
@@ -69,16 +71,9 @@ fn has_mark(cells: [Cell]) -> Bool { cells.any(cell => alphabet.is_mark(cell.cha
 
 // `is_listed` says whether each of the cells is in a known value.
 pub fn has_wording(cells: [Cell], is_listed: [Bool]) -> Bool {
-  unlisted_words(cells, is_listed).any(word => needs_translating(word.text))
-}
-
-pub fn has_letters(cells: [Cell], is_listed: [Bool]) -> Bool {
-  unlisted_words(cells, is_listed).any(word => word.text.chars.any(c => screen.is_letter(c)))
-}
-
-// The words that are neither an address nor part of a known value.
-fn unlisted_words(cells: [Cell], is_listed: [Bool]) -> List<Word> {
-  words(cells).filter(word => not word.is_address and not is_listed[word.start])
+  words(cells).any(word => {
+    not word.is_address and not is_listed[word.start] and needs_translating(word.text)
+  })
 }
 
 // The words without their digits, so that "3pcs" has something in common with "{n}pcs". Addresses
@@ -95,7 +90,7 @@ pub fn runs_of_letters(cells: [Cell]) -> Set<Text> {
   runs
 }
 
-fn words(cells: [Cell]) -> List<Word> {
+pub fn words(cells: [Cell]) -> List<Word> {
   in_address = find_addresses(cells)
   var found = List<Word>()
   for at, cell in cells {
@@ -120,7 +115,7 @@ fn words(cells: [Cell]) -> List<Word> {
 }
 
 // Says whether each cell is in an address. None goes on past a gap.
-fn find_addresses(cells: [Cell]) -> addresses.Mask {
+pub fn find_addresses(cells: [Cell]) -> addresses.Mask {
   var mask = List<Bool>(), token = List<Char>()
   for at, cell in cells {
     token.push(cell.char)

@@ -172,3 +172,23 @@ test "a menu's finding names just the labels that are reported alone" (items: It
   expect (screen, found.map(finding => finding.reason))
     == (screen, if keys.is_empty() { [] } else { expected })
 }
+
+fn reasons_in_menu(screen: Str, values: Str = "") -> List<Text> {
+  english = `{"qa": "Q&A", "as": "A/S", "counted": "A/S ({n})", "kg": "kg", "one": "1:1 P2P"}`
+  findings.diagnose(screen, Lookup.new(english, 40), KnownValues.new(values))
+    .map(finding => finding.reason.trim_prefix("it looks like the English of "))
+}
+
+test "a label is found where a count, a dot or an address touches it" {
+  expect reasons_in_menu(each("Q&A12", "12Q&A", "M|Q&A", "Q&A:b@a.kr", "M b@a.kr Q&A")) == ["qa"]
+  expect reasons_in_menu("Q&A{each("·", "ㆍ")}A/S") == ["qa or as"]
+}
+
+test "a message that has the count too is named in place of one that hasn't" {
+  expect reasons_in_menu(each("A/S (3)", "• A/S (3)")) == ["counted"]
+}
+
+test "no label is taken from inside a word, a number, an address or a listed name" {
+  expect reasons_in_menu(each("5kg", "• 5kg (2)", "11:1 P2P", "N/A/S", "M www.a.kr/|Q&A")) == []
+  expect reasons_in_menu(each("M | Q&A (12)", "Big | Q&A", "Big\n• Q&A"), "Q&A\nBig Q&A") == []
+}
