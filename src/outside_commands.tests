@@ -112,3 +112,45 @@ test "a short label is found beside a separator or a count" with scenarios {
     "9:1: untranslated: \"남ㆍ여\": {hard_coded}",
   ])
 }
+
+const in_doubt = "it may belong to the clipped message beside it; if not, {hard_coded}"
+
+test "the doubt goes on past a message that could be a value" with scenarios {
+  english =
+    `{"ship": "Ships to {label}: {who}", "by": "Sold by {seller}", "home": "Home", "help": "Help"}`
+  screen = """
+    ⟦yh6·Ṡḣǐǐǐǐṗṡ ṫǒǒǒ
+    {home}: Kim Minsu
+    {help}
+    Terms of use
+    ⟦q8z·Ṡǒǒǒǒǒḻḋ ḃẏ
+    {home}
+    Contact us
+
+    """
+  expect_checked(english, screen, [
+    `1:1: possible clipping: "⟦yh6·Ṡḣǐǐǐǐṗṡ ṫǒǒǒ": ship has no closing mark`,
+    "2:13: value or untranslated: \": Kim Minsu\": {in_doubt}",
+    "4:1: untranslated: \"Terms of use\": {hard_coded}",
+    `5:1: possible clipping: "⟦q8z·Ṡǒǒǒǒǒḻḋ ḃẏ": by has no closing mark`,
+    "7:1: untranslated: \"Contact us\": {hard_coded}",
+  ])
+}
+
+test "it ends at the outer message's closing mark" with scenarios {
+  english = `{"ship": "Ships to<br>{label}<br>{who}<br>{how}", "home": "Home", "how": "Express"}`
+  screen = """
+    ⟦yh6·Ṡḣǐǐǐṗṡ ṫǒǒǒ
+    {home}
+    Kim Minsu
+    ⟦50a·ẼẼẼẋṗṙẽẽṡṡ⟧⟧
+    Contact us
+
+    """
+  expect_checked(english, screen, [
+    `1:1: possible clipping: "⟦yh6·Ṡḣǐǐǐṗṡ ṫǒǒǒ": ship has no closing mark`,
+    "3:1: value or untranslated: \"Kim Minsu\": {in_doubt}",
+    `4:17: possible clipping: "⟧": an unknown message has no opening mark`,
+    "5:1: untranslated: \"Contact us\": {hard_coded}",
+  ])
+}
