@@ -8,7 +8,7 @@
 2. Every possible branch grows by at least the required amount.
 3. Whichever branches are chosen, a message shows one opening mark, which no other message has, and one closing mark.
 4. A message whose closing mark is missing is reported as possible clipping.
-5. A value that was inserted in a message is never reported as untranslated text. Nor is text that a clipped message could be showing as a value, wherever it has dots.
+5. A value that was inserted in a message is never reported as untranslated text. Nor is text that a clipped message could be showing as a value, wherever it has dots. The screen can't always tell, so below a clipped message this ends at a mark, unless that opens a whole message that could be all of a value.
 6. A screen of whole messages, each in its own place, gets no findings.
 7. The English catalog is never overwritten, and a catalog with a broken message gives no output.
 8. An imitation still reads as its English, and has no brace, tag or mark of its own inside the outer marks.
@@ -52,9 +52,9 @@ Screens:
 - A message that's cut in a value with no ellipsis passes as whole if the rest of it seems to follow, as when a later line is just `000⟧`.
 - A message with no closing mark keeps the rest of its segment as its value. It keeps further ones up to where its own wording resumes, or up to a value's first ellipsis if that ends one of the next two segments. Those are counted from the last that has the message's id or its own wording, and an inserted message's segments count. Dots that have another message after them in their segment draw no further segment in.
 - After a value, only imitation letters count as the message's own wording, since the value could have any others, even below its dots.
-- Wording is reported as `value or untranslated` where an unclosed message could go on to show it, up to the next mark. That holds below an ellipsis too, unless it can only be a cut in the message's own wording.
+- Wording is reported as `value or untranslated` where an unclosed message could go on to show it. That holds below an ellipsis too, unless it can only be a cut in the message's own wording. The doubt goes on past a whole message that could be all of one placeholder's value, and any other mark ends it.
 - All the plain text next to a message with no opening mark is `value or untranslated` too, on a side that has no mark, unless the messages that it could be have no value and no unaccented letters.
-- Two messages in one segment are joined, unless one of `| ｜ • · ㆍ > › » /` is between them, the first is clipped, or a sentence ends there and the second doesn't start in lower case. A `/`, `·` or `ㆍ` doesn't count if it's inside a word or a number, as in `1/9/2027`. A message inserted in another is joined to it, but one that has a segment to itself is never taken for a value.
+- Two messages in one segment are joined, unless one of `| ｜ • · ㆍ > › » /` is between them, the first is clipped, or a sentence ends there and the second doesn't start in lower case. A `/`, `·` or `ㆍ` doesn't count if it's inside a word or a number, as in `1/9/2027`. A message inserted in another is joined to it, but one that has a segment to itself is never called inserted.
 - An address that starts a message gives it its case, unless the message could start with a value.
 - A message with other wording or another address is only a `mismatch` if its closing mark is in the last segment that it keeps. Otherwise it can't be told from two messages that are cut at opposite ends, and is reported as those.
 - A sentence that wraps between its fragments isn't called joined, since a line break also separates labels. An inserted message that wraps onto a line of its own is reported as two clippings of the outer one.

@@ -9,24 +9,14 @@ import ./sightings { Sighting, Sightings }
 
 // Returns the positions of the cells that are in doubt.
 pub fn find(screen: Screen, found: Sightings, stretches: [Stretch], lookup: Lookup) -> Set<Size> {
-  claim every _, sighting in found { rules.has_all_in_reach(screen, sighting, result) }
+  claim every _, sighting in found { rules.has_all_in_reach(sighting, result) }
 
   var in_doubt = beside_remnants(screen, stretches, lookup)
-  for _, sighting in found { in_doubt.add_all(within_reach(screen, sighting)) }
-  in_doubt
-}
-
-// The cells that an unclosed message could go on to show, up to the next mark.
-fn within_reach(screen: Screen, sighting: Sighting) -> Set<Size> {
-  claim rules.has_all_in_reach(screen, sighting, result)
-
-  var cells = Set<Size>()
-  for at in sighting.end..sighting.reach {
-    if alphabet.is_mark(screen.cells[at].char) { break }
-    cells.add(at)
+  for _, sighting in found {
+    for at in sighting.end..sighting.reach { in_doubt.add(at) }
   }
 
-  cells
+  in_doubt
 }
 
 // A remnant has no id, so it can't be followed through its message. All the plain text on a side

@@ -137,7 +137,7 @@ fn around_messages(
   claim every finding in result {
     if finding.kind == :untranslated {
       rules.is_in_one_segment(screen, finding.start, finding.end)
-        and every _, sighting in found { not rules.is_in_reach(screen, sighting, finding.end - 1) }
+        and every _, sighting in found { not rules.is_in_reach(sighting, finding.end - 1) }
     }
   }
 

@@ -162,6 +162,14 @@ pub fn Pattern.after_value(self, progress: Progress) -> Progress {
   }))
 }
 
+// The same, where the value has to end with it.
+pub fn Pattern.after_end_of_value(self, progress: Progress) -> Progress {
+  claim @is_closed(result)
+
+  values = progress.steps.filter(at => @steps.get(at) is some(:value))
+  @reach(values.map(at => at + 1))
+}
+
 // Returns whether the message's own wording could go on with `c`.
 pub fn Pattern.expects(self, progress: Progress, c: Char) -> Bool {
   progress.steps.any(at => @steps.get(at) is some(:char(wanted)) and wanted == c)

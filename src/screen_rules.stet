@@ -348,13 +348,9 @@ pub spec fn is_faithful(screen: Screen, lookup: Lookup, sighting: Sighting) -> B
   }
 }
 
-// The cell at `at` is one that the sighting could go on to show, before the next mark.
-pub spec fn is_in_reach(screen: Screen, sighting: Sighting, at: Int) -> Bool {
-  sighting.end <= at < sighting.reach and has_no_mark(screen, sighting.end, at + 1)
-}
+// The cell at `at` is one that the sighting could go on to show.
+pub spec fn is_in_reach(sighting: Sighting, at: Int) -> Bool { sighting.end <= at < sighting.reach }
 
-pub spec fn has_all_in_reach(screen: Screen, sighting: Sighting, cells: Set<Size>) -> Bool {
-  every at in sighting.end..sighting.reach {
-    if is_in_reach(screen, sighting, at) { cells.has(at) }
-  }
+pub spec fn has_all_in_reach(sighting: Sighting, cells: Set<Size>) -> Bool {
+  every at in sighting.end..sighting.reach { cells.has(at) }
 }

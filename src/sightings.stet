@@ -202,14 +202,16 @@ fn follow(edit sighting: Sighting, pattern: Pattern, screen: Screen, later: Sigh
 }
 
 // Returns how far a message could go on if the dots in its values were only typed there. Its text
-// starts at `first`, and it stops at any mark from `kept` on.
+// starts at `first`. From `kept` on, it only passes a mark that opens a whole message, and only if
+// that could be all of a value.
 fn find_reach(pattern: Pattern, screen: Screen, later: Sightings, first: Size, kept: Size) -> Size {
   proved require every at, inner in later { at < inner.end }
   claim every end in 0..=screen.cells.size {
     if rules.is_text_so_far(pattern, screen, first, end) { end <= result }
   }
 
-  var progress = pattern.start(), at = first
+  // At an opening mark, `between_values` has the readings that aren't partway through a value.
+  var progress = pattern.start(), between_values = pattern.start(), at = first
   while screen.cells.get(at) is some(cell) {
     invariant first <= at and pattern.is_closed(progress)
     invariant every end in at + 1..=screen.cells.size {
@@ -220,12 +222,24 @@ fn find_reach(pattern: Pattern, screen: Screen, later: Sightings, first: Size, k
 
     if alphabet.is_mark(cell.char) {
       inner = later.get(at) else break
-      if at >= kept { break }
-      progress = pattern.after_value(progress)
+      if at < kept {
+        between_values = pattern.after_end_of_value(progress)
+        progress = pattern.after_value(progress)
+      } else {
+        between_values = pattern.after_end_of_value(between_values)
+        if inner.condition != :whole or between_values.has_failed() { break }
+        progress = between_values
+      }
+
       at = inner.end
     } else {
       spec before = progress
       in_value: InValue = if screen.is_imitation(at) { :nowhere } else { :anywhere }
+      if screen.has(at + 1, opening_mark) {
+        as_last: InValue = if in_value == :anywhere { :only_last } else { :nowhere }
+        between_values = pattern.after_char(progress, cell.char, as_last)
+      }
+
       progress = pattern.after_char(progress, cell.char, in_value)
       proof lemmas.loses_no_reading(pattern, before, progress, screen, at, :past_cuts)
       if progress.has_failed() { break }
