@@ -126,3 +126,32 @@ test "check finds a cut address, a different one, and the English around one" wi
     }
   })
 }
+
+test "padding starts with a space where the branch has an address" with scenarios {
+  expect_made("", [
+    ("site", `https://hanmall.kr/help`, `⟦mq9·https://hanmall.kr/help ~~~~~~~~~⟧`),
+    ("order", `https://hanmall.kr/orders/{id}`, `⟦dvh·https://hanmall.kr/orders/{id} ~~~~~~~~~~⟧`),
+    ("care", `고객센터 <b>care@hanmall.kr</b>`, `⟦hc2·고객센터 <b>care@hanmall.kr</b> ~~~~~~~⟧`),
+    (
+      "more",
+      `See {l, select, ko {www.hanmall.kr/ko} other {2027}} for more`,
+      `⟦pn6·Ṡẽẽẽẽẽ {l, select, ko {www.hanmall.kr/ko ~~~~~~} other {2027~~}} ḟǒǒṙ ṁǒǒṙẽẽ⟧`,
+    ),
+    ("visit", `Visit www.hanmall.kr`, `⟦r8k·Ṽǐǐǐǐǐṡǐǐǐǐǐṫ www.hanmall.kr⟧`),
+  ])
+}
+
+test "report sees a padded address, and finds no fault in ㆍ or ℹ️" with scenarios {
+  english = `{"home": "Home", "help": "Help", "site": "https://hanmall.kr/help"}`
+  screen = """
+    ⟦zka·Ḣǒǒṁẽẽ⟧ ㆍ ⟦kwq·Ḣẽẽẽḻṗ⟧
+    ⟦zka·Ḣǒǒṁẽẽ⟧ㆍ⟦kwq·Ḣẽẽẽḻṗ⟧
+    ℹ️
+    ⟦mq9·https://hanmall.kr/help ~~~~~~~~~⟧
+
+    """
+  scenarios.run(main.main, autostart: false, files: [("en.json", english)], () => {
+    expect run_command("report en.json -", input: screen)
+      == CommandResult { stdout: "faults: 0, messages seen: 3/3, branches seen: 0/0\n" }
+  })
+}
