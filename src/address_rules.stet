@@ -10,6 +10,11 @@ pub spec fn mask(parts: [Part], index: Int) -> [Bool] {
   range_list(0, text.size).map(at => is_in_web(text, continues, at) or is_in_mail(text, at))
 }
 
+// The parts' own wording has an address, whatever is in their choices.
+pub spec fn has_address(parts: [Part]) -> Bool {
+  any index in 0..parts.size { mask(parts, index).has(true) }
+}
+
 // A web address has begun in these parts, and nothing has ended it.
 pub spec fn ends_in_web(parts: [Part]) -> Bool {
   last = parts.last() else return false

@@ -52,6 +52,30 @@ test "a branch whose only letters are in addresses is padded" {
     == `⟦id0·ȦȦȦṡǩ {g, select, a {문의: a@b.kr~~~~} other {ǔǔṡ}}⟧`
 }
 
+// Runs together the characters that are in addresses, in every branch.
+fn addresses_in(parts: [Part]) -> Text {
+  var found = ""
+  for index, mask in addresses.find(parts) {
+    if parts[index] is :wording(text) {
+      for at, c in text.char_list() {
+        if mask[at] { found.push_char(c) }
+      }
+    } else if parts[index] is :choice(choice) {
+      for branch in choice.branches { found.add(addresses_in(branch.parts)) }
+    }
+  }
+
+  found
+}
+
+test "the finished text has the addresses of the English, and they're no longer" (
+  sample: samples.Sample,
+  growth: Growth,
+) {
+  inside = imitated(sample.source(), growth).trim_prefix("⟦id0·").trim_suffix("⟧")
+  expect addresses_in(message.parse(inside)) == addresses_in(message.parse(sample.source()))
+}
+
 test "an address reads as it does in the English, at any growth and in any branch" (
   before: samples.Sample,
   after: samples.Sample,

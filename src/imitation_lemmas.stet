@@ -92,7 +92,7 @@ proof fn in_wording(english: [Int], mask: [Bool], imitated: [Int]) {
 }
 
 proof fn in_padding(text: [u8]) {
-  require every byte in text { byte == '~' }
+  require every byte in text { byte == '~' or byte == ' ' }
   claim is_alike([], text)
   decreases text.size
 

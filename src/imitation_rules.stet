@@ -18,10 +18,10 @@ pub spec fn with_accent(c: Int) -> Int {
   imitation_letters[if c >= 'a' { c - 'a' } else { c - 'A' + 26 }]
 }
 
-// A sign is anything but a letter of either language, or padding. So it may be a brace, a quote, a
-// digit, a space or a mark.
+// A sign is anything but a letter of either language, or a character that padding has. So it may be
+// a brace, a quote, a digit or a mark. `keeps_syntax` says just where a space or a ~ may be added.
 pub spec fn is_sign(c: Int) -> Bool {
-  not (is_english_letter(c) or imitation_letters.has(c) or c == '~')
+  not (is_english_letter(c) or imitation_letters.has(c) or c == '~' or c == ' ')
 }
 
 pub spec fn is_mark(c: Int) -> Bool { c == Int('⟦') or c == Int('⟧') }
@@ -43,18 +43,21 @@ pub spec fn reads_as(english: [Int], mask: [Bool], imitated: [Int]) -> Bool {
       or (is_imitated and reads_as(english, mask, before)))
 }
 
-pub spec fn is_padding(part: Part) -> Bool {
-  part is :wording(text) and every byte in text.bytes { byte == '~' }
+// Padding is all ~, except that it starts with a space in a branch that has an address.
+pub spec fn is_padding(part: Part, has_address: Bool) -> Bool {
+  part is :wording(text) and every at in 0..text.size {
+    text.bytes[at] == if at == 0 and has_address { ' ' } else { '~' }
+  }
 }
 
 // The imitation has the source's parts in the same order, and differs only in its accents, its
 // repeated letters and any padding at the end of a branch.
 pub spec fn keeps_syntax(source: [Part], imitated: [Part]) -> Bool {
-  source.size <= imitated.size
+  source.size <= imitated.size <= source.size + 1
     and (every i in 0..source.size {
       keeps_part(source[i], address_rules.mask(source, i), imitated[i])
     })
-    and every i in source.size..imitated.size { is_padding(imitated[i]) }
+    and every i in source.size..imitated.size { is_padding(imitated[i], address_rules.has_address(source)) }
 }
 
 pub spec fn keeps_part(source: Part, mask: [Bool], imitated: Part) -> Bool {
