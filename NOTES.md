@@ -1,7 +1,7 @@
 # Notes
 
 ## Open questions about the spec
-- Should an address count toward the length that a branch grows from? For now it does, since rule 2 has no exception and an address is part of its message. So the wording around a long address stretches a lot, and a branch with no other English letters gets `~` straight after it, as in `www.hanmall.kr~~~~~~`. Such a message may still overflow a box that a real translation fits. Leaving addresses out of the count would mend that, but would weaken rule 2.
+- Should padding also start with a space where the address is just across the edge of a branch? In `문의: {l, select, ko {See www.hanmall.kr} other {…}}` the branch grows by its vowels and the message is padded, so a screen shows `www.hanmall.kr~~`. So does a padded branch straight after an address, as in `www.hanmall.kr/{y, select, other {2027}}`. An address ends at the edge of a branch, and the space is only allowed where a branch's own wording has one, so these get none for now. But a tester can't follow them as shown.
 
 ## Rules that must always hold
 1. Placeholders, branch selectors and tags stay exactly as they were, and in the same order.
@@ -20,6 +20,7 @@
 14. The rules for addresses change nothing in the imitation of a message that has none.
 15. Outside the marks, an address or a separator never hides untranslated wording, and is never itself called untranslated.
 16. A whole listed name is never called untranslated, wherever its lines break.
+17. Padding never runs on from an address in its own branch or message.
 
 ## Other rules
 Catalogs:
@@ -29,7 +30,7 @@ Catalogs:
 - An id is three characters worked out from the key, or more if an earlier message has those.
 - Growth is 40% unless `--growth` says otherwise. It's counted in characters of a branch's own wording, with its addresses, so neither the marks nor inserted values count toward it.
 - One pair of marks goes around the whole message, and none around a branch.
-- Growth repeats vowels, or other English letters in a branch with no vowels. A branch with neither gets `~` at its end. The letters of addresses count as neither. An empty message gets just the marks.
+- Growth repeats vowels, or other English letters in a branch with no vowels. A branch with neither gets `~` at its end, and the first of those is a space instead if its own wording has an address. The letters of addresses count as neither. An empty message gets just the marks.
 - Where addresses overlap, as in `care@www.hanmall.kr/help`, all of each is kept.
 - Addresses are looked for in plain text. A placeholder, tag, choice, entity or quoted text is never the letter or digit before a web address, and ends a mail address.
 - Any Unicode white space ends a web address, even in quoted text, and so does a tag that stands for a component. Other quoted text and `''` don't. `&#38;` and `&AMP;` are other entities than `&amp;`, so they do.

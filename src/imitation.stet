@@ -88,10 +88,20 @@ fn imitate(parts: [Part], growth: Growth) -> List<Part> {
   }
 
   if stretcher.owed > 0 {
-    imitated.push(:wording("{alphabet.padding}".repeat(stretcher.owed)))
+    has_address = masks.any(mask => mask.has(true))
+    imitated.push(:wording(padding(stretcher.owed, has_address)))
   }
 
   imitated
+}
+
+// A web address runs to the next white space, so without one the padding would be part of it.
+fn padding(length: Size, has_address: Bool) -> Text {
+  proved require length > 0
+  claim result.char_count() == length and rules.is_padding(:wording(result), has_address)
+
+  first: Char = if has_address { ' ' } else { alphabet.padding }
+  "{first}" + "{alphabet.padding}".repeat(length - 1)
 }
 
 fn imitate_choice(choice: Choice, growth: Growth) -> Choice {

@@ -47,9 +47,11 @@ test "an address is copied, and the wording around it takes all the growth" {
 }
 
 test "a branch whose only letters are in addresses is padded" {
-  expect imitated("www.hanmall.kr") == "⟦id0·www.hanmall.kr~~~~~~⟧"
+  expect imitated("www.hanmall.kr") == "⟦id0·www.hanmall.kr ~~~~~⟧"
+  expect imitated("www.hanmall.kr", 1) == "⟦id0·www.hanmall.kr ⟧"
+  expect imitated("www.hanmall.kr", 0) == "⟦id0·www.hanmall.kr⟧"
   expect imitated(`Ask {g, select, a {문의: a@b.kr} other {us}}`)
-    == `⟦id0·ȦȦȦṡǩ {g, select, a {문의: a@b.kr~~~~} other {ǔǔṡ}}⟧`
+    == `⟦id0·ȦȦȦṡǩ {g, select, a {문의: a@b.kr ~~~} other {ǔǔṡ}}⟧`
 }
 
 // Runs together the characters that are in addresses, in every branch.

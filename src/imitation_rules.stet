@@ -57,7 +57,9 @@ pub spec fn keeps_syntax(source: [Part], imitated: [Part]) -> Bool {
     and (every i in 0..source.size {
       keeps_part(source[i], address_rules.mask(source, i), imitated[i])
     })
-    and every i in source.size..imitated.size { is_padding(imitated[i], address_rules.has_address(source)) }
+    and every i in source.size..imitated.size {
+      is_padding(imitated[i], address_rules.has_address(source))
+    }
 }
 
 pub spec fn keeps_part(source: Part, mask: [Bool], imitated: Part) -> Bool {

@@ -53,7 +53,8 @@ def draw_branch(growth, depth=0):
     extra = -(-length * growth // 100)
     for left, at in enumerate(reversed(places)):
         imitated[at] *= 1 + extra * (left + 1) // len(places) - extra * left // len(places)
-    return "".join(english), "".join(imitated) + ("" if places else "~" * extra), has_address or bool(kept)
+    padding = "" if places else ((" " if kept else "") + "~" * extra)[:extra]
+    return "".join(english), "".join(imitated) + padding, has_address or bool(kept)
 
 
 def run(*arguments):
