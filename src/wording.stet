@@ -17,14 +17,21 @@ pub fn Word.has_letter(self) -> Bool { @text.chars.any(c => screen.is_letter(c))
 
 // Data that the tester says a screen shows outside any message, such as the names of products.
 pub type KnownValues {
-  spellings: List<Text>,  // sorted, and each has its value's words run together
+  spellings: Set<Text> = Set(),  // each has its value's words run together
+  sizes: Set<Size> = Set(),
 }
 
 // Reads one value from each line.
 pub fn KnownValues.new(text: Str) -> KnownValues {
-  spellings =
-    text.lines().map(line => words(Screen.new(line).cells).map(word => word.text).join(""))
-  KnownValues { spellings: spellings.sorted() }
+  var known = KnownValues {}
+  for line in text.lines() {
+    spelling = words(Screen.new(line).cells).map(word => word.text).join("")
+    if spelling.is_empty() { continue }
+    known.sizes.add(spelling.size)
+    known.spellings.add(spelling)
+  }
+
+  known
 }
 
 // Says whether each of the screen's cells is in a known value, which may take several stretches.
@@ -32,39 +39,41 @@ pub fn KnownValues.find(self, screen: Screen, stretches: [Stretch]) -> List<Bool
   var is_listed = List.filled(screen.cells.size, false)
   if @spellings.is_empty() { return is_listed }
 
-  var all_words = List<Word>()
-  for stretch in stretches {
-    if stretch.content is :message(sighting) and sighting.condition != :unclosed { continue }
-    for word in words(screen.cells[stretch.start..stretch.end]) {
-      all_words.push(Word {
-        ..word,
-        start: stretch.start + word.start,
-        end: stretch.start + word.end,
-      })
-    }
-  }
-
-  for index, first in all_words {
-    if @end_of_longest(screen, all_words[index..]) is some(end) {
-      is_listed[first.start..end].fill(true)
+  spelled = spell(screen, stretches)
+  for (offset, start) in spelled.starts {
+    for size in @sizes {
+      some(some(end)) = spelled.ends.get(offset + size) else continue
+      if @spellings.has(spelled.text[offset..offset + size]) { is_listed[start..end].fill(true) }
     }
   }
 
   is_listed
 }
 
-// Returns where the longest value ends that the first few words spell, with no mark among them.
-fn KnownValues.end_of_longest(self, screen: Screen, following: [Word]) -> Size? {
-  var spelling = "", end: Size? = none
-  for index, word in following {
-    spelling.add(word.text)
-    nearest = @spellings.get(@spellings.partition_point(other => other < spelling)) else break
-    if not nearest.starts_with(spelling) { break }
-    if index > 0 and has_mark(screen.cells[following[index - 1].start..word.start]) { break }
-    if nearest == spelling { end = word.end }
+// A screen's words run together, with a mark between any two that the screen has one between.
+data Spelled {
+  text: Text = "",
+  starts: List<(Size, Size)> = [],  // each word's offset in the text, and its first cell
+  ends: List<Size?> = [],           // by offset: if a word ends there, the cell after it
+}
+
+// Messages that have both their marks are left out.
+fn spell(screen: Screen, stretches: [Stretch]) -> Spelled {
+  var spelled = Spelled {}, previous = 0
+  for stretch in stretches {
+    if stretch.content is :message(sighting) and sighting.condition != :unclosed { continue }
+    for word in words(screen.cells[stretch.start..stretch.end]) {
+      start = stretch.start + word.start
+      if has_mark(screen.cells[previous..start]) { spelled.text.push_char(alphabet.opening_mark) }
+      spelled.starts.push((spelled.text.size, start))
+      spelled.text.add(word.text)
+      spelled.ends.grow_to(spelled.text.size, none)
+      spelled.ends.push(stretch.start + word.end)
+      previous = start
+    }
   }
 
-  end
+  spelled
 }
 
 fn has_mark(cells: [Cell]) -> Bool { cells.any(cell => alphabet.is_mark(cell.char)) }

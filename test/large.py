@@ -21,10 +21,11 @@ def run(name, *arguments):
     return result.stdout
 
 
-def expect_findings(name, screen, expected):
-    with open("screen.txt", "w", encoding="utf-8") as file:
-        file.write(screen)
-    report = run(name, "check", "en.json", "screen.txt")
+def expect_findings(name, screen, expected, values=""):
+    for path, text in [("screen.txt", screen), ("values.txt", values)]:
+        with open(path, "w", encoding="utf-8") as file:
+            file.write(text)
+    report = run(name, "check", "en.json", "screen.txt", "--values", "values.txt")
     found = collections.Counter(line.split(": ")[1] for line in report.splitlines())
     assert found == expected, found
 
@@ -60,3 +61,12 @@ expect_findings(
     whole[0][:-3] + "\nXyz 1\nXyz 2" + "\nXyz Max…" * MESSAGES,
     {"possible clipping": 1, "value or untranslated": MESSAGES + 2},
 )
+
+names = "\n".join(f"{phrase()} {phrase()}" for _ in range(MESSAGES))
+expect_findings("listed names, a word to a line", names.replace(" ", "\n"), {}, values=names)
+expect_findings("a long name that nearly repeats", "xy " * MESSAGES, {"untranslated": 1}, values="xy " * 2_000 + "z")
+
+with open("en.json", "w") as file:
+    json.dump({"qa": "Q&A"}, file)
+expect_findings("a long menu", "M | a@b.kr | " * MESSAGES + "Q&A", {"untranslated": 1})
+expect_findings("a label among numbers", "12, " * MESSAGES + "Q&A" + " (3)" * MESSAGES, {"untranslated": 1})
