@@ -79,3 +79,10 @@ test "no value is untranslated where others are messages, however the outer one 
   found = findings.diagnose(screen, Lookup.new(english, 0), KnownValues.new(""))
   expect (screen, found.filter(finding => finding.kind == :untranslated)) == (screen, [])
 }
+
+test "a message may be the value after one that's cut with an ellipsis" {
+  lookup = Lookup.new(`{"ship": "{a}{b}{c}", "home": "Home"}`, 0)
+  screen = "⟦yh6·1…\n{Line.whole.text}\nContact us\n{Line.whole.text}\nContact us"
+  expect findings.diagnose(screen, lookup, KnownValues.new("")).map(finding => finding.kind)
+    == [:clipped, :doubtful, :untranslated]
+}

@@ -73,6 +73,15 @@ fn loose_lines(shortened: Str) -> List<Int> {
   }
 }
 
+// The most placeholders that any choice of branches shows.
+fn most_values(sample: Sample) -> Int {
+  sample.items.sum(item => match item {
+    :piece(piece) => piece.shown.count("*")
+    :plural(one, other) => max(most_values(one), 1 + most_values(other))
+    :select(her, other) => max(most_values(her), most_values(other))
+  })
+}
+
 test "a screen gets one finding for each fault, and no others" (
   first: Sample,
   rest: List<Sample>,
@@ -84,9 +93,11 @@ test "a screen gets one finding for each fault, and no others" (
   imitated = json.parse(catalog.imitate(english, growth))
   var screen = "", expected = List<(Int, Kind)>()
   var below_a_cut = Set<Int>(), is_below_a_cut = false, loose = Set<Int>()
+  var values_left = 0  // in the last cut message, if each whole one since then was a value of it
   for row in rows {
     line = screen.count("\n") + 1
-    source = imitated.at("m{Int(row.message) % samples.size}").text()
+    number = Int(row.message) % samples.size
+    source = imitated.at("m{number}").text()
     shown = render(source, row.picks, row.value.text)
     on_one_line = shown.words().list().join(" ")
     match row.fault {
@@ -115,7 +126,14 @@ test "a screen gets one finding for each fault, and no others" (
       }
     }
 
-    if row.fault is not :hard_coded { is_below_a_cut = row.fault is :cut_at(_) | :shortened(..) }
+    if row.fault is :cut_at(_) | :shortened(..) {
+      is_below_a_cut = true
+      values_left = most_values(samples[number])
+    } else if row.fault is not :hard_coded {
+      values_left -= if row.fault is :followed_by_fragment { 2 } else { 1 }
+      is_below_a_cut = values_left > 0
+    }
+
     screen.add("\n")
   }
 
