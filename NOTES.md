@@ -1,8 +1,5 @@
 # Notes
 
-## Open questions about the spec
-- Should padding also start with a space where the address is just across the edge of a branch? In `문의: {l, select, ko {See www.hanmall.kr} other {…}}` the branch grows by its vowels and the message is padded, so a screen shows `www.hanmall.kr~~`. So does a padded branch straight after an address, as in `www.hanmall.kr/{y, select, other {2027}}`. An address ends at the edge of a branch, and the space is only allowed where a branch's own wording has one, so these get none for now. But a tester can't follow them as shown.
-
 ## Rules that must always hold
 1. Placeholders, branch selectors and tags stay exactly as they were, and in the same order.
 2. Every possible branch grows by at least the required amount.
@@ -17,10 +14,9 @@
 11. Every finding that `check` gives is counted in exactly one of `report`'s faults.
 12. The order of the screens never changes the gaps, and a further screen never makes anything less seen.
 13. Every web or mail address reads in the imitation exactly as it does in the English, at any growth and in any branch.
-14. The rules for addresses change nothing in the imitation of a message that has none.
-15. Outside the marks, an address or a separator never hides untranslated wording, and is never itself called untranslated.
-16. A whole listed name is never called untranslated, wherever its lines break.
-17. Padding never runs on from an address in its own branch or message.
+14. Outside the marks, an address or a separator never hides untranslated wording, and is never itself called untranslated.
+15. A whole listed name is never called untranslated, wherever its lines break.
+16. Padding never runs on from an address in its own branch or message.
 
 ## Other rules
 Catalogs:
@@ -61,7 +57,7 @@ Screens:
 - A sentence that wraps between its fragments isn't called joined, since a line break also separates labels. An inserted message that wraps onto a line of its own is reported as two clippings of the outer one.
 - If an inserted message is cut in its id, or with no ellipsis, it may take the outer one's closing mark. The outer one is then reported as clipped, and the inner one perhaps as a mismatch.
 - Words between joined messages are mentioned in that finding, since they may be a value.
-- Outside the marks, any word in any script is untranslated, apart from words with digits, single Latin letters, web and mail addresses, and `--values`. Text with no such word, such as `Q&A` or `3pcs`, is still untranslated if it's the English of a message that has at least two letters, and all its letters are that message's own.
+- Outside the marks, any word in any script is untranslated, apart from words with digits, single English letters, web and mail addresses, and `--values`. Text with no such word, such as `Q&A` or `3pcs`, is still untranslated if it's the English of a message that has at least two letters, and all its letters are that message's own.
 - If such text isn't a message as it is, its parts are judged alone: those between separators, or else between listed names, or else between addresses, or else beside a `·` or `ㆍ` inside a word. A `/` inside a word never divides it. The one finding quotes all the text, and names the messages of all its parts.
 - If no part is a message either, any of the signs, numbers and addresses at the text's ends may be left off. A number that touches a word only may if the word has one letter, so `Q&A12` is found, but `5kg` isn't the message `kg`.
 - Outside the marks, an address is what it is for `make`, and it also ends at a mark. So the rest of one that wraps is wording, and so is `ftp://hanmall.kr`.
