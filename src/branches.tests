@@ -2,7 +2,7 @@
 import json
 import ./catalog
 import ./lookup { Lookup }
-import ./rendering { render }
+import ./testing/rendering { render }
 import ./round { Round }
 import ./scope { Scope }
 import ./wording { KnownValues }

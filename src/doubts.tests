@@ -3,7 +3,7 @@ import json
 import ./catalog
 import ./findings { Kind }
 import ./wording { KnownValues }
-import ./wrapping
+import ./testing/wrapping
 
 table Piece | source: Str {
   value     | `{v}`

@@ -1,6 +1,6 @@
 import unicode
 import ./lookup { Lookup }
-import ./shop { shop_lookup, shown, shown_until }
+import ./testing/shop { shop_lookup, shown, shown_until }
 import ./wording { KnownValues }
 
 // The screens are named 0, 1 and so on.

@@ -1,4 +1,4 @@
-import ./shop { shop_lookup, shown, shown_until }
+import ./testing/shop { shop_lookup, shown, shown_until }
 
 // Describes each finding as "KIND: REASON".
 fn found(text: Str, values: Str = "") -> List<Text> {

@@ -1,6 +1,6 @@
 import messages
-import ./rendering { render }
-import ./samples
+import ./testing/rendering { render }
+import ./testing/samples
 
 fn imitated(source: Str, growth: Growth = 40) -> Text { translate("id0", source, growth).text }
 

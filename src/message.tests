@@ -1,4 +1,4 @@
-import ./samples
+import ./testing/samples
 
 fn refusal(text: Str) -> Text {
   _ = parse(text) catch e { return "{e.column}: {e.message}" }

@@ -1,5 +1,5 @@
-import ./rendering { render }
-import ./samples
+import ./testing/rendering { render }
+import ./testing/samples
 
 fn can_show(source: Str, text: Str) -> Bool {
   Pattern.new(message.parse(source)).matches(screen.Screen.new(text).cells)

@@ -2,10 +2,10 @@ import json
 import random
 import ./catalog
 import ./message { Part }
-import ./rendering { render }
-import ./samples { Sample }
-import ./shop { shop_lookup, shown, shown_until }
-import ./wrapping { Width, wrap }
+import ./testing/rendering { render }
+import ./testing/samples { Sample }
+import ./testing/shop { shop_lookup, shown, shown_until }
+import ./testing/wrapping { Width, wrap }
 
 fn round_of(lookup: Lookup, screens: [Text]) -> Round {
   var round = Round.new()

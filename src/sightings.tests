@@ -1,4 +1,4 @@
-import ./shop { shop_lookup, shown, shown_until }
+import ./testing/shop { shop_lookup, shown, shown_until }
 
 // Describes each sighting in order, as "KEY CONDITION TEXT".
 fn seen(text: Str) -> List<Text> {

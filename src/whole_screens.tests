@@ -5,10 +5,10 @@ import ./alphabet
 import ./catalog
 import ./findings { Kind }
 import ./lookup { Lookup }
-import ./rendering { render }
-import ./samples { Sample }
+import ./testing/rendering { render }
+import ./testing/samples { Sample }
 import ./wording { KnownValues }
-import ./wrapping { Width, cut, text_of, wrap }
+import ./testing/wrapping { Width, cut, text_of, wrap }
 
 table Value | text: Str {
   empty     | ""

@@ -1,7 +1,7 @@
 // A small catalog, and its imitations, for the tests that read screens.
 import json
-import ./catalog
-import ./lookup { Lookup }
+import ../catalog
+import ../lookup { Lookup }
 import ./rendering
 
 const english = """

@@ -1,5 +1,5 @@
 // Stands in for the portal, which turns a message into the text on a screen.
-import ./message { Part }
+import ../message { Part }
 
 // Each choice uses up one of the picks, and takes its last branch once they've run out.
 pub fn render(source: Str, picks: [u8], value: Str) -> Text {
