@@ -1,17 +1,6 @@
 // Messages with web and mail addresses, from the command line.
-import server/scenarios { CommandResult, run_command }
-import ./main
-
-// Each row has a key, its English and its imitation.
-fn expect_made(options: Str, rows: [(Str, Str, Str)]) {
-  english = catalog_of(rows.map(((key, source, _)) => "\"{key}\": \"{source}\""))
-  imitated = catalog_of(rows.map(((key, _, text)) => "\"{key}\": \"{text}\""))
-  scenarios.run(main.main, autostart: false, files: [("en.json", english)], () => {
-    expect run_command("make en.json {options}") == CommandResult { stdout: imitated }
-  })
-}
-
-fn catalog_of(members: [Text]) -> Text { "\{\n  {members.join(",\n  ")}\n\}\n" }
+import server/scenarios { run_command, write_file }
+import ./testing/commands { catalog_of, expect_checked, expect_made, reported, with_catalog }
 
 test "make copies a web address" with scenarios {
   expect_made("--growth 0", [
@@ -77,19 +66,11 @@ test "what only looks like an address is imitated as before" with scenarios {
   ])
 }
 
-fn with_screen(screen: Str, scene: fn()) {
-  english = catalog_of([
-    `"help": "See https://hanmall.kr/help/returns for more"`,
-    `"care": "Write to care@hanmall.kr today"`,
-    `"home": "Visit www.hanmall.kr now"`,
-  ])
-  scenarios.run(
-    main.main,
-    autostart: false,
-    files: [("en.json", english), ("screen.txt", screen)],
-    scene,
-  )
-}
+const contacts = catalog_of([
+  `"help": "See https://hanmall.kr/help/returns for more"`,
+  `"care": "Write to care@hanmall.kr today"`,
+  `"home": "Visit www.hanmall.kr now"`,
+])
 
 test "report sees a message whose address is wrapped or in capitals" with scenarios {
   screen = """
@@ -100,9 +81,10 @@ test "report sees a message whose address is wrapped or in capitals" with scenar
     www.hanmall.kr/about
 
     """
-  with_screen(screen, () => {
+  with_catalog(contacts, () => {
+    write_file("screen.txt", screen)
     expect run_command("report en.json screen.txt --growth 0")
-      == CommandResult { stdout: "faults: 0, messages seen: 3/3, branches seen: 0/0\n" }
+      == reported(0, ["faults: 0, messages seen: 3/3, branches seen: 0/0"])
   })
 }
 
@@ -113,18 +95,16 @@ test "check finds a cut address, a different one, and the English around one" wi
     Visit www.hanmall.kr now
 
     """
-  with_screen(screen, () => {
-    expect run_command("check en.json screen.txt --growth 0") == CommandResult {
-      exit_code: 1,
-      stdout: """
-        screen.txt:1:1: possible clipping: "⟦kwq·Ṡẽẽ https://hanmall.kr/help/re…": help has no closing mark
-        screen.txt:2:1: mismatch: "⟦hc2·Ẇṙǐṫẽ ṫǒ sales@hanmall.kr ṫǒḋȧẏ⟧": care has other wording, so it's cut in the middle, or the catalog or --growth differs
-        screen.txt:3:1: untranslated: "Visit www.hanmall.kr now": it looks like the English of home
-
-        """,
-      stderr: "3 findings in 1 screen\n",
-    }
-  })
+  expect_checked(
+    contacts,
+    screen,
+    [
+      `1:1: possible clipping: "⟦kwq·Ṡẽẽ https://hanmall.kr/help/re…": help has no closing mark`,
+      `2:1: mismatch: "⟦hc2·Ẇṙǐṫẽ ṫǒ sales@hanmall.kr ṫǒḋȧẏ⟧": care has other wording, so it's cut in the middle, or the catalog or --growth differs`,
+      `3:1: untranslated: "Visit www.hanmall.kr now": it looks like the English of home`,
+    ],
+    options: "--growth 0",
+  )
 }
 
 test "padding starts with a space where the branch has an address" with scenarios {
@@ -150,8 +130,8 @@ test "report sees a padded address, and finds no fault in ㆍ or ℹ️" with sc
     ⟦mq9·https://hanmall.kr/help ~~~~~~~~~⟧
 
     """
-  scenarios.run(main.main, autostart: false, files: [("en.json", english)], () => {
+  with_catalog(english, () => {
     expect run_command("report en.json -", input: screen)
-      == CommandResult { stdout: "faults: 0, messages seen: 3/3, branches seen: 0/0\n" }
+      == reported(0, ["faults: 0, messages seen: 3/3, branches seen: 0/0"])
   })
 }

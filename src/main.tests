@@ -1,21 +1,14 @@
-// These tests run the real main on a simulated machine.
+// The command line: its options, its files and its exit codes.
 import server/scenarios { CommandResult, check_all_or_nothing, read_file, run_command, write_file }
+import ./testing/commands { reported, trouble, with_catalog }
 
 const english = `{"save": "Save", "hello": "Hello, {name}"}`
 
 const imitated =
   "\{\n  \"save\": \"⟦3j4·Ṡȧȧṽẽẽ⟧\",\n  \"hello\": \"⟦0nj·Ḣẽẽẽḻḻǒǒ, \{name\}⟧\"\n\}\n"
 
-fn with_tool(scene: fn()) {
-  scenarios.run(main, autostart: false, files: [("en.json", english)], scene)
-}
-
-fn trouble(reason: Str) -> CommandResult {
-  CommandResult { exit_code: 2, stderr: "pretend: {reason}\n" }
-}
-
 test "make prints or saves the imitation" with scenarios {
-  with_tool(() => {
+  with_catalog(english, () => {
     expect run_command("make en.json") == CommandResult { stdout: imitated }
     expect run_command("make en.json -o xa.json") == CommandResult {}
     expect read_file("xa.json") == imitated
@@ -24,7 +17,7 @@ test "make prints or saves the imitation" with scenarios {
 }
 
 test "make refuses what it can't do, and changes no file" with scenarios {
-  with_tool(() => {
+  with_catalog(english, () => {
     write_file("bad.json", `{"ok": "Fine", "a": "}"}`)
     write_file("xa.json", "earlier")
     expect run_command("make bad.json -o xa.json")
@@ -38,14 +31,14 @@ test "make refuses what it can't do, and changes no file" with scenarios {
 }
 
 test "whatever fails, the output is the old one or the new one" with scenarios {
-  with_tool(() => {
+  with_catalog(english, () => {
     write_file("xa.json", "earlier")
     check_all_or_nothing("make en.json -o xa.json")
   })
 }
 
 test "check reports each screen's findings, and exits with 1 if there are any" with scenarios {
-  with_tool(() => {
+  with_catalog(english, () => {
     write_file("good.txt", "⟦3j4·Ṡȧȧṽẽẽ⟧\n")
     write_file("cut.txt", "⟦3j4·Ṡȧȧṽẽẽ⟧\n  ⟦0nj·Ḣẽẽẽḻḻǒǒ, \u{1b}Ann\n")
     expect run_command("check en.json good.txt")
@@ -65,7 +58,7 @@ test "check reports each screen's findings, and exits with 1 if there are any" w
 }
 
 test "check exits with 2 for input that it can't read" with scenarios {
-  with_tool(() => {
+  with_catalog(english, () => {
     write_file("bad.json", "[]")
     expect run_command("check bad.json -") == trouble("bad.json: a catalog has to be a JSON object")
     expect run_command("check en.json -", input: [0xff, 0xfe]) == trouble("-: the text isn't UTF-8")
@@ -75,7 +68,7 @@ test "check exits with 2 for input that it can't read" with scenarios {
 }
 
 test "check takes a list of values" with scenarios {
-  with_tool(() => {
+  with_catalog(english, () => {
     write_file("values.txt", "Wool Coat\n")
     expect run_command("check en.json -", input: "Wool Coat").exit_code == 1
     expect run_command("check en.json - --values values.txt", input: "Wool Coat").exit_code == 0
@@ -85,12 +78,8 @@ test "check takes a list of values" with scenarios {
 const whole_save = "⟦3j4·Ṡȧȧṽẽẽ⟧"
 const whole_hello = "⟦0nj·Ḣẽẽẽḻḻǒǒ, Ann⟧"
 
-fn reported(exit_code: u8, lines: [Str]) -> CommandResult {
-  CommandResult { exit_code, stdout: lines.join("\n") + "\n" }
-}
-
 test "report exits with 1 for a fault or for a gap, and else with 0" with scenarios {
-  with_tool(() => {
+  with_catalog(english, () => {
     write_file("save.txt", whole_save)
     expect run_command("report en.json save.txt -", input: whole_hello)
       == reported(0, ["faults: 0, messages seen: 2/2, branches seen: 0/0"])
@@ -106,7 +95,7 @@ test "report exits with 1 for a fault or for a gap, and else with 0" with scenar
 
 test "report counts a screen each time that it's named, and prints no control character"
     with scenarios {
-  with_tool(() => {
+  with_catalog(english, () => {
     write_file("odd.json", `{"save": "Save", "a\nb": "Go"}`)
     write_file("cut.txt", "⟦3j4·Ṡȧ…")
     expect run_command("report odd.json cut.txt cut.txt") == reported(1, [
@@ -119,7 +108,7 @@ test "report counts a screen each time that it's named, and prints no control ch
 }
 
 test "whatever stops check stops report, which then prints nothing" with scenarios {
-  with_tool(() => {
+  with_catalog(english, () => {
     write_file("bad.json", `{"a": "}"}`)
     write_file("fault.txt", "Contact us")
     write_file("binary.txt", [0xff, 0xfe])
@@ -140,7 +129,7 @@ test "whatever stops check stops report, which then prints nothing" with scenari
 }
 
 test "--only limits the gaps, the totals and the exit code, but not the faults" with scenarios {
-  with_tool(() => {
+  with_catalog(english, () => {
     totals = "messages seen: 1/1, branches seen: 0/0"
     expect run_command("report en.json - --only save --only save", input: whole_save)
       == reported(0, ["faults: 0, {totals}"])
@@ -153,7 +142,7 @@ test "--only limits the gaps, the totals and the exit code, but not the faults" 
 }
 
 test "each key that covers no message is refused, and check takes none" with scenarios {
-  with_tool(() => {
+  with_catalog(english, () => {
     expect run_command("report en.json - --only sav --only hello --only save.x") == CommandResult {
       exit_code: 2,
       stderr: """

@@ -1,20 +1,8 @@
 // Text outside the marks, from the command line.
-import server/scenarios { CommandResult, run_command }
-import ./main
+import server/scenarios
+import ./testing/commands { expect_checked }
 
 const hard_coded = "it matches no message, so it may be hard-coded"
-
-// Each finding is given without the screen's name.
-fn expect_checked(english: Str, screen: Str, findings: [Text], values: Str = "") {
-  files = [("en.json", english.bytes), ("screen.txt", screen.bytes), ("values.txt", values.bytes)]
-  scenarios.run(main.main, autostart: false, files: files, () => {
-    expect run_command("check en.json screen.txt --values values.txt") == CommandResult {
-      exit_code: if findings.is_empty() { 0 } else { 1 },
-      stdout: findings.map(finding => "screen.txt:{finding}\n").join(""),
-      stderr: "{findings.size.with_noun("finding", "findings")} in 1 screen\n",
-    }
-  })
-}
 
 test "wording that touches an address is untranslated, and the address isn't" with scenarios {
   screen = """

@@ -1,22 +1,18 @@
 // Whole rounds of testing, from the command line to the report.
 import server/scenarios { CommandResult, run_command, write_file }
-import ./main
-
-fn with_catalog(members: [Str], scene: fn()) {
-  scenarios.run(main.main, autostart: false, files: [("en.json", "\{{members.join(",")}\}")], scene)
-}
+import ./testing/commands { catalog_of, with_catalog }
 
 test "report merges repeats, and puts faults on more screens first" with scenarios {
-  members = [
+  english = catalog_of([
     `"home": "Home"`,
     `"orders": "My orders"`,
     `"by": "Sold by {seller}"`,
     `"have": "You have"`,
     `"left": "coupons left"`,
     `"failed": "Payment failed"`,
-  ]
+  ])
 
-  with_catalog(members, () => {
+  with_catalog(english, () => {
     write_file(
       "a.txt",
       """
@@ -60,13 +56,13 @@ test "report merges repeats, and puts faults on more screens first" with scenari
 }
 
 test "report lists unseen branches, but nothing inside them" with scenarios {
-  members = [
+  english = catalog_of([
     `"cart.count": "{n, plural, =0 {Your cart is empty} one {# item} other {# items}}"`,
     `"gift": "{who, select, self {{n, plural, one {You bought a gift} other {You bought # gifts}}} other {{n, plural, one {{name} sent a gift} other {{name} sent # gifts}}}}"`,
     `"points": "{n, plural, one {# P} other {# P}}"`,
-  ]
+  ])
 
-  with_catalog(members, () => {
+  with_catalog(english, () => {
     write_file("a.txt", "⟦G7P·3 ǏǏǏṪẼẼṀṠ⟧\n⟦m40·김민준 ṡẽẽẽẽṅṫ\n2 ǧǐǐǐḟṫṡ⟧\n")
     result = run_command("report en.json a.txt")
     expect result == CommandResult {
@@ -85,12 +81,12 @@ test "report lists unseen branches, but nothing inside them" with scenarios {
 }
 
 test "branches that are only maybe seen leave the exit code at 0" with scenarios {
-  members = [
+  english = catalog_of([
     `"cart.count": "{n, plural, =0 {Your cart is empty} one {# item} other {# items}}"`,
     `"points": "{n, plural, one {# P} other {# P}}"`,
-  ]
+  ])
 
-  with_catalog(members, () => {
+  with_catalog(english, () => {
     write_file("a.txt", "⟦g7p·Ẏǒǒǒǔǔǔṙ ċȧȧṙṫ ǐǐǐṡ ẽẽṁṗṫẏ⟧\n⟦t12·1,200 ṖṖ⟧\n")
     write_file("b.txt", "⟦g7p·1 ǐǐṫẽẽṁ⟧\n⟦g7p·3 ǐǐǐṫẽẽṁṡ⟧\n")
     result = run_command("report en.json a.txt b.txt")
@@ -107,9 +103,9 @@ test "branches that are only maybe seen leave the exit code at 0" with scenarios
 }
 
 test "report takes --growth and --values" with scenarios {
-  members = [`"rate": "{n, plural, one {Rate order {ids}} other {Rate orders {ids}}}"`]
+  english = catalog_of([`"rate": "{n, plural, one {Rate order {ids}} other {Rate orders {ids}}}"`])
 
-  with_catalog(members, () => {
+  with_catalog(english, () => {
     write_file("v.txt", "Nike Air Max\n")
     write_file("a.txt", "⟦21r·Ṙȧṫẽ ǒṙḋẽṙṡ 41, 42⟧\nNike Air Max\n")
     result = run_command("report en.json a.txt --growth 0 --values v.txt")
@@ -125,15 +121,15 @@ test "report takes --growth and --values" with scenarios {
 }
 
 test "neither a clipped showing nor English counts as seen" with scenarios {
-  members = [
+  english = catalog_of([
     `"cart.count": "{n, plural, =0 {Your cart is empty} one {# item} other {# items}}"`,
     `"cart.add": "Add to cart"`,
     `"failed": "Payment failed"`,
     `"by": "Sold by {seller}"`,
     `"home": "Home"`,
-  ]
+  ])
 
-  with_catalog(members, () => {
+  with_catalog(english, () => {
     write_file(
       "a.txt",
       """
@@ -165,15 +161,15 @@ test "neither a clipped showing nor English counts as seen" with scenarios {
 }
 
 test "--only covers a key and those below it" with scenarios {
-  members = [
+  english = catalog_of([
     `"orders": "My orders"`,
     `"cart": {"add": "Add to cart", "count": "{n, plural, =0 {Your cart is empty} one {# item} other {# items}}"}`,
     `"cartoon": "Cartoons"`,
     `"points": "{n, plural, one {# P} other {# P}}"`,
     `"failed": "Payment failed"`,
-  ]
+  ])
 
-  with_catalog(members, () => {
+  with_catalog(english, () => {
     input = """
       ⟦6gn·Ṁẏ ǒǒǒṙ…
       ⟦vps·ȦȦȦḋḋ ṫǒǒǒ ċȧȧṙṫ⟧
@@ -197,15 +193,15 @@ test "--only covers a key and those below it" with scenarios {
 }
 
 test "--only refuses a part of a key" with scenarios {
-  members = [
+  english = catalog_of([
     `"orders": "My orders"`,
     `"cart": {"add": "Add to cart", "count": "{n, plural, =0 {Your cart is empty} one {# item} other {# items}}"}`,
     `"cartoon": "Cartoons"`,
     `"points": "{n, plural, one {# P} other {# P}}"`,
     `"failed": "Payment failed"`,
-  ]
+  ])
 
-  with_catalog(members, () => {
+  with_catalog(english, () => {
     write_file("a.txt", "Contact us\n")
     result = run_command("report en.json a.txt --only cart --only cartoo")
     expect result.exit_code == 2 and result.stdout == "" and result.stderr.contains("cartoo")
@@ -213,9 +209,9 @@ test "--only refuses a part of a key" with scenarios {
 }
 
 test "unknown messages are told apart by their text, and findings by their kind" with scenarios {
-  members = [`"home": "Home"`, `"by": "Sold by {seller}"`]
+  english = catalog_of([`"home": "Home"`, `"by": "Sold by {seller}"`])
 
-  with_catalog(members, () => {
+  with_catalog(english, () => {
     write_file(
       "a.txt",
       """
