@@ -2,7 +2,7 @@
 import json
 import ./catalog
 import ./findings { Kind }
-import ./wording { KnownValues }
+import ./testing/diagnosis { diagnosed }
 import ./testing/wrapping
 
 table Piece | source: Str {
@@ -56,9 +56,9 @@ test "wording is in doubt just where the clipped message could be showing it" (
     )
   }
 
-  found = findings.diagnose(screen, lookup, KnownValues.new(""))
-    .filter(finding => finding.kind is :doubtful | :untranslated)
-    .map(finding => (Int(finding.line), finding.kind))
+  found = diagnosed(screen, lookup)
+    .lines_and_kinds()
+    .filter(((_, kind)) => kind is :doubtful | :untranslated)
   expect (source, screen, found) == (source, screen, expected)
 }
 
@@ -76,13 +76,12 @@ test "no value is untranslated where others are messages, however the outer one 
   }
 
   screen = wrapping.cut(wrapping.wrap(shown, width).join("\n"), place)
-  found = findings.diagnose(screen, Lookup.new(english, 0), KnownValues.new(""))
-  expect (screen, found.filter(finding => finding.kind == :untranslated)) == (screen, [])
+  found = diagnosed(screen, Lookup.new(english, 0)).kinds()
+  expect (screen, found.filter(kind => kind == :untranslated)) == (screen, [])
 }
 
 test "a message may be the value after one that's cut with an ellipsis" {
   lookup = Lookup.new(`{"ship": "{a}{b}{c}", "home": "Home"}`, 0)
   screen = "⟦yh6·1…\n{Line.whole.text}\nContact us\n{Line.whole.text}\nContact us"
-  expect findings.diagnose(screen, lookup, KnownValues.new("")).map(finding => finding.kind)
-    == [:clipped, :doubtful, :untranslated]
+  expect diagnosed(screen, lookup).kinds() == [:clipped, :doubtful, :untranslated]
 }

@@ -1,13 +1,13 @@
 import unicode
 import ./lookup { Lookup }
+import ./testing/diagnosis { diagnosed }
 import ./testing/shop { shop_lookup, shown, shown_until }
-import ./wording { KnownValues }
 
 // The screens are named 0, 1 and so on.
 fn faults_in(screens: [Text], lookup: Lookup = shop_lookup()) -> List<Fault> {
   var faults = Faults.new()
   for index, text in screens {
-    faults.add("{index}", Screen.new(text), findings.diagnose(text, lookup, KnownValues.new("")))
+    faults.add("{index}", Screen.new(text), diagnosed(text, lookup).findings)
   }
 
   faults.list()

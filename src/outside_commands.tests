@@ -1,8 +1,7 @@
 // Text outside the marks, from the command line.
 import server/scenarios
 import ./testing/commands { expect_checked }
-
-const hard_coded = "it matches no message, so it may be hard-coded"
+import ./testing/diagnosis { hard_coded, in_doubt }
 
 test "wording that touches an address is untranslated, and the address isn't" with scenarios {
   screen = """
@@ -100,8 +99,6 @@ test "a short label is found beside a separator or a count" with scenarios {
     "9:1: untranslated: \"남ㆍ여\": {hard_coded}",
   ])
 }
-
-const in_doubt = "it may belong to the clipped message beside it; if not, {hard_coded}"
 
 test "the doubt goes on past a message that could be a value" with scenarios {
   english =

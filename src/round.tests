@@ -2,6 +2,7 @@ import json
 import random
 import ./catalog
 import ./message { Part }
+import ./testing/diagnosis { diagnosed }
 import ./testing/rendering { render }
 import ./testing/samples { Sample }
 import ./testing/shop { shop_lookup, shown, shown_until }
@@ -141,7 +142,7 @@ test "a branch that's called seen was shown, and one that was shown whole isn't 
     screens.push(laid_out)
 
     // Check takes some dots for a cut, and such a showing isn't whole.
-    if not findings.diagnose(laid_out, lookup, KnownValues.new("")).is_empty() { continue }
+    if not diagnosed(laid_out, lookup).findings.is_empty() { continue }
     var picks = copy display.picks
     for number, is_shown in rendered_branches(message.parse(imitated), edit picks, true) {
       if is_shown { really_shown.add(number) }
@@ -198,7 +199,7 @@ test "however garbled the screens are, each finding is counted in just its own f
   screens = texts_of(garbled)
   var all = List<(Text, Int, Text)>()
   for index, text in screens {
-    for finding in findings.diagnose(text, lookup, KnownValues.new("")) {
+    for finding in diagnosed(text, lookup).findings {
       all.push((label_of(text, finding), index, "{index}:{finding.describe()}"))
     }
   }

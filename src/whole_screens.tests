@@ -5,9 +5,9 @@ import ./alphabet
 import ./catalog
 import ./findings { Kind }
 import ./lookup { Lookup }
+import ./testing/diagnosis { diagnosed, english_of }
 import ./testing/rendering { render }
 import ./testing/samples { Sample }
-import ./wording { KnownValues }
 import ./testing/wrapping { Width, cut, text_of, wrap }
 
 table Value | text: Str {
@@ -47,16 +47,6 @@ fn catalog_of(samples: [Sample]) -> Text {
   var writer = json.object().text("fragment", "and more")
   for index, sample in samples { writer = writer.text("m{index}", sample.source()) }
   writer.finish()
-}
-
-// The line and the kind of each finding.
-fn faults(lookup: Lookup, screen: Str) -> List<(Int, Kind)> {
-  found = findings.diagnose(screen, lookup, KnownValues.new(""))
-  found.map(finding => (Int(finding.line), finding.kind))
-}
-
-fn diagnosed(english: Str, screen: Str) -> List<(Int, Kind)> {
-  faults(Lookup.new(english, 40), screen)
 }
 
 // The lines of a shortened message that needn't be part of its clipping, counted from 0. They're
@@ -138,7 +128,7 @@ test "a screen gets one finding for each fault, and no others" (
   }
 
   // Whether these lines could be a value depends on where the cut is, which the tests below try.
-  var reported = faults(Lookup.new(english, growth), screen)
+  var reported = diagnosed(screen, Lookup.new(english, growth)).lines_and_kinds()
   reported.retain(((line, kind)) => not (kind == :doubtful and loose.has(line)))
   found = reported.map(((line, kind)) => {
     if kind == :doubtful and below_a_cut.has(line) {
@@ -225,13 +215,13 @@ test "a shortened message keeps its lines if the dots are at most two below its 
       var expected: List<(Int, Kind)> = [(1, :clipped)]
       if lines.size - 1 > last_own + 2 {
         for line in last_own + 1..lines.size {
-          has_wording = not faults(lookup, lines[line - 1]).is_empty()
+          has_wording = not diagnosed(lines[line - 1], lookup).findings.is_empty()
           if has_wording { expected.push((line, :doubtful)) }
         }
       }
 
       expected.push((lines.size, visible.kind_below(ellipsis)))
-      expect (screen, faults(lookup, screen)) == (screen, expected)
+      expect (screen, diagnosed(screen, lookup).lines_and_kinds()) == (screen, expected)
     }
   )
 }
@@ -256,7 +246,7 @@ fn expect_no_label_hidden(source: Str, picks: [u8], place: Size, labels: [(Edge,
   clipped = cut(render(imitated, picks, "Ann").words().list().join(" "), place)
   var screen = "{clipped}\nContact us{each("", ".")}\nTerms of use{each("", ".")}"
   for (first, last) in labels { screen.add("\n{first.text}Search{last.text}") }
-  found = diagnosed(english, screen)
+  found = diagnosed(screen, Lookup.new(english, 40)).lines_and_kinds()
   expect (screen, found.map(((line, _)) => line))
     == (screen, List.filled_by(labels.size + 3, index => index + 1))
   expect found[0].1 == :clipped and found[1].1 is :doubtful | :untranslated
@@ -286,7 +276,7 @@ test "with no ellipsis, a cut message keeps its lines up to its last imitation l
     text = visible.text
     lines = text.lines()
     last_own = lines.find_last_where(line => line.chars.any(c => alphabet.is_accented(c))) else 0
-    found = faults(lookup, text)
+    found = diagnosed(text, lookup).lines_and_kinds()
     expect (text, found.filter(((line, _)) => line <= last_own + 1)) == (text, [(1, :clipped)])
     expect found[1..].all(((_, kind)) => kind == :doubtful)
   })
@@ -312,7 +302,8 @@ test "whichever part of a message is visible, none of it is called untranslated"
     for end in start + 1..=chars.size {
       visible = text_of(chars[start..end])
       if visible.lines().any(line => is_recognizable(line)) {
-        wrong = faults(lookup, visible).filter(((_, kind)) => kind == :untranslated)
+        wrong =
+          diagnosed(visible, lookup).lines_and_kinds().filter(((_, kind)) => kind == :untranslated)
         expect (visible, wrong) == (visible, [])
       }
     }
@@ -335,9 +326,8 @@ test "a message of two or more letters is reported if it's shown in English" (si
   shown = source.replace(`{n}`, "12").words().list().join(" ")
   if signs.count(sign => sign is :letter | :capital | :korean) < 2 { return }
   lookup = Lookup.new(json.object().text("m", source).finish(), 40)
-  expect findings.diagnose(shown, lookup, KnownValues.new("")).map(finding => finding.reason)
-    == ["it looks like the English of m"]
-  expect findings.diagnose(shown, lookup, KnownValues.new(shown)).is_empty()
+  expect diagnosed(shown, lookup).reasons() == [english_of("m")]
+  expect diagnosed(shown, lookup, names: shown).kinds() == []
 }
 
 table Debris  | text: Str {
@@ -357,7 +347,7 @@ test "however garbled a screen is, each missing mark is reported as clipping" (
   debris: List<Debris>,
 ) {
   screen = debris.map(piece => piece.text).join("")
-  found = diagnosed(each(`{"save": "Save"}`, `{"save": "{a}"}`, `{"save": "{a} Save {b}"}`), screen)
-  expect found.count(((_, kind)) => kind == :clipped)
+  english = each(`{"save": "Save"}`, `{"save": "{a}"}`, `{"save": "{a} Save {b}"}`)
+  expect diagnosed(screen, Lookup.new(english, 40)).kinds().count(kind => kind == :clipped)
     >= (screen.count("⟦") - screen.count("⟧")).abs()
 }

@@ -2,14 +2,10 @@
 import json
 import unicode
 import ./addresses
-import ./findings
 import ./lookup { Lookup }
+import ./testing/diagnosis { diagnosed, english_of }
 
-// The numbers of the lines that get a finding.
-fn reported_lines(screen: Str, values: Str = "") -> List<Int> {
-  findings.diagnose(screen, Lookup.new(`{"home": "Home"}`, 40), KnownValues.new(values))
-    .map(finding => Int(finding.line))
-}
+fn just_home() -> Lookup { Lookup.new(`{"home": "Home"}`, 40) }
 
 table Scrap  | text: Str {
   english    | "Email"
@@ -37,7 +33,8 @@ test "a screen is judged as if what make takes for addresses weren't there" (scr
     rest.push_char(if mask[at] or c is '@' | ':' | '.' { ',' } else { c })
   }
 
-  expect (screen, reported_lines(screen)) == (screen, reported_lines(rest))
+  expect (screen, diagnosed(screen, just_home()).lines())
+    == (screen, diagnosed(rest, just_home()).lines())
 }
 
 // NOTES.md's separators.
@@ -52,15 +49,15 @@ test "no separator or emoji is wording, or makes one word of those beside it" {
 
   for sign in signs.filter(c => not c.is_digit()) {
     screen = "{sign}\nS{sign}M\n3{sign}무료"
-    expect (screen, reported_lines(screen)) == (screen, [3])
+    expect (screen, diagnosed(screen, just_home()).lines()) == (screen, [3])
   }
 }
 
 test "nor is one a letter in a message" {
   sign = each((separators + "ℹ★").char_list())
   lookup = Lookup.new("\{\"size\": \"M {sign}\", \"save\": \"Save {sign}\"\}", 0)
-  found = findings.diagnose("M {sign}\nSign in\nṠȧṽẽ", lookup, KnownValues.new(""))
-  expect found.map(finding => (finding.line, finding.kind)) == [(2, :untranslated), (3, :clipped)]
+  found = diagnosed("M {sign}\nSign in\nṠȧṽẽ", lookup)
+  expect found.lines_and_kinds() == [(2, :untranslated), (3, :clipped)]
 }
 
 table Spacing | text: Str {
@@ -82,7 +79,7 @@ test "a whole listed name is never untranslated, wherever it has gaps" (
     screen.add("{c}{spacings.get(at)?.text else ""}")
   }
 
-  expect (screen, reported_lines(screen, name)) == (screen, [])
+  expect (screen, diagnosed(screen, just_home(), name).lines()) == (screen, [])
 }
 
 // Each is one word, or a whole message on a line of its own.
@@ -125,7 +122,7 @@ test "listed names hide just the words that spell them out" (tokens: Tokens, nam
   }
 
   values = names.map(name => name.text).join("\n")
-  expect (screen, reported_lines(screen, values)) == (screen, expected)
+  expect (screen, diagnosed(screen, just_home(), values).lines()) == (screen, expected)
 }
 
 // None has a word that's reported by itself, and some have signs or numbers at their own ends.
@@ -162,33 +159,33 @@ test "a menu's finding names just the labels that are reported alone" (items: It
   for item in items {
     separator = signs[Int(item.separator) % signs.size]
     screen.add("{item.before.text}{item.label.shown}{item.after.text} {separator} ")
-    if not findings.diagnose(item.label.shown, lookup, KnownValues.new("")).is_empty() {
+    if not diagnosed(item.label.shown, lookup).findings.is_empty() {
       keys.push_unique(item.label.name)
     }
   }
 
-  found = findings.diagnose(screen, lookup, KnownValues.new("Nike"))
-  expected: List<Text> = ["it looks like the English of {keys.join(" or ")}"]
-  expect (screen, found.map(finding => finding.reason))
-    == (screen, if keys.is_empty() { [] } else { expected })
+  expected: List<Text> = if keys.is_empty() { [] } else { [english_of(keys.join(" or "))] }
+  expect (screen, diagnosed(screen, lookup, "Nike").reasons()) == (screen, expected)
 }
 
-fn reasons_in_menu(screen: Str, values: Str = "") -> List<Text> {
-  english = `{"qa": "Q&A", "as": "A/S", "counted": "A/S ({n})", "kg": "kg", "one": "1:1 P2P"}`
-  findings.diagnose(screen, Lookup.new(english, 40), KnownValues.new(values))
-    .map(finding => finding.reason.trim_prefix("it looks like the English of "))
+fn short_labels() -> Lookup {
+  Lookup.new(`{"qa": "Q&A", "as": "A/S", "counted": "A/S ({n})", "kg": "kg", "one": "1:1 P2P"}`, 40)
 }
 
 test "a label is found where a count, a dot or an address touches it" {
-  expect reasons_in_menu(each("Q&A12", "12Q&A", "M|Q&A", "Q&A:b@a.kr", "M b@a.kr Q&A")) == ["qa"]
-  expect reasons_in_menu("Q&A{each("·", "ㆍ")}A/S") == ["qa or as"]
+  text = each("Q&A12", "12Q&A", "M|Q&A", "Q&A:b@a.kr", "M b@a.kr Q&A")
+  expect diagnosed(text, short_labels()).reasons() == [english_of("qa")]
+  expect diagnosed("Q&A{each("·", "ㆍ")}A/S", short_labels()).reasons() == [english_of("qa or as")]
 }
 
 test "a message that has the count too is named in place of one that hasn't" {
-  expect reasons_in_menu(each("A/S (3)", "• A/S (3)")) == ["counted"]
+  expect diagnosed(each("A/S (3)", "• A/S (3)"), short_labels()).reasons()
+    == [english_of("counted")]
 }
 
 test "no label is taken from inside a word, a number, an address or a listed name" {
-  expect reasons_in_menu(each("5kg", "• 5kg (2)", "11:1 P2P", "N/A/S", "M www.a.kr/|Q&A")) == []
-  expect reasons_in_menu(each("M | Q&A (12)", "Big | Q&A", "Big\n• Q&A"), "Q&A\nBig Q&A") == []
+  text = each("5kg", "• 5kg (2)", "11:1 P2P", "N/A/S", "M www.a.kr/|Q&A")
+  expect diagnosed(text, short_labels()).reasons() == []
+  listed = each("M | Q&A (12)", "Big | Q&A", "Big\n• Q&A")
+  expect diagnosed(listed, short_labels(), "Q&A\nBig Q&A").reasons() == []
 }
