@@ -1,13 +1,11 @@
 #!/usr/bin/env python3
 # Compares what the built program, $PROGRAM, makes of messages with a plain model. That finds
-# addresses by regular expressions, and spreads the growth as make did before it knew of any.
-import json
-import os
+# addresses by regular expressions, and spreads each branch's growth evenly over its other letters.
 import random
 import re
 import string
-import subprocess
-import time
+
+from pretend import make, run, timed, write
 
 random.seed(1)
 ACCENTED = dict(zip(string.ascii_letters, "ȧḃċḋẽḟǧḣǐĵǩḻṁṅǒṗɋṙṡṫǔṽẇẋẏẑȦḂĊḊẼḞǦḢǏĴǨḺṀṄǑṖɊṘṠṪǓṼẆẊẎẐ"))
@@ -57,28 +55,17 @@ def draw_branch(growth, depth=0):
     return "".join(english), "".join(imitated) + padding, has_address or bool(kept)
 
 
-def run(*arguments):
-    return subprocess.run([os.environ["PROGRAM"], *arguments], capture_output=True, encoding="utf-8", check=True).stdout
-
-
-def make(messages, growth):
-    with open("en.json", "w") as file:
-        json.dump({"m": messages}, file)
-    return json.loads(run("make", "en.json", "--growth", str(growth)))["m"]
-
-
 for growth in [0, 1, 40, 1000]:
     drawn = [draw_branch(growth) for _ in range(5000)]
     assert 1000 < sum(has_address for _, _, has_address in drawn) < 4000
-    for (english, expected, _), made in zip(drawn, make([row[0] for row in drawn], growth), strict=True):
+    imitated = make({"m": [row[0] for row in drawn]}, "--growth", str(growth))["m"]
+    for (english, expected, _), made in zip(drawn, imitated, strict=True):
         assert made.split("·", 1)[1] == expected + "⟧", (growth, english, expected, made)
 
 # Each is about a million characters of addresses, which a search that starts again would be slow on.
-started = time.monotonic()
 huge = ["www." * 250_000, "a.b@" * 250_000 + "c.d", "a" * 500_000 + "@" + "b." * 250_000]
-made = make(huge, 0)
-assert [text.split("·")[1][:-1] for text in made] == huge
-with open("screen.txt", "w", encoding="utf-8") as file:
-    file.write("\n".join(made))
-assert run("report", "en.json", "screen.txt", "--growth", "0") == "faults: 0, messages seen: 3/3, branches seen: 0/0\n"
-print(f"huge addresses: {time.monotonic() - started:.1f} s")
+with timed("huge addresses"):
+    made = make({"m": huge}, "--growth", "0")["m"]
+    assert [text.split("·")[1][:-1] for text in made] == huge
+    write("screen.txt", "\n".join(made))
+    assert run("report", "en.json", "screen.txt", "--growth", "0") == "faults: 0, messages seen: 3/3, branches seen: 0/0\n"

@@ -1,11 +1,9 @@
 #!/usr/bin/env python3
 # Runs the built program, $PROGRAM, on a large portal's catalog and on long screens.
 import collections
-import json
-import os
 import random
-import subprocess
-import time
+
+from pretend import make, run, timed, write
 
 MESSAGES = 50_000
 ROWS = 1_000
@@ -13,19 +11,11 @@ random.seed(1)
 WORDS = ["".join(random.choices("abcdefghiklmnoprstuvw", k=random.randint(3, 9))) for _ in range(5000)]
 
 
-def run(name, *arguments):
-    started = time.monotonic()
-    result = subprocess.run([os.environ["PROGRAM"], *arguments], capture_output=True, encoding="utf-8")
-    print(f"{name}: {time.monotonic() - started:.1f} s")
-    assert result.returncode in (0, 1), result.stderr
-    return result.stdout
-
-
 def expect_findings(name, screen, expected, values=""):
-    for path, text in [("screen.txt", screen), ("values.txt", values)]:
-        with open(path, "w", encoding="utf-8") as file:
-            file.write(text)
-    report = run(name, "check", "en.json", "screen.txt", "--values", "values.txt")
+    write("screen.txt", screen)
+    write("values.txt", values)
+    with timed(name):
+        report = run("check", "en.json", "screen.txt", "--values", "values.txt", exit_code=1 if expected else 0)
     found = collections.Counter(line.split(": ")[1] for line in report.splitlines())
     assert found == expected, found
 
@@ -35,9 +25,8 @@ def phrase():
 
 
 english = {f"page.m{n}": f"{phrase()} to the <b>{phrase()}</b> {{name}}" for n in range(MESSAGES)}
-with open("en.json", "w") as file:
-    json.dump(english, file)
-imitated = json.loads(run("make", "make", "en.json"))
+with timed("make"):
+    imitated = make(english)
 assert list(imitated) == list(english)
 assert len({text.split("·")[0] for text in imitated.values()}) == MESSAGES
 
@@ -66,7 +55,6 @@ names = "\n".join(f"{phrase()} {phrase()}" for _ in range(MESSAGES))
 expect_findings("listed names, a word to a line", names.replace(" ", "\n"), {}, values=names)
 expect_findings("a long name that nearly repeats", "xy " * MESSAGES, {"untranslated": 1}, values="xy " * 2_000 + "z")
 
-with open("en.json", "w") as file:
-    json.dump({"qa": "Q&A"}, file)
+write("en.json", '{"qa": "Q&A"}')
 expect_findings("a long menu", "M | a@b.kr | " * MESSAGES + "Q&A", {"untranslated": 1})
 expect_findings("a label among numbers", "12, " * MESSAGES + "Q&A" + " (3)" * MESSAGES, {"untranslated": 1})

@@ -3,10 +3,9 @@
 # through the built program, $PROGRAM, unchanged.
 import collections
 import itertools
-import json
-import os
 import string
-import subprocess
+
+from pretend import make
 
 
 def is_placeholder(spelling):
@@ -40,10 +39,7 @@ names = [f"%(a{c}b){ending}" for c in string.printable + "é이" if c not in "{}
 placeholders += [s for s in names if is_placeholder(s)]
 assert {"%ld", "%-5s", "%(name)s", "% .5f"} <= set(placeholders)
 
-with open("en.json", "w") as file:
-    json.dump({spelling: f"Pay {spelling} now" for spelling in placeholders}, file)
-made = subprocess.run([os.environ["PROGRAM"], "make", "en.json", "--growth", "0"], capture_output=True, check=True)
-imitated = json.loads(made.stdout)
+imitated = make({spelling: f"Pay {spelling} now" for spelling in placeholders}, "--growth", "0")
 for spelling in placeholders:
     assert imitated[spelling].endswith(f"·Ṗȧẏ {spelling} ṅǒẇ⟧"), imitated[spelling]
 print(f"{len(placeholders)} placeholders were kept")
