@@ -121,6 +121,21 @@ test "padding starts with a space where the branch has an address" with scenario
   ])
 }
 
+test "padding gets no space where the address is across the edge of a branch" with scenarios {
+  expect_made("", [
+    (
+      "ask",
+      `문의: {l, select, ko {See www.hanmall.kr} other {care@hanmall.kr}}`,
+      `⟦akq·문의: {l, select, ko {Ṡẽẽẽẽẽẽẽẽẽẽ www.hanmall.kr} other {care@hanmall.kr ~~~~~}}~~⟧`,
+    ),
+    (
+      "year",
+      `Open www.hanmall.kr/{y, select, other {2027}}`,
+      `⟦hqr·ǑǑǑǑǑṗẽẽẽẽẽṅ www.hanmall.kr/{y, select, other {2027~~}}⟧`,
+    ),
+  ])
+}
+
 test "report sees a padded address, and finds no fault in ㆍ or ℹ️" with scenarios {
   english = `{"home": "Home", "help": "Help", "site": "https://hanmall.kr/help"}`
   screen = """

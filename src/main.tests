@@ -1,6 +1,7 @@
 // The command line: its options, its files and its exit codes.
 import server/scenarios { CommandResult, check_all_or_nothing, read_file, run_command, write_file }
-import ./testing/commands { reported, trouble, with_catalog }
+import ./testing/commands { catalog_of, reported, trouble, with_catalog }
+import ./testing/diagnosis { hard_coded }
 
 const english = `{"save": "Save", "hello": "Hello, {name}"}`
 
@@ -13,6 +14,63 @@ test "make prints or saves the imitation" with scenarios {
     expect run_command("make en.json -o xa.json") == CommandResult {}
     expect read_file("xa.json") == imitated
     expect run_command("make en.json --growth 100").stdout.contains("Ṡȧȧȧṽẽẽẽ")
+  })
+}
+
+test "make prints a nested catalog with its notes, its syntax and its other members as they were"
+    with scenarios {
+  nested = catalog_of([
+    `"@cart": {"note": "Keep {"}`,
+    `"cart": {"count": "{n, plural, =0 {Your cart is empty} one {# item} other {# items}}", "tips": ["Pay %1$s now, 20% off", "<a href=\"/faq\">It''s free</a>&nbsp;'{x}'"], "limit": 99}`,
+    `"page": "{a} / {b}"`,
+    `"tv": "TV"`,
+    `"blank": ""`,
+  ])
+
+  stdout = """
+    \{
+      "@cart": \{
+        "note": "Keep \{"
+      \},
+      "cart": \{
+        "count": "⟦g7p·\{n, plural, =0 \{Ẏǒǒǒǔǔǔṙ ċȧȧṙṫ ǐǐǐṡ ẽẽṁṗṫẏ\} one \{# ǐǐṫẽẽṁ\} other \{# ǐǐǐṫẽẽṁṡ\}\}⟧",
+        "tips": [
+          "⟦83g·Ṗȧȧȧȧẏ %1$s ṅǒǒǒẇ, 20% ǒǒǒḟḟ⟧",
+          "⟦2b5·<a href=\\"/faq\\">ǏǏǏṫ''ṡ ḟṙẽẽẽẽẽẽ</a>&nbsp;'\{x\}'⟧"
+        ],
+        "limit": 99
+      \},
+      "page": "⟦y2x·\{a\} / \{b\}~~⟧",
+      "tv": "⟦b38·ṪṪṼ⟧",
+      "blank": "⟦gy1·⟧"
+    \}
+
+    """
+  with_catalog(nested, () => {
+    expect run_command("make en.json") == CommandResult { stdout }
+  })
+}
+
+test "make names every broken message, and prints no catalog" with scenarios {
+  broken = `{"ok": "Fine", "hi": "Hi {name", "cart": {"count": "{n, plural, one {# item}}"}}`
+  with_catalog(broken, () => {
+    expect run_command("make en.json") == CommandResult {
+      exit_code: 2,
+      stderr: """
+        pretend: en.json: hi: line 1, column 9 of the message: expected \} to end the placeholder
+        pretend: en.json: cart.count: line 1, column 1 of the message: the branch other is missing
+
+        """,
+    }
+  })
+}
+
+test "make leaves the catalog as it was if -o names it" with scenarios {
+  home = `{"home": "Home"}`
+  with_catalog(home, () => {
+    expect run_command("make en.json -o ./en.json")
+      == trouble("./en.json: the output would overwrite the catalog")
+    expect read_file("en.json") == home
   })
 }
 
@@ -54,6 +112,22 @@ test "check reports each screen's findings, and exits with 1 if there are any" w
     }
 
     expect run_command("check en.json - --growth 100", input: "⟦3j4·Ṡȧȧȧṽẽẽẽ⟧").exit_code == 0
+  })
+}
+
+test "check reads CR LF, names at most three keys, and shortens a long quote" with scenarios {
+  words = "abcdefghijkl".char_list().map(letter => "{letter}".repeat(10))
+  input = "⟦7FE·ṠȦȦȦṼẼẼẼ⟧\r\n\r\n  save\r\n{words.join(" ")}\r\n"
+  with_catalog(`{"a": "Save", "b": "Save", "c": "Save", "d": "Save", "e": "Save"}`, () => {
+    expect run_command("check en.json - --growth 100", input: input) == CommandResult {
+      exit_code: 1,
+      stdout: """
+        -:3:3: untranslated: "save": it looks like the English of a or b or c (or 2 others)
+        -:4:1: untranslated: "{words[..5].join(" ")} [...] {words[7..].join(" ")}": {hard_coded}
+
+        """,
+      stderr: "2 findings in 1 screen\n",
+    }
   })
 }
 

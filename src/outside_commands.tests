@@ -139,3 +139,77 @@ test "it ends at the outer message's closing mark" with scenarios {
     "5:1: untranslated: \"Contact us\": {hard_coded}",
   ])
 }
+
+test "check doubts the wording beside a remnant only where it could be a value" with scenarios {
+  english = `{"home": "Home", "welcome": "{x}, welcome back!", "korea": "South Korea"}`
+  screen = """
+    Sign in
+    ⟦zka·Ḣǒǒṁẽẽ⟧
+    Ann
+    Lee, ẇẽẽẽḻċǒǒṁẽẽẽ ḃȧȧċǩ!⟧
+    Terms of use
+    ⟦zka·Ḣǒǒṁẽẽ⟧
+    Contact us
+    Ǩǒǒṙẽẽȧȧ
+    Free gift
+
+    """
+  expect_checked(english, screen, [
+    "1:1: untranslated: \"Sign in\": {hard_coded}",
+    "3:1: value or untranslated: \"Ann\": {in_doubt}",
+    `4:1: possible clipping: "Lee, ẇẽẽẽḻċǒǒṁẽẽẽ ḃȧȧċǩ!⟧": welcome has no opening mark`,
+    "5:1: untranslated: \"Terms of use\": {hard_coded}",
+    "7:1: untranslated: \"Contact us\": {hard_coded}",
+    `8:1: possible clipping: "Ǩǒǒṙẽẽȧȧ": korea has neither mark`,
+    "9:1: untranslated: \"Free gift\": {hard_coded}",
+  ])
+}
+
+test "check tells fragments of a sentence from separate messages" with scenarios {
+  english = `{"have": "You have", "left": "coupons left", "thanks": "Thank you."}`
+  screen = """
+    ⟦331·Ẏǒǒǔǔ ḣȧȧṽẽẽ⟧ Gold Club ⟦v30·ċǒǒǒǔǔṗǒǒṅṡ ḻẽẽḟṫ⟧
+    ⟦331·Ẏǒǒǔǔ ḣȧȧṽẽẽ⟧ 1/9/2027 ⟦v30·ċǒǒǒǔǔṗǒǒṅṡ ḻẽẽḟṫ⟧
+    ⟦331·Ẏǒǒǔǔ ḣȧȧṽẽẽ⟧ / ⟦v30·ċǒǒǒǔǔṗǒǒṅṡ ḻẽẽḟṫ⟧
+    ⟦9br·Ṫḣȧȧȧṅǩ ẏǒǒǔǔ.⟧ ⟦331·Ẏǒǒǔǔ ḣȧȧṽẽẽ⟧
+    ⟦9br·Ṫḣȧȧȧṅǩ ẏǒǒǔǔ.⟧ ⟦v30·ċǒǒǒǔǔṗǒǒṅṡ ḻẽẽḟṫ⟧
+    ⟦9br·Ṫḣȧȧȧṅǩ ẏǒǒǔǔ.⟧ Come again ⟦331·Ẏǒǒǔǔ ḣȧȧṽẽẽ⟧
+    ⟦331·Ẏǒǒǔǔ ḣȧȧṽẽẽ⟧
+    ⟦v30·ċǒǒǒǔǔṗǒǒṅṡ ḻẽẽḟṫ⟧
+
+    """
+  expect_checked(english, screen, [
+    `1:1: joined fragments: "⟦331·Ẏǒǒǔǔ ḣȧȧṽẽẽ⟧ Gold Club ⟦v30·ċǒǒǒǔǔṗǒǒṅṡ ḻẽẽḟṫ⟧": have + left run together; "Gold Club" is a value or is untranslated`,
+    `2:1: joined fragments: "⟦331·Ẏǒǒǔǔ ḣȧȧṽẽẽ⟧ 1/9/2027 ⟦v30·ċǒǒǒǔǔṗǒǒṅṡ ḻẽẽḟṫ⟧": have + left run together`,
+    `5:1: joined fragments: "⟦9br·Ṫḣȧȧȧṅǩ ẏǒǒǔǔ.⟧ ⟦v30·ċǒǒǒǔǔṗǒǒṅṡ ḻẽẽḟṫ⟧": thanks + left run together`,
+    "6:22: untranslated: \"Come again\": {hard_coded}",
+  ])
+}
+
+test "check finds short labels and single letters that aren't English, and passes amounts"
+    with scenarios {
+  english = `{"qa": "Q&A", "service": "A/S", "kg": "kg"}`
+  screen = """
+    Q&A12
+    Q&AㆍA/S
+    Nike Q&A
+    Q&A/A/S
+    5kg
+    Nike x 2
+    홈
+    Ø 30
+    ftp://hanmall.kr
+    3일전
+
+    """
+  findings: List<Text> = [
+    `1:1: untranslated: "Q&A12": it looks like the English of qa`,
+    `2:1: untranslated: "Q&AㆍA/S": it looks like the English of qa or service`,
+    `3:1: untranslated: "Nike Q&A": it looks like the English of qa`,
+    "7:1: untranslated: \"홈\": {hard_coded}",
+    "8:1: untranslated: \"Ø 30\": {hard_coded}",
+    "9:1: untranslated: \"ftp://hanmall.kr\": {hard_coded}",
+  ]
+
+  expect_checked(english, screen, findings, names: "Nike\n")
+}
