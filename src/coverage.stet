@@ -1,5 +1,4 @@
 // Keeps track of how well a round of screens has shown each message, and each of its branches.
-import ./lookup { Lookup }
 import ./readings { Showing }
 import ./screen { Screen }
 import ./sightings { Sightings }
@@ -50,19 +49,18 @@ pub fn order_is_ignored(before: Coverage, a: [Evidence], b: [Evidence], subject:
   forward.status(subject) == backward.status(subject)
 }
 
-pub fn evidence_on(screen: Screen, found: Sightings, lookup: Lookup) -> List<Evidence> {
+pub fn evidence_on(screen: Screen, found: Sightings) -> List<Evidence> {
   var evidence = List<Evidence>()
   for _, sighting in found {
-    id = sighting.id else continue
+    known = sighting.known else continue
 
     // A message that isn't whole always gets a finding, which names it by its id.
     status: Status = if sighting.condition == :whole { :seen } else { :never_whole }
-    evidence.push(Evidence { subject: :message(id), status })
+    evidence.push(Evidence { subject: :message(known.id), status })
     if status == :seen {
-      pattern = (lookup.with_id(id) else panic("a sighting's id is in the catalog")).imitated
-      first = sighting.start + id.size + 2  // past the opening mark, the id and its dot
-      showing = Showing { pattern, screen, found, first, end: sighting.end - 1 }
-      evidence.append(evidence_of_branches(id, showing))
+      (first, end) = (sighting.text_start, sighting.end - 1)
+      showing = Showing { pattern: known.imitated, screen, found, first, end }
+      evidence.append(evidence_of_branches(known.id, showing))
     }
   }
 

@@ -146,7 +146,7 @@ fn around_messages(
   in_doubt = doubts.find(screen, found, stretches, lookup)
   is_listed = values.find(screen, stretches)
   var is_in_chain = List.filled(stretches.size, false)
-  for chain in joins.find(screen, stretches, lookup) {
+  for chain in joins.find(screen, stretches) {
     findings.push(chain_finding(screen, stretches[chain.first..chain.last + 1], is_listed))
     for index in chain.first..=chain.last { is_in_chain[index] = true }
   }
@@ -172,23 +172,23 @@ fn damage(screen: Screen, sighting: Sighting) -> Finding? {
     :unclosed => (:clipped, "{name(sighting)} has no closing mark")
     :mismatched => (
       :mismatched,
-      if sighting.key is some(key) {
-        "{key} has other wording, so it's cut in the middle, or the catalog or --growth differs"
+      if sighting.known is some(known) {
+        "{known.key} has other wording, so it's cut in the middle, or the catalog or --growth differs"
       } else {
         "no message in the catalog has this id"
       },
     )
   }
 
-  finding_at(screen, sighting.start, sighting.end, kind, reason, [sighting.id])
+  finding_at(screen, sighting.start, sighting.end, kind, reason, [sighting.known?.id])
 }
 
 fn nesting_finding(screen: Screen, outer: Sighting, found: Sightings) -> Finding {
-  var names = List<Text>(), ids: List<Text?> = [outer.id]
+  var names = List<Text>(), ids: List<Text?> = [outer.known?.id]
   for start in outer.inner {
     inner = found.get(start) else panic("an inner message was sighted")
     names.push(name(inner))
-    ids.push(inner.id)
+    ids.push(inner.known?.id)
   }
 
   reason = "{name(outer)} has {names.join(" and ")} inserted in it"
@@ -201,7 +201,7 @@ fn chain_finding(screen: Screen, chain: [Stretch], is_listed: [Bool]) -> Finding
     (start, end) = (stretch.start, stretch.end)
     if stretch.content is :message(sighting) {
       names.push(name(sighting))
-      ids.push(sighting.id)
+      ids.push(sighting.known?.id)
     } else if wording.has_wording(screen.cells[start..end], is_listed[start..end]) {
       asides.add("; \"{screen.quote(start, end)}\" is a value or is untranslated")
     }
@@ -259,7 +259,7 @@ fn alternatives(keys: [Text]) -> Text {
   "{keys[..most_keys_named].join(" or ")} (or {others.with_noun("other", "others")})"
 }
 
-fn name(sighting: Sighting) -> Str { sighting.key else "an unknown message" }
+fn name(sighting: Sighting) -> Str { sighting.known?.key else "an unknown message" }
 
 fn finding_at(
   screen: Screen,

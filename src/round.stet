@@ -21,7 +21,7 @@ pub fn Round.add(edit self, screen_name: Str, captured: Str, lookup: Lookup, val
   screen = Screen.new(captured)
   found = sightings.find(screen, lookup)
   @faults.add(screen_name, screen, findings.from_sightings(screen, found, lookup, values))
-  @coverage.add(coverage.evidence_on(screen, found, lookup))
+  @coverage.add(coverage.evidence_on(screen, found))
 }
 
 // The scope limits the gaps and their totals, but not the faults.

@@ -1,7 +1,7 @@
 // Finds where each message on a screen ends. Pairing the marks like brackets wouldn't do, since a
 // clipped message could borrow another's closing mark, so each is followed through its own wording.
 import ./alphabet { closing_mark, opening_mark }
-import ./lookup { Lookup }
+import ./lookup { Known, Lookup }
 import ./pattern { InValue, Pattern, Progress }
 import ./pattern_lemmas as lemmas
 import ./screen { Screen }
@@ -15,12 +15,12 @@ pub type Condition =
 // One message on the screen, in the cells from its opening mark up to `end`.
 pub data Sighting {
   start: Size,
+  text_start: Size,  // just past its id's dot if it's known, and else just past its opening mark
   end: Size,
   reach: Size,  // how far the screen agrees with the message, which may be past `end`
   condition: Condition,
-  id: Text?,          // none if it's cut off or unknown
-  key: Text?,         // likewise
-  inner: List<Size>,  // the starts of the messages that were inserted in it as values
+  known: read Known?,  // none if its id is cut off, or isn't in the catalog
+  inner: List<Size>,   // the starts of the messages that were inserted in it as values
 }
 
 // Has a sighting for every opening mark, by its position.
@@ -44,25 +44,26 @@ pub fn find(screen: Screen, lookup: Lookup) -> Sightings {
 }
 
 fn sight(screen: Screen, lookup: Lookup, later: Sightings, start: Size) -> Sighting {
+  from lookup
   proved require rules.has_char(screen, start, '⟦'), rules.is_sighted_from(screen, later, start + 1)
   claim result.start == start and rules.is_well_formed(screen, later, result)
   claim rules.is_faithful(screen, lookup, result)
 
   var sighting = Sighting {
     start,
+    text_start: start + 1,
     end: start + 1,
     reach: start + 1,
     condition: :unclosed,
-    id: none,
-    key: none,
+    known: none,
     inner: [],
   }
 
   if read_id(screen, start) is some(id) and lookup.with_id(id) is some(known) {
-    sighting.id = id
-    sighting.key = known.key
-    sighting.end += id.size + 1
-    first = sighting.end
+    first = start + id.size + 2  // past the opening mark, the id and its dot
+    sighting.known = known
+    sighting.text_start = first
+    sighting.end = first
     follow(edit sighting, known.imitated, screen, later)
     sighting.reach = if sighting.condition == :whole {
       sighting.end
@@ -301,7 +302,7 @@ fn find_loose_end(edit sighting: Sighting, screen: Screen, later: Sightings) {
     sighting.end += 1
   }
 
-  if sighting.key is not none and screen.is_ellipsis(sighting.end - 1) { return }
+  if sighting.known is not none and screen.is_ellipsis(sighting.end - 1) { return }
   var at = sighting.end, inner = List<Size>()
   while not screen.is_boundary(at) {
     invariant sighting.end <= at <= screen.cells.size

@@ -4,7 +4,7 @@ import ./testing/shop { shop_lookup, shown, shown_until }
 fn seen(text: Str) -> List<Text> {
   screen = Screen.new(text)
   find(screen, shop_lookup()).values().reversed().map(sighting => {
-    "{sighting.key else "?"} {sighting.condition.name} {screen.quote(sighting.start, sighting.end)}"
+    "{sighting.known?.key else "?"} {sighting.condition.name} {screen.quote(sighting.start, sighting.end)}"
   })
 }
 
