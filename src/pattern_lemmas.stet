@@ -1,6 +1,6 @@
 // Following all of a pattern's steps at once loses none of the ways to read a screen, and makes
 // none up.
-import ./pattern { Pattern, Progress }
+import ./pattern { InValue, Pattern, Progress }
 import ./screen { Screen }
 import ./screen_rules { Reading, can_get_to, can_get_to_all, can_read, can_go_on, place_in_value }
 
@@ -10,21 +10,21 @@ pub proof fn loses_no_reading(
   after: Progress,
   screen: Screen,
   at: Int,
-  reading: Reading,
+  in_value: InValue,
 ) {
   require pattern.is_closed(before), 0 <= at < screen.cells.size
-  require pattern.has_read(
-    before,
-    after,
-    screen.cells[at].char,
-    place_in_value(screen, at, reading),
-  )
-  claim every end in at + 1..=screen.cells.size {
-    if can_go_on(pattern, before, screen, at, end, reading) {
-      can_go_on(pattern, after, screen, at + 1, end, reading)
+  require pattern.has_read(before, after, screen.cells[at].char, in_value)
+  claim every reading: Reading {
+    every end in at + 1..=screen.cells.size {
+      if in_value == place_in_value(screen, at, reading)
+          and can_go_on(pattern, before, screen, at, end, reading) {
+        can_go_on(pattern, after, screen, at + 1, end, reading)
+      }
     }
   } by {
-    goes_on(pattern, before, after, screen, at, end, reading)
+    if in_value == place_in_value(screen, at, reading) {
+      goes_on(pattern, before, after, screen, at, end, reading)
+    }
   }
 }
 
@@ -147,18 +147,19 @@ pub proof fn makes_up_no_step(
   before: Progress,
   after: Progress,
   screen: Screen,
-  first: Int,
   at: Int,
 ) {
-  require 0 <= first <= at < screen.cells.size
-  claim if can_get_to_all(pattern, before, screen, first, at)
-      and pattern.has_only_read(
-        before,
-        after,
-        screen.cells[at].char,
-        place_in_value(screen, at, :past_cuts),
-      ) {
-    can_get_to_all(pattern, after, screen, first, at + 1)
+  require 0 <= at < screen.cells.size
+  claim every first in 0..=at {
+    if can_get_to_all(pattern, before, screen, first, at)
+        and pattern.has_only_read(
+          before,
+          after,
+          screen.cells[at].char,
+          place_in_value(screen, at, :past_cuts),
+        ) {
+      can_get_to_all(pattern, after, screen, first, at + 1)
+    }
   } by {
     prove every step in after.steps { can_get_to(pattern, step, screen, first, at + 1) } by {
       gets_to(pattern, after, step, screen, first, at + 1)

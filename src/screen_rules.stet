@@ -2,6 +2,7 @@
 // no code does.
 import ./findings { Finding, Kind }
 import ./imitation_rules { is_imitation_letter }
+import ./kept_lines { KeptLines }
 import ./lookup { Lookup }
 import ./pattern { InValue, Pattern, Progress }
 import ./screen { Screen }
@@ -280,6 +281,26 @@ pub spec fn is_counting_from(
     and own_segment <= screen.cells[at - 1].segment
     and every own in first - 1..at {
       could_be_value(pattern, screen, first, own) or screen.cells[own].segment <= own_segment
+    }
+}
+
+// What `kept` has noted is true of the cells in `first..at`.
+pub spec fn is_up_to_date(
+  kept: KeptLines,
+  pattern: Pattern,
+  progress: Progress,
+  screen: Screen,
+  first: Int,
+  at: Int,
+) -> Bool {
+  (if has_no_mark(screen, first, at) and has_no_cut(screen, first, at) {
+    is_counting_from(pattern, progress, screen, first, at, kept.own_segment)
+  })
+    and (if kept.is_past_dots {
+      any cut in first..at { is_cut(screen, cut) }
+    })
+    and if kept.awaits_evidence {
+      any wrap in first..at { starts_segment(screen, wrap) }
     }
 }
 

@@ -1,8 +1,10 @@
 // Finds where each message on a screen ends. Pairing the marks like brackets wouldn't do, since a
 // clipped message could borrow another's closing mark, so each is followed through its own wording.
 import ./alphabet { closing_mark, opening_mark }
+import ./kept_lines { KeptLines }
 import ./lookup { Known, Lookup }
-import ./pattern { InValue, Pattern, Progress }
+import ./matcher { Matcher }
+import ./pattern { InValue, Pattern }
 import ./pattern_lemmas as lemmas
 import ./screen { Screen }
 import ./screen_rules as rules
@@ -25,9 +27,6 @@ pub data Sighting {
 
 // Has a sighting for every opening mark, by its position.
 pub type Sightings = Map<Size, Sighting>
-
-// The portal's cards show three lines at most, so a cut is no further than this below the wording.
-const most_segments_to_cut = 2
 
 pub fn find(screen: Screen, lookup: Lookup) -> Sightings {
   claim rules.is_sighted_from(screen, result, 0)
@@ -106,8 +105,8 @@ fn read_id(screen: Screen, start: Size) -> Text? {
   none
 }
 
-// Extends the sighting as far as the screen agrees with the message. A value can match almost
-// anything, so an unclosed message only gets a further segment if something shows that it wrapped.
+// Matches the message as far as the screen agrees with it. The sighting then ends at its closing
+// mark if it's whole, and else with the lines that it keeps.
 fn follow(edit sighting: Sighting, pattern: Pattern, screen: Screen, later: Sightings) {
   proved require rules.is_sighted_from(screen, later, sighting.start + 1)
   proved require sighting.condition == :unclosed and rules.is_well_formed(screen, later, sighting)
@@ -123,83 +122,35 @@ fn follow(edit sighting: Sighting, pattern: Pattern, screen: Screen, later: Sigh
     if rules.is_clipped_text(pattern, screen, old sighting.end, end) { end <= sighting.end }
   }
 
-  spec first = sighting.end
+  first = sighting.end
+  var matcher = Matcher.new(pattern, screen, first), kept = KeptLines.new(screen, first)
+  while not matcher.is_at_end() {
+    invariant identical(matcher.pattern, pattern) and identical(matcher.screen, screen)
+    invariant first <= kept.end <= matcher.at <= screen.cells.size
+    invariant rules.all_end_by(later, sighting.start + 1, kept.end)
+      and rules.all_end_by(later, sighting.start + 1, matcher.at)
+    invariant rules.is_on_track(pattern, matcher.progress, screen, first, matcher.at, kept.end)
+    invariant rules.is_up_to_date(kept, pattern, matcher.progress, screen, first, matcher.at)
 
-  // `was_cut` means that a value could have shown an ellipsis, and may have gone on. A later one
-  // then proves nothing, and nor does wording without accents.
-  var progress = pattern.start(), at = sighting.end, is_doubtful = false, was_cut = false
-  var own_segment = screen.cells[at - 1].segment  // the last with the id or the message's wording
-  proof lemmas.makes_up_no_start(pattern, progress, screen, first)
-  while screen.cells.get(at) is some(cell) and not progress.has_failed() {
-    invariant rules.is_well_formed(screen, later, sighting)
-    invariant sighting.end <= at <= screen.cells.size
-      and rules.all_end_by(later, sighting.start + 1, at)
-    invariant first <= sighting.end and pattern.is_closed(progress)
-    invariant rules.is_on_track(pattern, progress, screen, first, at, sighting.end)
-    invariant if rules.has_no_mark(screen, first, at) and rules.has_no_cut(screen, first, at) {
-      rules.is_counting_from(pattern, progress, screen, first, at, own_segment)
-    }
-
-    invariant if was_cut {
-      any cut in first..at { rules.is_cut(screen, cut) }
-    }
-
-    invariant if is_doubtful {
-      any wrap in first..at { rules.starts_segment(screen, wrap) }
-    }
-
-    if screen.is_boundary(at) { is_doubtful = true }
-    if cell.char == closing_mark {
-      proof lemmas.is_complete(pattern, progress, screen, at)
-      if pattern.is_complete(progress) {
-        sighting.condition = :whole
-        sighting.end = at + 1
-      }
-
-      break
-    } else if later.get(at) is some(inner) {
-      progress = pattern.after_value(progress)
-      if progress.has_failed() or not could_be_inserted(inner, screen) { break }
+    at = matcher.at
+    if later.get(at) is some(inner) {
+      if not (could_be_inserted(inner, screen) and matcher.pass_message(inner.end)) { break }
       sighting.inner.push(at)
-      at = inner.end
-      if not is_doubtful { sighting.end = at }
+      kept.add_message(screen, at, inner.end)
     } else {
-      is_wording = pattern.expects(progress, cell.char)
-      in_value = place_in_value(screen, at)
-      could_be_value = in_value != :nowhere and (was_cut or pattern.expects_value(progress))
-
-      // Wording without accents, such as a date or Korean, only counts where no value could stand.
-      if not could_be_value or (is_wording and screen.is_accented(at)) {
-        own_segment = cell.segment
-        if (is_doubtful or was_cut) and is_wording and ends_word(screen, at) {
-          is_doubtful = false
-          was_cut = false
-        }
-      }
-
-      spec before = progress
-      progress = pattern.after_char(progress, cell.char, in_value)
-      proof lemmas.loses_no_reading(pattern, before, progress, screen, at, :whole)
-      proof lemmas.loses_no_reading(pattern, before, progress, screen, at, :up_to_cut)
-      proof lemmas.makes_up_no_step(pattern, before, progress, screen, first, at)
-      if progress.has_failed() { break }
-
-      // A wrapped value ends at its ellipsis, unless that's too far down to be on the same card.
-      if is_cut(screen, at) and not was_cut {
-        allowed = if ends_segment_with_dots(screen, at) { most_segments_to_cut } else { 0 }
-        if cell.segment - own_segment <= allowed { is_doubtful = false }
-        was_cut = could_be_value
-      }
-
-      at += 1
-
-      // A value can take the first letter of another message's word, which isn't this one's.
-      if not is_doubtful and (is_wording or not screen.is_imitation(at)) { sighting.end = at }
+      fit = matcher.fit()
+      if not matcher.pass_cell(fit.in_value) { break }
+      kept.add_cell(screen, at, fit)
     }
   }
 
-  end = sighting.end
-  sighting.inner.retain(start => start < end)
+  if matcher.is_whole() {
+    sighting.condition = :whole
+    sighting.end = matcher.at + 1
+  } else {
+    sighting.end = kept.end
+    sighting.inner.retain(start => start < kept.end)
+  }
 }
 
 // Returns how far a message could go on if the dots in its values were only typed there. Its text
@@ -242,42 +193,13 @@ fn find_reach(pattern: Pattern, screen: Screen, later: Sightings, first: Size, k
       }
 
       progress = pattern.after_char(progress, cell.char, in_value)
-      proof lemmas.loses_no_reading(pattern, before, progress, screen, at, :past_cuts)
+      proof lemmas.loses_no_reading(pattern, before, progress, screen, at, in_value)
       if progress.has_failed() { break }
       at += 1
     }
   }
 
   at
-}
-
-fn place_in_value(screen: Screen, at: Size) -> InValue {
-  proved require at < screen.cells.size
-  claim result == rules.place_in_value(screen, at, :whole)
-
-  if screen.is_imitation(at) {
-    :nowhere
-  } else if is_cut(screen, at) {
-    :only_last
-  } else {
-    :anywhere
-  }
-}
-
-// Returns whether the cell ends an ellipsis that's the last thing in its segment or before a
-// message.
-fn is_cut(screen: Screen, at: Size) -> Bool {
-  screen.is_ellipsis(at) and (screen.is_boundary(at + 1) or screen.has(at + 1, opening_mark))
-}
-
-// A cut doesn't if it's before a message, or is a full stop with more dots in the next segment.
-fn ends_segment_with_dots(screen: Screen, at: Size) -> Bool {
-  screen.is_boundary(at + 1) and (screen.has(at, '…') or screen.has(at - 1, '.'))
-}
-
-fn ends_word(screen: Screen, at: Size) -> Bool {
-  if screen.cells.get(at + 1)?.gap != :touching { return true }
-  if screen.is_accented(at) { not screen.is_accented(at + 1) } else { screen.is_ellipsis(at + 1) }
 }
 
 // A message that has its segment to itself isn't inside another. Nor does the outer one go on
