@@ -61,7 +61,7 @@ pub fn Matcher.pass_cell(edit self, in_value: InValue) -> Bool {
   // It loses no way to read the screen.
   claim every reading: rules.Reading {
     every end in old @at + 1..=@screen.cells.size {
-      if in_value == rules.place_in_value(@screen, old @at, reading)
+      if rules.is_right_place(in_value, @screen, old @at, end, reading)
           and rules.can_go_on(@pattern, old @progress, @screen, old @at, end, reading) {
         result and rules.can_go_on(@pattern, @progress, @screen, @at, end, reading)
       }
@@ -83,8 +83,8 @@ pub fn Matcher.pass_cell(edit self, in_value: InValue) -> Bool {
 }
 
 // The same for an inserted message that ends at `end`, which can only be in a value.
-pub fn Matcher.pass_message(edit self, end: Size) -> Bool {
-  @move_to(end, @pattern.after_value(@progress))
+pub fn Matcher.pass_message(edit self, end: Size, in_value: InValue) -> Bool {
+  @move_to(end, @pattern.after_value(@progress, in_value))
 }
 
 fn Matcher.move_to(edit self, at: Size, take progress: Progress) -> Bool {

@@ -34,7 +34,7 @@ pub type Pattern {
 // complete.
 pub type Progress { pub readonly steps: Set<Size> }
 
-// Where in a value a character could be.
+// Where in a value a character, or an inserted message, could be.
 pub type InValue = anywhere | only_last | nowhere
 
 pub fn Pattern.new(parts: [Part]) -> Pattern {
@@ -151,23 +151,15 @@ pub fn Pattern.after_char(self, progress: Progress, c: Char, in_value: InValue) 
   }))
 }
 
-// Reads something that can only be a value.
-pub fn Pattern.after_value(self, progress: Progress) -> Progress {
+// Reads something that can only be in a value.
+pub fn Pattern.after_value(self, progress: Progress, in_value: InValue) -> Progress {
   claim @is_closed(result)
 
-  @reach(progress.steps.filter_map(at => if @steps.get(at) is some(:value) {
-    some(at)
-  } else {
-    none
+  @reach(progress.steps.filter_map(at => match try @steps.get(at) {
+    :value if in_value == :anywhere => some(at)
+    :value if in_value == :only_last => some(at + 1)
+    else => none
   }))
-}
-
-// The same, where the value has to end with it.
-pub fn Pattern.after_end_of_value(self, progress: Progress) -> Progress {
-  claim @is_closed(result)
-
-  values = progress.steps.filter(at => @steps.get(at) is some(:value))
-  @reach(values.map(at => at + 1))
 }
 
 // Returns whether the message's own wording could go on with `c`.

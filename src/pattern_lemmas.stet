@@ -2,7 +2,9 @@
 // none up.
 import ./pattern { InValue, Pattern, Progress }
 import ./screen { Screen }
-import ./screen_rules { Reading, can_get_to, can_get_to_all, can_read, can_go_on, place_in_value }
+import ./screen_rules {
+  Reading, can_get_to, can_get_to_all, can_read, can_go_on, is_right_place, place_in_value,
+}
 
 pub proof fn loses_no_reading(
   pattern: Pattern,
@@ -16,14 +18,14 @@ pub proof fn loses_no_reading(
   require pattern.has_read(before, after, screen.cells[at].char, in_value)
   claim every reading: Reading {
     every end in at + 1..=screen.cells.size {
-      if in_value == place_in_value(screen, at, reading)
+      if is_right_place(in_value, screen, at, end, reading)
           and can_go_on(pattern, before, screen, at, end, reading) {
         can_go_on(pattern, after, screen, at + 1, end, reading)
       }
     }
   } by {
-    if in_value == place_in_value(screen, at, reading) {
-      goes_on(pattern, before, after, screen, at, end, reading)
+    if is_right_place(in_value, screen, at, end, reading) {
+      goes_on(pattern, before, after, screen, at, end, reading, in_value)
     }
   }
 }
@@ -36,14 +38,11 @@ proof fn goes_on(
   at: Int,
   end: Int,
   reading: Reading,
+  in_value: InValue,
 ) {
   require pattern.is_closed(before), 0 <= at < screen.cells.size
-  require pattern.has_read(
-    before,
-    after,
-    screen.cells[at].char,
-    place_in_value(screen, at, reading),
-  )
+  require pattern.has_read(before, after, screen.cells[at].char, in_value)
+  require is_right_place(in_value, screen, at, end, reading)
   claim if at < end and can_go_on(pattern, before, screen, at, end, reading) {
     can_go_on(pattern, after, screen, at + 1, end, reading)
   }
@@ -53,7 +52,7 @@ proof fn goes_on(
       can_go_on(pattern, after, screen, at + 1, end, reading)
     }
   } by {
-    goes_on_from(pattern, before, after, step, screen, at, end, reading)
+    goes_on_from(pattern, before, after, step, screen, at, end, reading, in_value)
   }
 }
 
@@ -66,14 +65,11 @@ proof fn goes_on_from(
   at: Int,
   end: Int,
   reading: Reading,
+  in_value: InValue,
 ) {
   require pattern.is_closed(before), before.steps.has(step), 0 <= at < screen.cells.size, at < end
-  require pattern.has_read(
-    before,
-    after,
-    screen.cells[at].char,
-    place_in_value(screen, at, reading),
-  )
+  require pattern.has_read(before, after, screen.cells[at].char, in_value)
+  require is_right_place(in_value, screen, at, end, reading)
   require can_read(pattern, step, screen, at, end, reading)
   claim can_go_on(pattern, after, screen, at + 1, end, reading)
   decreases pattern.steps.size - step
@@ -90,7 +86,7 @@ proof fn goes_on_from(
   }
 
   if can_read(pattern, next, screen, at, end, reading) {
-    goes_on_from(pattern, before, after, next, screen, at, end, reading)
+    goes_on_from(pattern, before, after, next, screen, at, end, reading, in_value)
   }
 }
 

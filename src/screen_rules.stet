@@ -78,6 +78,19 @@ pub spec fn place_in_value(screen: Screen, at: Int, reading: Reading) -> InValue
   if is_cut(screen, at) and reading != :past_cuts { :only_last } else { :anywhere }
 }
 
+// `in_value` is the cell's place. In a start that ends with the cell, any value may as well end
+// too.
+pub spec fn is_right_place(
+  in_value: InValue,
+  screen: Screen,
+  at: Int,
+  end: Int,
+  reading: Reading,
+) -> Bool {
+  in_value == place_in_value(screen, at, reading)
+    or (in_value == :only_last and end == at + 1 and reading != :whole)
+}
+
 // For some choice of branches and values, the steps from `step` on show the cells in `at..end`.
 pub spec fn can_read(
   pattern: Pattern,

@@ -4,8 +4,8 @@ import ./alphabet { closing_mark, opening_mark }
 import ./kept_lines { KeptLines }
 import ./lookup { Known, Lookup }
 import ./matcher { Matcher }
-import ./pattern { InValue, Pattern }
-import ./pattern_lemmas as lemmas
+import ./pattern { Pattern }
+import ./reach
 import ./screen { Screen }
 import ./screen_rules as rules
 
@@ -67,7 +67,7 @@ fn sight(screen: Screen, lookup: Lookup, later: Sightings, start: Size) -> Sight
     sighting.reach = if sighting.condition == :whole {
       sighting.end
     } else {
-      find_reach(known.imitated, screen, later, first, sighting.end)
+      reach.find(known.imitated, screen, later, first, sighting.end)
     }
   } else {
     sighting.end = screen.next_stop(start)
@@ -134,7 +134,10 @@ fn follow(edit sighting: Sighting, pattern: Pattern, screen: Screen, later: Sigh
 
     at = matcher.at
     if later.get(at) is some(inner) {
-      if not (could_be_inserted(inner, screen) and matcher.pass_message(inner.end)) { break }
+      if not (could_be_inserted(inner, screen) and matcher.pass_message(inner.end, :anywhere)) {
+        break
+      }
+
       sighting.inner.push(at)
       kept.add_message(screen, at, inner.end)
     } else {
@@ -151,55 +154,6 @@ fn follow(edit sighting: Sighting, pattern: Pattern, screen: Screen, later: Sigh
     sighting.end = kept.end
     sighting.inner.retain(start => start < kept.end)
   }
-}
-
-// Returns how far a message could go on if the dots in its values were only typed there. Its text
-// starts at `first`. From `kept` on, it only passes a mark that opens a whole message, and only if
-// that could be all of a value.
-fn find_reach(pattern: Pattern, screen: Screen, later: Sightings, first: Size, kept: Size) -> Size {
-  proved require every at, inner in later { at < inner.end }
-  claim every end in 0..=screen.cells.size {
-    if rules.is_text_so_far(pattern, screen, first, end) { end <= result }
-  }
-
-  // At an opening mark, `between_values` has the readings that aren't partway through a value.
-  var progress = pattern.start(), between_values = pattern.start(), at = first
-  while screen.cells.get(at) is some(cell) {
-    invariant first <= at and pattern.is_closed(progress)
-    invariant every end in at + 1..=screen.cells.size {
-      if rules.is_text_so_far(pattern, screen, first, end) {
-        rules.can_go_on(pattern, progress, screen, at, end, :past_cuts)
-      }
-    }
-
-    if alphabet.is_mark(cell.char) {
-      inner = later.get(at) else break
-      if at < kept {
-        between_values = pattern.after_end_of_value(progress)
-        progress = pattern.after_value(progress)
-      } else {
-        between_values = pattern.after_end_of_value(between_values)
-        if inner.condition != :whole or between_values.has_failed() { break }
-        progress = between_values
-      }
-
-      at = inner.end
-    } else {
-      spec before = progress
-      in_value: InValue = if screen.is_imitation(at) { :nowhere } else { :anywhere }
-      if screen.has(at + 1, opening_mark) {
-        as_last: InValue = if in_value == :anywhere { :only_last } else { :nowhere }
-        between_values = pattern.after_char(progress, cell.char, as_last)
-      }
-
-      progress = pattern.after_char(progress, cell.char, in_value)
-      proof lemmas.loses_no_reading(pattern, before, progress, screen, at, in_value)
-      if progress.has_failed() { break }
-      at += 1
-    }
-  }
-
-  at
 }
 
 // A message that has its segment to itself isn't inside another. Nor does the outer one go on
