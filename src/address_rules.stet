@@ -35,7 +35,7 @@ pub spec fn is_in_web(text: [Int], continues: Bool, at: Int) -> Bool {
 }
 
 pub spec fn starts_web(text: [Int], at: Int) -> Bool {
-  not (text.get(at - 1) is some(before) and is_letter_or_digit(before))
+  not (text.get(at - 1) is some(before) and is_english_letter_or_digit(before))
     and (spells(text, at, "http://") or spells(text, at, "https://") or spells(text, at, "www."))
 }
 
@@ -80,7 +80,7 @@ pub spec fn adjoins(text: [Int], sign: Int, at: Int) -> Bool {
 }
 
 pub spec fn is_mail_char(c: Int) -> Bool {
-  is_letter_or_digit(c) or c == '.' or c == '_' or c == '+' or c == '-'
+  is_english_letter_or_digit(c) or c == '.' or c == '_' or c == '+' or c == '-'
 }
 
-pub spec fn is_letter_or_digit(c: Int) -> Bool { is_english_letter(c) or '0' <= c <= '9' }
+pub spec fn is_english_letter_or_digit(c: Int) -> Bool { is_english_letter(c) or '0' <= c <= '9' }

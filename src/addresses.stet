@@ -68,7 +68,7 @@ fn web_mask(chars: [Char], continues: Bool) -> Mask {
 fn starts_web(chars: [Char], at: Size) -> Bool {
   claim result == rules.starts_web(codes(chars), at)
 
-  if at > 0 and is_letter_or_digit(chars[at - 1]) { return false }
+  if at > 0 and is_english_letter_or_digit(chars[at - 1]) { return false }
   spells(chars, at, "http://") or spells(chars, at, "https://") or spells(chars, at, "www.")
 }
 
@@ -127,13 +127,13 @@ fn mail_around(chars: [Char], sign: Size) -> Span? {
   var start = sign, end = sign + 1, has_domain = false
   while start > 0 and is_mail_char(chars[start - 1]) { start -= 1 }
   while end < chars.size and is_mail_char(chars[end]) {
-    if chars[end - 1] == '.' and is_letter(chars[end]) { has_domain = true }
+    if chars[end - 1] == '.' and is_english_letter(chars[end]) { has_domain = true }
     end += 1
   }
 
   if has_domain { Span { start, end } } else { none }
 }
 
-fn is_letter(c: Char) -> Bool { c is 'a'..='z' | 'A'..='Z' }
-fn is_letter_or_digit(c: Char) -> Bool { is_letter(c) or c is '0'..='9' }
-fn is_mail_char(c: Char) -> Bool { is_letter_or_digit(c) or c is '.' | '_' | '+' | '-' }
+pub fn is_english_letter(c: Char) -> Bool { c is 'a'..='z' | 'A'..='Z' }
+fn is_english_letter_or_digit(c: Char) -> Bool { is_english_letter(c) or c is '0'..='9' }
+fn is_mail_char(c: Char) -> Bool { is_english_letter_or_digit(c) or c is '.' | '_' | '+' | '-' }

@@ -5,7 +5,7 @@ import ./lookup { Lookup }
 import ./testing/rendering { render }
 import ./round { Round }
 import ./scope { Scope }
-import ./wording { KnownValues }
+import ./outside { KnownValues }
 
 // The gaps and totals for a catalog of one message, which is called m.
 fn gaps(lookup: Lookup, screens: [Text]) -> List<Text> {

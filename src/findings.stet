@@ -8,7 +8,7 @@ import ./lookup { Lookup }
 import ./screen { Screen }
 import ./screen_rules as rules
 import ./sightings { Sighting, Sightings }
-import ./wording { KnownValues }
+import ./outside { KnownValues }
 
 pub table Kind | label: Str {
   clipped      | "possible clipping"
@@ -202,7 +202,7 @@ fn chain_finding(screen: Screen, chain: [Stretch], is_listed: [Bool]) -> Finding
     if stretch.content is :message(sighting) {
       names.push(name(sighting))
       ids.push(sighting.known?.id)
-    } else if wording.has_wording(screen.cells[start..end], is_listed[start..end]) {
+    } else if outside.has_wording(screen.cells[start..end], is_listed[start..end]) {
       asides.add("; \"{screen.quote(start, end)}\" is a value or is untranslated")
     }
   }
@@ -231,7 +231,7 @@ fn wording_finding(
   is_listed: [Bool],
 ) -> Finding? {
   (cells, listed) = (screen.cells[plain.start..plain.end], is_listed[plain.start..plain.end])
-  has_wording = wording.has_wording(cells, listed)
+  has_wording = outside.has_wording(cells, listed)
   keys = if has_wording {
     lookup.sources_of_english(cells)
   } else {

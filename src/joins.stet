@@ -2,7 +2,8 @@
 // Korean nearly always needs another order.
 import ./alphabet
 import ./layout { Stretch }
-import ./screen { Cell, Screen }
+import ./outside
+import ./screen { Screen }
 import ./sightings { Sighting }
 
 // The stretches from `first` to `last`: two or more messages, and any plain text between them.
@@ -29,29 +30,10 @@ fn next_fragment(screen: Screen, stretches: [Stretch], index: Size) -> Size? {
   // Nobody can tell whether a clipped message would have ended its sentence.
   if before.condition == :unclosed { return none }
   if screen.is_boundary(before.end) or screen.is_boundary(after.start) { return none }
-  if has_separator(screen.cells[before.end..after.start]) { return none }
+  if outside.has_separator(screen.cells[before.end..after.start]) { return none }
   has_full_stop = ends_sentence(screen, before.end) or ends_sentence(screen, after.start)
   if has_full_stop and not starts_in_lower_case(screen, after) { return none }
   next
-}
-
-fn has_separator(between: [Cell]) -> Bool {
-  for at in 0..between.size {
-    if is_separator(between, at) { return true }
-  }
-
-  false
-}
-
-// A separator stands between the items of a menu or a trail of links. Some of the same signs are
-// also written inside a value, as in 1/9/2027 or 남·여.
-pub fn is_separator(text: [Cell], at: Size) -> Bool {
-  is_inside = at > 0 and text[at].gap == :touching and text.get(at + 1)?.gap == :touching
-  match text[at].char {
-    '|' | '｜' | '•' | '>' | '›' | '»' => true
-    '/' | '·' | 'ㆍ' => not is_inside
-    else => false
-  }
 }
 
 fn ends_sentence(screen: Screen, end: Size) -> Bool {

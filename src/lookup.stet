@@ -5,7 +5,7 @@ import ./imitation { Growth }
 import ./message
 import ./pattern { Pattern }
 import ./screen { Cell, Screen }
-import ./wording
+import ./outside
 
 pub data Known { id: Text, key: Text, english: Pattern, imitated: Pattern, imitated_wording: Text }
 
@@ -27,7 +27,7 @@ pub fn Lookup.new(catalog_json: [u8], growth: Growth) -> Lookup {
 fn Lookup.add(edit self, entry: catalog.Entry) {
   @by_id[entry.id] = @messages.size
   english_cells = Screen.new(message.wordings(entry.translation.english).join(" ")).cells
-  for word in wording.runs_of_letters(english_cells) {
+  for word in outside.runs_of_letters(english_cells) {
     @by_english_word.get_or_insert(word, []).push(@messages.size)
   }
 
@@ -60,7 +60,8 @@ pub fn Lookup.may_have_plain_words(self, cells: [Cell]) -> Bool {
 
 // Finds the messages that have all the imitation words in `cells`, even cut ones.
 fn Lookup.with_imitation_words(self, cells: [Cell]) -> List<Size> {
-  words = screen.words(cells, c => alphabet.is_accented(c))
+  words =
+    screen.split_words(cells, at => alphabet.is_accented(cells[at].char)).map(word => word.text())
   if words.is_empty() { return [] }
   var found = List<Size>()
   for index, known in @messages {
@@ -77,10 +78,10 @@ pub fn Lookup.sources_of_english(self, cells: [Cell]) -> List<Text> {
 // The same for text that looks like data, such as Q&A or 3pcs. It only counts as a message's
 // English if all its letters are the message's own, and the message has more than one.
 pub fn Lookup.sources_of_short_label(self, cells: [Cell], fits: fn(Pattern) -> Bool) -> List<Text> {
-  runs = wording.runs_of_letters(cells)
+  runs = outside.runs_of_letters(cells)
   @with_english(cells, fits).filter_map(index => {
     own = @messages[index].english.wording()
-    letter_count = own.char_list().count(c => screen.is_letter(c))
+    letter_count = own.char_list().count(c => outside.is_letter(c))
     if letter_count > 1 and runs.all(run => own.contains(run)) {
       some(@messages[index].key)
     } else {
@@ -93,7 +94,7 @@ pub fn Lookup.sources_of_short_label(self, cells: [Cell], fits: fn(Pattern) -> B
 // show almost anything, so only those that share the most words are returned.
 fn Lookup.with_english(self, cells: [Cell], fits: fn(Pattern) -> Bool) -> List<Size> {
   var shared_words = Map<Size, Int>()
-  for word in wording.runs_of_letters(cells) {
+  for word in outside.runs_of_letters(cells) {
     for index in @by_english_word.get(word) else continue { shared_words.increment(index) }
   }
 

@@ -8,7 +8,7 @@ import ./imitation { Growth }
 import ./lookup { Lookup }
 import ./round { Round }
 import ./scope { Scope }
-import ./wording { KnownValues }
+import ./outside { KnownValues }
 
 // Makes pretend translations of a catalog's messages, and checks screens that show them.
 type Command =

@@ -3,6 +3,7 @@
 import unicode
 import ./alphabet
 import ./message { Choice, Part }
+import ./outside
 import ./screen { Cell }
 
 pub type Step =
@@ -102,7 +103,7 @@ pub fn Pattern.wording(self) -> Text {
 pub fn Pattern.has_plain_words(self) -> Bool {
   @steps.any(step => match step {
     :value => true
-    :char(c) => screen.is_letter(c) and not alphabet.is_accented(c)
+    :char(c) => outside.is_letter(c) and not alphabet.is_accented(c)
     :fork(_) | :jump(_) => false
   })
 }

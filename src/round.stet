@@ -6,7 +6,7 @@ import ./lookup { Known, Lookup }
 import ./scope { Scope }
 import ./screen { Screen }
 import ./sightings
-import ./wording { KnownValues }
+import ./outside { KnownValues }
 
 pub type Round { faults: Faults, coverage: Coverage }
 

@@ -67,9 +67,6 @@ pub fn comparable(c: Char) -> Char? {
   if c.is_space() or unicode.is_default_ignorable(c) { none } else { unicode.fold_char(c) }
 }
 
-// Unicode classes the separator ㆍ and the emoji ℹ️ as letters, but nobody reads them as such.
-pub fn is_letter(c: Char) -> Bool { unicode.is_letter(c) and c is not 'ㆍ' | 'ℹ' }
-
 // Returns whether a segment ends just before `at`.
 pub fn Screen.is_boundary(self, at: Size) -> Bool {
   at == @cells.size or @cells[at].gap == :new_segment
@@ -107,20 +104,31 @@ pub fn Screen.is_ellipsis(self, at: Size) -> Bool {
 
 pub fn Screen.has(self, at: Int, char: Char) -> Bool { @cells.get(at)?.char == char }
 
-// Splits the cells into words, at gaps and at the characters that `is_in_word` refuses.
-pub fn words(cells: [Cell], is_in_word: fn(Char) -> Bool) -> List<Text> {
-  var found = List<Text>(), word = ""
-  for cell in cells {
-    belongs = is_in_word(cell.char)
-    if (cell.gap != :touching or not belongs) and not word.is_empty() {
-      found.push(replace(edit word, ""))
+// The cells from `start` up to `end` of those that were split.
+pub data Word { start: Size, end: Size, cells: [Cell] }
+
+// Splits the cells into words, at gaps and at the positions that `is_in_word` refuses.
+pub fn split_words(cells: [Cell], is_in_word: fn(Size) -> Bool) -> List<Word> {
+  var words = List<Word>(), start = 0
+  while start < cells.size {
+    if not is_in_word(start) {
+      start += 1
+      continue
     }
 
-    if belongs { word.push_char(cell.char) }
+    var end = start + 1
+    while end < cells.size and cells[end].gap == :touching and is_in_word(end) { end += 1 }
+    words.push(Word { start, end, cells: cells[start..end] })
+    start = end
   }
 
-  if not word.is_empty() { found.push(word) }
-  found
+  words
+}
+
+pub fn Word.text(self) -> Text {
+  var text = ""
+  for cell in @cells { text.push_char(cell.char) }
+  text
 }
 
 // The cells from `start` up to `end` as the tester saw them, on one line. A long text loses its

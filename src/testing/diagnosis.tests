@@ -1,7 +1,7 @@
 // Checks a screen without the command line, and describes its findings for a test to compare.
 import ../findings { Finding, Kind }
 import ../lookup { Lookup }
-import ../wording { KnownValues }
+import ../outside { KnownValues }
 import ./shop { shop_lookup }
 
 // The reasons that are given for wording that's no message's English.
