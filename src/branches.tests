@@ -1,16 +1,16 @@
 // Compares the gaps in generated messages with a plain model, and with what was really shown.
 import json
 import ./catalog
+import ./listed_names { ListedNames }
 import ./lookup { Lookup }
-import ./testing/rendering { render }
 import ./round { Round }
 import ./scope { Scope }
-import ./outside { KnownValues }
+import ./testing/rendering { render }
 
 // The gaps and totals for a catalog of one message, which is called m.
 fn gaps(lookup: Lookup, screens: [Text]) -> List<Text> {
   var round = Round.new()
-  for text in screens { round.add("screen", text, lookup, KnownValues.new("")) }
+  for text in screens { round.add("screen", text, lookup, ListedNames.new("")) }
   lines = round.sum_up(lookup, Scope.new([], lookup)).lines
   lines.filter(line => not line.starts_with("screen:"))
 }

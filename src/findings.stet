@@ -4,11 +4,12 @@ import ./doubts
 import ./joins
 import ./labels
 import ./layout { Stretch }
+import ./listed_names { ListedNames }
 import ./lookup { Lookup }
+import ./outside
 import ./screen { Screen }
 import ./screen_rules as rules
 import ./sightings { Sighting, Sightings }
-import ./outside { KnownValues }
 
 pub table Kind | label: Str {
   clipped      | "possible clipping"
@@ -37,7 +38,7 @@ pub fn Finding.describe(self) -> Text {
 }
 
 // Returns the findings in the order of their places on the screen.
-pub fn diagnose(captured: Str, lookup: Lookup, values: KnownValues) -> List<Finding> {
+pub fn diagnose(captured: Str, lookup: Lookup, names: ListedNames) -> List<Finding> {
   // Every opening mark is reported as clipping, unless it has a closing mark of its own.
   claim if Screen.new(captured) returns screen and sightings.find(screen, lookup) returns found {
     every at in 0..screen.cells.size {
@@ -81,7 +82,7 @@ pub fn diagnose(captured: Str, lookup: Lookup, values: KnownValues) -> List<Find
   }
 
   screen = Screen.new(captured)
-  from_sightings(screen, sightings.find(screen, lookup), lookup, values)
+  from_sightings(screen, sightings.find(screen, lookup), lookup, names)
 }
 
 // The same, for a caller that needs the sightings too.
@@ -89,11 +90,11 @@ pub fn from_sightings(
   screen: Screen,
   found: Sightings,
   lookup: Lookup,
-  values: KnownValues,
+  names: ListedNames,
 ) -> List<Finding> {
   proved require rules.is_sighted_from(screen, found, 0)
 
-  var findings = in_messages(screen, found) + around_messages(screen, found, lookup, values)
+  var findings = in_messages(screen, found) + around_messages(screen, found, lookup, names)
   findings.sort_by(finding => (finding.line, finding.column))
   findings
 }
@@ -125,7 +126,7 @@ fn around_messages(
   screen: Screen,
   found: Sightings,
   lookup: Lookup,
-  values: KnownValues,
+  names: ListedNames,
 ) -> List<Finding> {
   proved require rules.is_sighted_from(screen, found, 0)
   claim every finding in result {
@@ -144,7 +145,7 @@ fn around_messages(
   var findings = List<Finding>()
   stretches = layout.divide(screen, found)
   in_doubt = doubts.find(screen, found, stretches, lookup)
-  is_listed = values.find(screen, stretches)
+  is_listed = names.find(screen, stretches)
   var is_in_chain = List.filled(stretches.size, false)
   for chain in joins.find(screen, stretches) {
     findings.push(chain_finding(screen, stretches[chain.first..chain.last + 1], is_listed))

@@ -3,7 +3,7 @@ import ./lookup { Lookup }
 import ./outside { Divider }
 import ./screen { Cell, Word }
 
-// Returns the keys of the messages. `is_listed` says whether each cell is in a known value.
+// Returns the keys of the messages. `is_listed` says whether each cell is in a listed name.
 pub fn find(cells: [Cell], is_listed: [Bool], lookup: Lookup) -> List<Text> {
   in_address = outside.find_addresses(cells)
   dividers = List<Divider?>.filled_by(cells.size, at => {

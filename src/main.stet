@@ -5,10 +5,10 @@ import printf
 import ./catalog
 import ./findings
 import ./imitation { Growth }
+import ./listed_names { ListedNames }
 import ./lookup { Lookup }
 import ./round { Round }
 import ./scope { Scope }
-import ./outside { KnownValues }
 
 // Makes pretend translations of a catalog's messages, and checks screens that show them.
 type Command =
@@ -95,10 +95,10 @@ fn make(catalog_file: cli.File, options: MakeOptions) -> u8 {
 
 fn check(catalog_file: cli.File, screens: [cli.FileOrDash], options: CheckOptions) -> u8 {
   lookup = read_lookup(catalog_file, options.growth)
-  values = read_values(options.values)
+  names = read_names(options.values)
   var output = "", count = 0
   for screen in screens {
-    for finding in findings.diagnose(read_screen(screen), lookup, values) {
+    for finding in findings.diagnose(read_screen(screen), lookup, names) {
       output.add(safe_line("{screen.text()}:{finding.describe()}"))
       count += 1
     }
@@ -119,11 +119,9 @@ fn report(catalog_file: cli.File, screens: [cli.FileOrDash], options: ReportOpti
     }
   }
 
-  values = read_values(options.values)
+  names = read_names(options.values)
   var round = Round.new()
-  for screen in screens {
-    round.add(screen.text(), read_screen(screen), lookup, values)
-  }
+  for screen in screens { round.add(screen.text(), read_screen(screen), lookup, names) }
 
   summary = round.sum_up(lookup, scope)
   io.write_stdout(summary.lines.map(line => safe_line(line)).join(""))
@@ -137,8 +135,8 @@ fn read_lookup(catalog_file: cli.File, growth: Growth) -> Lookup {
   Lookup.new(source, growth) catch e { fail trouble_in(catalog_file, e) }
 }
 
-fn read_values(values_file: cli.File?) -> KnownValues {
-  KnownValues.new(if values_file is some(file) { io.read_text(file.path()) } else { "" })
+fn read_names(values_file: cli.File?) -> ListedNames {
+  ListedNames.new(if values_file is some(file) { io.read_text(file.path()) } else { "" })
 }
 
 fn read_screen(screen: cli.FileOrDash) -> Text {

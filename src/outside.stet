@@ -3,8 +3,7 @@
 import unicode
 import ./addresses
 import ./alphabet
-import ./layout { Stretch }
-import ./screen { Cell, Screen, Word }
+import ./screen { Cell, Word }
 
 // The signs that stand between the items of a menu or a trail of links. A slash or a dot is also
 // written inside a value, as in 1/9/2027 or 남·여, and is no separator there.
@@ -49,80 +48,7 @@ pub fn dividing_sign(cells: [Cell], at: Size) -> Divider? {
   }
 }
 
-// Data that the tester says a screen shows outside any message, such as the names of products.
-pub type KnownValues {
-  spellings: Set<Text> = Set(),  // each has its value's words run together
-  sizes: Set<Size> = Set(),
-}
-
-// Reads one value from each line.
-pub fn KnownValues.new(text: Str) -> KnownValues {
-  var known = KnownValues {}
-  for line in text.lines() {
-    spelling = spelling_of(Screen.new(line).cells)
-    if spelling.is_empty() { continue }
-    known.sizes.add(spelling.size)
-    known.spellings.add(spelling)
-  }
-
-  known
-}
-
-// Says whether each of the screen's cells is in a known value, which may take several stretches.
-pub fn KnownValues.find(self, screen: Screen, stretches: [Stretch]) -> List<Bool> {
-  var is_listed = List.filled(screen.cells.size, false)
-  if @spellings.is_empty() { return is_listed }
-
-  spelled = spell(screen, stretches)
-  for (offset, start) in spelled.starts {
-    for size in @sizes {
-      some(some(end)) = spelled.ends.get(offset + size) else continue
-      if @spellings.has(spelled.text[offset..offset + size]) { is_listed[start..end].fill(true) }
-    }
-  }
-
-  is_listed
-}
-
-// A screen's words run together, with a mark between any two that the screen has one between.
-data Spelled {
-  text: Text = "",
-  starts: List<(Size, Size)> = [],  // each word's offset in the text, and its first cell
-  ends: List<Size?> = [],           // by offset: if a word ends there, the cell after it
-}
-
-// Messages that have both their marks are left out.
-fn spell(screen: Screen, stretches: [Stretch]) -> Spelled {
-  var spelled = Spelled {}, previous = 0
-  for stretch in stretches {
-    if stretch.content is :message(sighting) and sighting.condition != :unclosed { continue }
-    for word in words_and_addresses(screen.cells[stretch.start..stretch.end]) {
-      start = stretch.start + word.start
-      if has_mark(screen.cells[previous..start]) { spelled.text.push_char(alphabet.opening_mark) }
-      spelled.starts.push((spelled.text.size, start))
-      spelled.text.add(spelling_of(word.cells))
-      spelled.ends.grow_to(spelled.text.size, none)
-      spelled.ends.push(stretch.start + word.end)
-      previous = start
-    }
-  }
-
-  spelled
-}
-
-// Just the letters and digits.
-fn spelling_of(cells: [Cell]) -> Text {
-  var spelling = ""
-  for cell in cells {
-    if is_letter_or_digit(cell.char) { spelling.push_char(cell.char) }
-  }
-
-  spelling
-}
-
-fn has_mark(cells: [Cell]) -> Bool { cells.any(cell => alphabet.is_mark(cell.char)) }
-
-// `is_listed` says whether each of the cells is in a known value.
+// `is_listed` says whether each of the cells is in a listed name.
 pub fn has_wording(cells: [Cell], is_listed: [Bool]) -> Bool {
   words(cells).any(word => not is_listed[word.start] and needs_translating(word))
 }

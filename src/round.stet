@@ -2,11 +2,11 @@
 import ./coverage { Coverage, Status }
 import ./faults { Faults }
 import ./findings
+import ./listed_names { ListedNames }
 import ./lookup { Known, Lookup }
 import ./scope { Scope }
 import ./screen { Screen }
 import ./sightings
-import ./outside { KnownValues }
 
 pub type Round { faults: Faults, coverage: Coverage }
 
@@ -17,10 +17,10 @@ data Gap { status: Status, name: Text }
 
 pub fn Round.new() -> Round { Round { faults: Faults.new(), coverage: Coverage.new() } }
 
-pub fn Round.add(edit self, screen_name: Str, captured: Str, lookup: Lookup, values: KnownValues) {
+pub fn Round.add(edit self, screen_name: Str, captured: Str, lookup: Lookup, names: ListedNames) {
   screen = Screen.new(captured)
   found = sightings.find(screen, lookup)
-  @faults.add(screen_name, screen, findings.from_sightings(screen, found, lookup, values))
+  @faults.add(screen_name, screen, findings.from_sightings(screen, found, lookup, names))
   @coverage.add(coverage.evidence_on(screen, found))
 }
 

@@ -10,7 +10,7 @@ import ./testing/wrapping { Width, wrap }
 
 fn round_of(lookup: Lookup, screens: [Text]) -> Round {
   var round = Round.new()
-  for index, text in screens { round.add("{index}", text, lookup, KnownValues.new("")) }
+  for index, text in screens { round.add("{index}", text, lookup, ListedNames.new("")) }
   round
 }
 

@@ -1,7 +1,7 @@
 // Checks a screen without the command line, and describes its findings for a test to compare.
 import ../findings { Finding, Kind }
+import ../listed_names { ListedNames }
 import ../lookup { Lookup }
-import ../outside { KnownValues }
 import ./shop { shop_lookup }
 
 // The reasons that are given for wording that's no message's English.
@@ -16,7 +16,7 @@ pub data Diagnosis { findings: List<Finding> }
 
 // `names` is the text of a --values file.
 pub fn diagnosed(screen: Str, lookup: Lookup = shop_lookup(), names: Str = "") -> Diagnosis {
-  Diagnosis { findings: findings.diagnose(screen, lookup, KnownValues.new(names)) }
+  Diagnosis { findings: findings.diagnose(screen, lookup, ListedNames.new(names)) }
 }
 
 pub fn Diagnosis.kinds(self) -> List<Kind> { @findings.map(finding => finding.kind) }
