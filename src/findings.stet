@@ -6,7 +6,7 @@ import ./labels
 import ./layout { Stretch }
 import ./listed_names { ListedNames }
 import ./lookup { Lookup }
-import ./outside
+import ./outside { OutsideText }
 import ./screen { Screen }
 import ./screen_rules as rules
 import ./sightings { Sighting, Sightings }
@@ -145,10 +145,10 @@ fn around_messages(
   var findings = List<Finding>()
   stretches = layout.divide(screen, found)
   in_doubt = doubts.find(screen, found, stretches, lookup)
-  is_listed = names.find(screen, stretches)
+  text = OutsideText { screen, is_listed: names.find(screen, stretches) }
   var is_in_chain = List.filled(stretches.size, false)
   for chain in joins.find(screen, stretches) {
-    findings.push(chain_finding(screen, stretches[chain.first..chain.last + 1], is_listed))
+    findings.push(chain_finding(screen, stretches[chain.first..chain.last + 1], text))
     for index in chain.first..=chain.last { is_in_chain[index] = true }
   }
 
@@ -158,7 +158,7 @@ fn around_messages(
       :remnant => findings.push(remnant_finding(screen, stretch, lookup))
       // Text between fragments is often a value, so their finding mentions it instead.
       :plain if is_in_chain[index] => {}
-      :plain => if wording_finding(screen, stretch, in_doubt, lookup, is_listed) is some(finding) {
+      :plain => if wording_finding(screen, stretch, in_doubt, lookup, text) is some(finding) {
         findings.push(finding)
       }
     }
@@ -196,14 +196,14 @@ fn nesting_finding(screen: Screen, outer: Sighting, found: Sightings) -> Finding
   finding_at(screen, outer.start, outer.end, :joined, reason, ids)
 }
 
-fn chain_finding(screen: Screen, chain: [Stretch], is_listed: [Bool]) -> Finding {
+fn chain_finding(screen: Screen, chain: [Stretch], text: OutsideText) -> Finding {
   var names = List<Text>(), ids = List<Text?>(), asides = ""
   for stretch in chain {
     (start, end) = (stretch.start, stretch.end)
     if stretch.content is :message(sighting) {
       names.push(name(sighting))
       ids.push(sighting.known?.id)
-    } else if outside.has_wording(screen.cells[start..end], is_listed[start..end]) {
+    } else if text.passage(start, end).has_wording() {
       asides.add("; \"{screen.quote(start, end)}\" is a value or is untranslated")
     }
   }
@@ -229,15 +229,11 @@ fn wording_finding(
   plain: Stretch,
   in_doubt: Set<Size>,
   lookup: Lookup,
-  is_listed: [Bool],
+  text: OutsideText,
 ) -> Finding? {
-  (cells, listed) = (screen.cells[plain.start..plain.end], is_listed[plain.start..plain.end])
-  has_wording = outside.has_wording(cells, listed)
-  keys = if has_wording {
-    lookup.sources_of_english(cells)
-  } else {
-    labels.find(cells, listed, lookup)
-  }
+  passage = text.passage(plain.start, plain.end)
+  has_wording = passage.has_wording()
+  keys = if has_wording { lookup.sources_of_english(passage) } else { labels.find(passage, lookup) }
 
   if keys.is_empty() and not has_wording { return none }
   reason: Text = if keys.is_empty() {

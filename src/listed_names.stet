@@ -3,7 +3,7 @@
 // spaced or wrapped in any way.
 import ./alphabet
 import ./layout { Stretch }
-import ./outside
+import ./outside { Passage }
 import ./screen { Cell, Screen }
 
 pub type ListedNames { spellings: Set<Text> = Set(), sizes: Set<Size> = Set() }
@@ -12,7 +12,8 @@ pub type ListedNames { spellings: Set<Text> = Set(), sizes: Set<Size> = Set() }
 pub fn ListedNames.new(text: Str) -> ListedNames {
   var names = ListedNames {}
   for line in text.lines() {
-    spelling = spelling_of(Screen.new(line).cells)
+    var spelling = ""
+    add_spelling(edit spelling, Screen.new(line).cells)
     if spelling.is_empty() { continue }
     names.sizes.add(spelling.size)
     names.spellings.add(spelling)
@@ -26,14 +27,14 @@ pub fn ListedNames.find(self, screen: Screen, stretches: [Stretch]) -> List<Bool
   var is_listed = List.filled(screen.cells.size, false)
   if @spellings.is_empty() { return is_listed }
 
-  for run in runs_of_words(screen, stretches) {
+  each_run(screen, stretches, run => {
     for (offset, start) in run.starts {
       for size in @sizes {
         some(some(end)) = run.ends.get(offset + size) else continue
         if @spellings.has(run.spelling[offset..offset + size]) { is_listed[start..end].fill(true) }
       }
     }
-  }
+  })
 
   is_listed
 }
@@ -46,38 +47,44 @@ data Run {
 }
 
 // Messages that have both their marks are left out.
-fn runs_of_words(screen: Screen, stretches: [Stretch]) -> List<Run> {
-  var runs = List<Run>(), run = Run {}, previous = 0
+fn each_run(screen: Screen, stretches: [Stretch], visit: fn(Run)) {
+  var run = Run {}, previous = 0
   for stretch in stretches {
     if stretch.content is :message(sighting) and sighting.condition != :unclosed { continue }
-    for word in outside.words_and_addresses(screen.cells[stretch.start..stretch.end]) {
+    for word in Passage.new(screen.cells[stretch.start..stretch.end]).words_and_addresses() {
       start = stretch.start + word.start
-      if has_mark(screen.cells[previous..start]) { runs.push(replace(edit run, Run {})) }
+      if has_mark(screen.cells[previous..start]) {
+        visit(run)
+        run.clear()
+      }
+
       run.add(word.cells, start)
       previous = start
     }
   }
 
-  runs.push(run)
-  runs
+  visit(run)
 }
 
 // The word's first cell is at `start` on the screen.
 fn Run.add(edit self, word: [Cell], start: Size) {
   @starts.push((@spelling.size, start))
-  @spelling.add(spelling_of(word))
+  add_spelling(edit @spelling, word)
   @ends.grow_to(@spelling.size, none)
   @ends.push(start + word.size)
 }
 
+fn Run.clear(edit self) {
+  @spelling.clear()
+  @starts.clear()
+  @ends.clear()
+}
+
 fn has_mark(cells: [Cell]) -> Bool { cells.any(cell => alphabet.is_mark(cell.char)) }
 
-// The letters and digits, run together.
-fn spelling_of(cells: [Cell]) -> Text {
-  var spelling = ""
+// Adds just the letters and digits.
+fn add_spelling(edit spelling: Text, cells: [Cell]) {
   for cell in cells {
     if outside.is_letter_or_digit(cell.char) { spelling.push_char(cell.char) }
   }
-
-  spelling
 }

@@ -3,9 +3,9 @@ import ./alphabet
 import ./catalog
 import ./imitation { Growth }
 import ./message
+import ./outside { Passage }
 import ./pattern { Pattern }
 import ./screen { Cell, Screen }
-import ./outside
 
 pub data Known { id: Text, key: Text, english: Pattern, imitated: Pattern, imitated_wording: Text }
 
@@ -27,7 +27,7 @@ pub fn Lookup.new(catalog_json: [u8], growth: Growth) -> Lookup {
 fn Lookup.add(edit self, entry: catalog.Entry) {
   @by_id[entry.id] = @messages.size
   english_cells = Screen.new(message.wordings(entry.translation.english).join(" ")).cells
-  for word in outside.runs_of_letters(english_cells) {
+  for word in Passage.new(english_cells).runs_of_letters() {
     @by_english_word.get_or_insert(word, []).push(@messages.size)
   }
 
@@ -71,15 +71,20 @@ fn Lookup.with_imitation_words(self, cells: [Cell]) -> List<Size> {
   found
 }
 
-pub fn Lookup.sources_of_english(self, cells: [Cell]) -> List<Text> {
-  @with_english(cells, english => english.matches(cells)).map(index => @messages[index].key)
+pub fn Lookup.sources_of_english(self, passage: Passage) -> List<Text> {
+  sources = @with_english(passage.runs_of_letters(), english => english.matches(passage.cells))
+  sources.map(index => @messages[index].key)
 }
 
 // The same for text that looks like data, such as Q&A or 3pcs. It only counts as a message's
 // English if all its letters are the message's own, and the message has more than one.
-pub fn Lookup.sources_of_short_label(self, cells: [Cell], fits: fn(Pattern) -> Bool) -> List<Text> {
-  runs = outside.runs_of_letters(cells)
-  @with_english(cells, fits).filter_map(index => {
+pub fn Lookup.sources_of_short_label(
+  self,
+  passage: Passage,
+  fits: fn(Pattern) -> Bool,
+) -> List<Text> {
+  runs = passage.runs_of_letters()
+  @with_english(runs, fits).filter_map(index => {
     own = @messages[index].english.wording()
     letter_count = own.char_list().count(c => outside.is_letter(c))
     if letter_count > 1 and runs.all(run => own.contains(run)) {
@@ -90,11 +95,11 @@ pub fn Lookup.sources_of_short_label(self, cells: [Cell], fits: fn(Pattern) -> B
   })
 }
 
-// Finds the messages whose English `fits` the cells. A message that's mostly a placeholder could
-// show almost anything, so only those that share the most words are returned.
-fn Lookup.with_english(self, cells: [Cell], fits: fn(Pattern) -> Bool) -> List<Size> {
+// Finds the messages whose English `fits`. A message that's mostly a placeholder could show almost
+// anything, so only those that have the most of the `words` are returned.
+fn Lookup.with_english(self, words: Set<Text>, fits: fn(Pattern) -> Bool) -> List<Size> {
   var shared_words = Map<Size, Int>()
-  for word in outside.runs_of_letters(cells) {
+  for word in words {
     for index in @by_english_word.get(word) else continue { shared_words.increment(index) }
   }
 

@@ -3,7 +3,7 @@
 import unicode
 import ./addresses
 import ./alphabet
-import ./screen { Cell, Word }
+import ./screen { Cell, Screen, Word }
 
 // The signs that stand between the items of a menu or a trail of links. A slash or a dot is also
 // written inside a value, as in 1/9/2027 or 남·여, and is no separator there.
@@ -28,7 +28,7 @@ pub fn is_letter_or_digit(c: Char) -> Bool { is_letter(c) or unicode.is_digit(c)
 
 // What may stand between short labels, from the strongest to the weakest. An `inner_dot` is one
 // that isn't a separator, as in Q&A·A/S.
-pub type Divider = separator | listed_name | address | inner_dot
+type Divider = separator | listed_name | address | inner_dot
 
 pub fn has_separator(cells: [Cell]) -> Bool {
   for at in 0..cells.size {
@@ -38,7 +38,7 @@ pub fn has_separator(cells: [Cell]) -> Bool {
   false
 }
 
-pub fn dividing_sign(cells: [Cell], at: Size) -> Divider? {
+fn dividing_sign(cells: [Cell], at: Size) -> Divider? {
   sign = try separator_sign(cells[at].char)
   is_inside = at > 0 and cells[at].gap == :touching and cells.get(at + 1)?.gap == :touching
   match sign {
@@ -48,32 +48,80 @@ pub fn dividing_sign(cells: [Cell], at: Size) -> Divider? {
   }
 }
 
-// `is_listed` says whether each of the cells is in a listed name.
-pub fn has_wording(cells: [Cell], is_listed: [Bool]) -> Bool {
-  words(cells).any(word => not is_listed[word.start] and needs_translating(word))
+// Some text, and what each of its cells is. That's worked out once, and its parts inherit it.
+pub type Passage { pub readonly cells: [Cell], roles: List<Role> }
+
+// An address may be in a listed name too, which is then its divider.
+data Role { is_in_address: Bool, divider: Divider? }
+
+// Takes no cell to be in a listed name.
+pub fn Passage.new(cells: [Cell]) -> Passage {
+  in_address = find_addresses(cells)
+  roles = List.filled_by(cells.size, at => Role {
+    is_in_address: in_address[at],
+    divider: if in_address[at] { :address } else { dividing_sign(cells, at) },
+  })
+
+  Passage { cells, roles }
 }
 
-// The words without their digits, so that "3pcs" has something in common with "{n}pcs".
-pub fn runs_of_letters(cells: [Cell]) -> Set<Text> {
-  in_address = find_addresses(cells)
-  runs = screen.split_words(cells, at => not in_address[at] and is_letter(cells[at].char))
-  Set.of(runs.map(run => run.text()))
+// A screen, and whether each of its cells is in a listed name.
+pub data OutsideText { screen: read Screen, is_listed: List<Bool> }
+
+pub fn OutsideText.passage(self, start: Size, end: Size) -> Passage {
+  var passage = Passage.new(@screen.cells[start..end])
+  for at, edit role in passage.roles {
+    if @is_listed[start + at] { role.divider = :listed_name }
+  }
+
+  passage
 }
+
+fn Passage.part(self, start: Size, end: Size) -> Passage {
+  Passage { cells: @cells[start..end], roles: copy @roles[start..end] }
+}
+
+// Divides it at just the strongest kind of divider that it has. With none, it has no parts.
+pub fn Passage.parts(self) -> List<Passage> {
+  strongest =
+    Divider.all.first_where(kind => @roles.any(role => role.divider == kind)) else return []
+  var parts = List<Passage>(), start = 0
+  for end in 0..=@cells.size {
+    if end == @cells.size or @roles[end].divider == strongest {
+      if start < end { parts.push(@part(start, end)) }
+      start = end + 1
+    }
+  }
+
+  parts
+}
+
+pub fn Passage.has_wording(self) -> Bool { @unlisted_words().any(word => needs_translating(word)) }
 
 // A word is a run of letters and digits that isn't in an address.
-pub fn words(cells: [Cell]) -> List<Word> {
-  in_address = find_addresses(cells)
-  screen.split_words(cells, at => not in_address[at] and is_letter_or_digit(cells[at].char))
+fn Passage.words(self) -> List<Word> { @runs_of(is_letter_or_digit) }
+
+pub fn Passage.unlisted_words(self) -> List<Word> {
+  @words().filter(word => @roles[word.start].divider != :listed_name)
 }
 
 // The words, and each address as if it were one, in order.
-pub fn words_and_addresses(cells: [Cell]) -> List<Word> {
-  in_address = find_addresses(cells)
-  (words(cells) + screen.split_words(cells, at => in_address[at])).sorted_by(word => word.start)
+pub fn Passage.words_and_addresses(self) -> List<Word> {
+  found = screen.split_words(@cells, at => @roles[at].is_in_address)
+  if found.is_empty() { @words() } else { (found + @words()).sorted_by(word => word.start) }
+}
+
+// The words without their digits, so that "3pcs" has something in common with "{n}pcs".
+pub fn Passage.runs_of_letters(self) -> Set<Text> {
+  Set.of(@runs_of(is_letter).map(run => run.text()))
+}
+
+fn Passage.runs_of(self, belongs: fn(Char) -> Bool) -> List<Word> {
+  screen.split_words(@cells, at => not @roles[at].is_in_address and belongs(@cells[at].char))
 }
 
 // Says whether each cell is in an address. None goes on past a gap.
-pub fn find_addresses(cells: [Cell]) -> addresses.Mask {
+fn find_addresses(cells: [Cell]) -> addresses.Mask {
   var mask = List<Bool>(), token = List<Char>()
   for at, cell in cells {
     token.push(cell.char)
