@@ -56,11 +56,20 @@ data Role { is_in_address: Bool, divider: Divider? }
 
 // Takes no cell to be in a listed name.
 pub fn Passage.new(cells: [Cell]) -> Passage {
-  in_address = find_addresses(cells)
-  roles = List.filled_by(cells.size, at => Role {
-    is_in_address: in_address[at],
-    divider: if in_address[at] { :address } else { dividing_sign(cells, at) },
-  })
+  var roles = List<Role>(), token = List<Char>()
+  roles.reserve(cells.size)
+  for at, cell in cells {
+    token.push(cell.char)
+    if cells.get(at + 1)?.gap == :touching { continue }
+
+    // No address goes on past a gap.
+    for is_in_address in addresses.find_in_text(token) {
+      divider: Divider? = if is_in_address { :address } else { dividing_sign(cells, roles.size) }
+      roles.push(Role { is_in_address, divider })
+    }
+
+    token.clear()
+  }
 
   Passage { cells, roles }
 }
@@ -118,20 +127,6 @@ pub fn Passage.runs_of_letters(self) -> Set<Text> {
 
 fn Passage.runs_of(self, belongs: fn(Char) -> Bool) -> List<Word> {
   screen.split_words(@cells, at => not @roles[at].is_in_address and belongs(@cells[at].char))
-}
-
-// Says whether each cell is in an address. None goes on past a gap.
-fn find_addresses(cells: [Cell]) -> addresses.Mask {
-  var mask = List<Bool>(), token = List<Char>()
-  for at, cell in cells {
-    token.push(cell.char)
-    if cells.get(at + 1)?.gap != :touching {
-      mask.append(addresses.find_in_text(token))
-      token.clear()
-    }
-  }
-
-  mask
 }
 
 fn needs_translating(word: Word) -> Bool {

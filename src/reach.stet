@@ -12,7 +12,7 @@ import ./sightings { Sightings }
 
 // The message's text starts at `first`, and it keeps the cells before `kept`.
 pub fn find(pattern: Pattern, screen: Screen, later: Sightings, first: Size, kept: Size) -> Size {
-  proved require every at, inner in later { at < inner.end and rules.has_char(screen, at, '⟦') }
+  proved require every at, inner in later { at < inner.end }
   claim every end in 0..=screen.cells.size {
     if rules.is_text_so_far(pattern, screen, first, end) { end <= result }
   }
@@ -28,7 +28,7 @@ pub fn find(pattern: Pattern, screen: Screen, later: Sightings, first: Size, kep
     }
 
     at = matcher.at
-    has_moved = if later.get(at) is some(inner) {
+    has_moved = if screen.has(at, opening_mark) and later.get(at) is some(inner) {
       in_value: InValue = if at < kept { place_before(screen, inner.end, kept) } else { :only_last }
       (at < kept or inner.condition == :whole) and matcher.pass_message(inner.end, in_value)
     } else if screen.is_imitation(at) {
