@@ -58,7 +58,7 @@ fn source_of(shapes: [Shape]) -> Text {
 // One way to read the characters before `at`, with the imitation letters that it puts in values.
 data Way { at: Size = 0, letters: Size = 0, paths: List<Text> = [] }
 
-fn is_letter(text: [Char], at: Int) -> Bool { text.get(at) is some('ȧ' | 'ḃ') }
+fn is_imitation_letter(text: [Char], at: Int) -> Bool { text.get(at) is some('ȧ' | 'ḃ') }
 
 // Tries every way to go on through the shapes.
 fn ways_on(shapes: [Shape], prefix: Str, text: [Char], take start: List<Way>) -> List<Way> {
@@ -74,9 +74,9 @@ fn ways_on(shapes: [Shape], prefix: Str, text: [Char], take start: List<Way>) ->
           var longer = copy way
           next.push(longer)
           for at in way.at..text.size {
-            if [at - 1, at, at + 1].all(near => is_letter(text, near)) { break }
+            if [at - 1, at, at + 1].all(near => is_imitation_letter(text, near)) { break }
             longer.at += 1
-            if is_letter(text, at) { longer.letters += 1 }
+            if is_imitation_letter(text, at) { longer.letters += 1 }
             next.push(longer)
           }
         }

@@ -37,18 +37,6 @@ pub fn Coverage.add(edit self, evidence: [Evidence]) {
   }
 }
 
-// Any order can be made by swapping neighbors, so the order of the screens changes no status.
-pub fn order_is_ignored(before: Coverage, a: [Evidence], b: [Evidence], subject: Subject) -> Bool {
-  claim result
-
-  var forward = copy before, backward = copy before
-  forward.add(a)
-  forward.add(b)
-  backward.add(b)
-  backward.add(a)
-  forward.status(subject) == backward.status(subject)
-}
-
 pub fn evidence_on(screen: Screen, found: Sightings) -> List<Evidence> {
   var evidence = List<Evidence>()
   for _, sighting in found {

@@ -71,6 +71,6 @@ fn ends_segment_with_dots(screen: Screen, at: Size) -> Bool {
 }
 
 fn ends_word(screen: Screen, at: Size) -> Bool {
-  if screen.cells.get(at + 1)?.gap != :touching { return true }
+  if screen.cells.get(at + 1)?.spacing != :touching { return true }
   if screen.is_accented(at) { not screen.is_accented(at + 1) } else { screen.is_ellipsis(at + 1) }
 }

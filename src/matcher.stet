@@ -59,11 +59,11 @@ pub fn Matcher.pass_cell(edit self, in_value: InValue) -> Bool {
   proved require @at < @screen.cells.size
 
   // It loses no way to read the screen.
-  claim every reading: rules.Reading {
+  claim every portion: rules.Portion {
     every end in old @at + 1..=@screen.cells.size {
-      if rules.is_right_place(in_value, @screen, old @at, end, reading)
-          and rules.can_go_on(@pattern, old @progress, @screen, old @at, end, reading) {
-        result and rules.can_go_on(@pattern, @progress, @screen, @at, end, reading)
+      if rules.is_right_place(in_value, @screen, old @at, end, portion)
+          and rules.can_go_on(@pattern, old @progress, @screen, old @at, end, portion) {
+        result and rules.can_go_on(@pattern, @progress, @screen, @at, end, portion)
       }
     }
   }

@@ -40,7 +40,7 @@ pub fn has_separator(cells: [Cell]) -> Bool {
 
 fn dividing_sign(cells: [Cell], at: Size) -> Divider? {
   sign = try separator_sign(cells[at].char)
-  is_inside = at > 0 and cells[at].gap == :touching and cells.get(at + 1)?.gap == :touching
+  is_inside = at > 0 and cells[at].spacing == :touching and cells.get(at + 1)?.spacing == :touching
   match sign {
     :slash if is_inside => none
     :dot if is_inside => :inner_dot
@@ -60,7 +60,7 @@ pub fn Passage.new(cells: [Cell]) -> Passage {
   roles.reserve(cells.size)
   for at, cell in cells {
     token.push(cell.char)
-    if cells.get(at + 1)?.gap == :touching { continue }
+    if cells.get(at + 1)?.spacing == :touching { continue }
 
     // No address goes on past a gap.
     for is_in_address in addresses.find_in_text(token) {

@@ -13,7 +13,7 @@ pub type Step =
   | jump(Size)
 
 // Each branch ends with a jump, so even an empty one has a step that no other way through has.
-pub data Branch {
+pub data NamedBranch {
   name: Text,     // its argument and its selector, such as "n =0"
   parent: Size?,  // the number of the branch around it
   last_step: Size,
@@ -21,7 +21,7 @@ pub data Branch {
 
 pub type Pattern {
   pub readonly steps: List<Step> = [],
-  pub readonly branches: List<Branch> = [],  // at every depth, in the order written
+  pub readonly branches: List<NamedBranch> = [],  // at every depth, in the order written
 }
   // Forks and jumps only go forward.
   claim every at, step in @steps {
@@ -72,7 +72,12 @@ fn Pattern.add_choice(edit self, choice: Choice, parent: Size?) {
     has_fork = index < choice.branches.size - 1
     if has_fork { @steps.push(:fork(fork + 1)) }
     number = @branches.size
-    @branches.push(Branch { name: "{choice.argument()} {branch.name()}", parent, last_step: 0 })
+    @branches.push(NamedBranch {
+      name: "{choice.argument()} {branch.name()}",
+      parent,
+      last_step: 0,
+    })
+
     @add_parts(branch.parts, number)
     @branches[number].last_step = @steps.size
     exits.push(@steps.size)
@@ -84,7 +89,7 @@ fn Pattern.add_choice(edit self, choice: Choice, parent: Size?) {
 }
 
 // Names a branch after those around it, as in "who other > n one".
-pub fn Pattern.path_to(self, branch: Branch) -> Text {
+pub fn Pattern.path_to(self, branch: NamedBranch) -> Text {
   parent = branch.parent else return branch.name
   "{@path_to(@branches[parent])} > {branch.name}"
 }

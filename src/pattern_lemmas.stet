@@ -3,7 +3,7 @@
 import ./pattern { InValue, Pattern, Progress }
 import ./screen { Screen }
 import ./screen_rules {
-  Reading, can_get_to, can_get_to_all, can_read, can_go_on, is_right_place, place_in_value,
+  Portion, can_get_to, can_get_to_all, can_read, can_go_on, is_right_place, place_in_value,
 }
 
 pub proof fn loses_no_reading(
@@ -16,16 +16,16 @@ pub proof fn loses_no_reading(
 ) {
   require pattern.is_closed(before), 0 <= at < screen.cells.size
   require pattern.has_read(before, after, screen.cells[at].char, in_value)
-  claim every reading: Reading {
+  claim every portion: Portion {
     every end in at + 1..=screen.cells.size {
-      if is_right_place(in_value, screen, at, end, reading)
-          and can_go_on(pattern, before, screen, at, end, reading) {
-        can_go_on(pattern, after, screen, at + 1, end, reading)
+      if is_right_place(in_value, screen, at, end, portion)
+          and can_go_on(pattern, before, screen, at, end, portion) {
+        can_go_on(pattern, after, screen, at + 1, end, portion)
       }
     }
   } by {
-    if is_right_place(in_value, screen, at, end, reading) {
-      goes_on(pattern, before, after, screen, at, end, reading, in_value)
+    if is_right_place(in_value, screen, at, end, portion) {
+      goes_on(pattern, before, after, screen, at, end, portion, in_value)
     }
   }
 }
@@ -37,22 +37,22 @@ proof fn goes_on(
   screen: Screen,
   at: Int,
   end: Int,
-  reading: Reading,
+  portion: Portion,
   in_value: InValue,
 ) {
   require pattern.is_closed(before), 0 <= at < screen.cells.size
   require pattern.has_read(before, after, screen.cells[at].char, in_value)
-  require is_right_place(in_value, screen, at, end, reading)
-  claim if at < end and can_go_on(pattern, before, screen, at, end, reading) {
-    can_go_on(pattern, after, screen, at + 1, end, reading)
+  require is_right_place(in_value, screen, at, end, portion)
+  claim if at < end and can_go_on(pattern, before, screen, at, end, portion) {
+    can_go_on(pattern, after, screen, at + 1, end, portion)
   }
 
   prove every step in before.steps {
-    if at < end and can_read(pattern, step, screen, at, end, reading) {
-      can_go_on(pattern, after, screen, at + 1, end, reading)
+    if at < end and can_read(pattern, step, screen, at, end, portion) {
+      can_go_on(pattern, after, screen, at + 1, end, portion)
     }
   } by {
-    goes_on_from(pattern, before, after, step, screen, at, end, reading, in_value)
+    goes_on_from(pattern, before, after, step, screen, at, end, portion, in_value)
   }
 }
 
@@ -64,20 +64,20 @@ proof fn goes_on_from(
   screen: Screen,
   at: Int,
   end: Int,
-  reading: Reading,
+  portion: Portion,
   in_value: InValue,
 ) {
   require pattern.is_closed(before), before.steps.has(step), 0 <= at < screen.cells.size, at < end
   require pattern.has_read(before, after, screen.cells[at].char, in_value)
-  require is_right_place(in_value, screen, at, end, reading)
-  require can_read(pattern, step, screen, at, end, reading)
-  claim can_go_on(pattern, after, screen, at + 1, end, reading)
+  require is_right_place(in_value, screen, at, end, portion)
+  require can_read(pattern, step, screen, at, end, portion)
+  claim can_go_on(pattern, after, screen, at + 1, end, portion)
   decreases pattern.steps.size - step
 
   if step >= pattern.steps.size or pattern.steps[step] is :char(_) { return }
   next = match pattern.steps[step] {
     :char(_) | :value => step + 1
-    :fork(other) => if can_read(pattern, step + 1, screen, at, end, reading) {
+    :fork(other) => if can_read(pattern, step + 1, screen, at, end, portion) {
       step + 1
     } else {
       other
@@ -85,8 +85,8 @@ proof fn goes_on_from(
     :jump(target) => target
   }
 
-  if can_read(pattern, next, screen, at, end, reading) {
-    goes_on_from(pattern, before, after, next, screen, at, end, reading, in_value)
+  if can_read(pattern, next, screen, at, end, portion) {
+    goes_on_from(pattern, before, after, next, screen, at, end, portion, in_value)
   }
 }
 

@@ -1,15 +1,15 @@
 // Text that was copied from a screen. Layout adds and removes white space freely, and may wrap a
-// long word, so the text is kept as visible characters that each note the gap before them.
+// long word, so the text is kept as visible characters that each note the spacing before them.
 import unicode
 import ./alphabet
 
 // A segment is text that runs together. A line break, a tab or a wide gap starts another.
-pub type Gap = touching | space | new_segment
+pub type Spacing = touching | space | new_segment
 
 pub data Cell {
   char: Char,  // in the form that `comparable` gives
   is_lower_case: Bool,
-  gap: Gap,
+  spacing: Spacing,
   segment: Size,  // the number of its segment
   line: Size,
   column: Size,
@@ -19,7 +19,7 @@ pub data Cell {
 pub type Screen { text: Text, pub readonly cells: List<Cell> }
   claim every at in 1..@cells.size {
     @cells[at].segment
-      == @cells[at - 1].segment + if @cells[at].gap == :new_segment { 1 } else { 0 }
+      == @cells[at - 1].segment + if @cells[at].spacing == :new_segment { 1 } else { 0 }
   }
 
 const wide_gap = 3         // spaces
@@ -45,7 +45,7 @@ pub fn Screen.new(captured: Str) -> Screen {
     }
 
     char = comparable(c) else continue
-    gap: Gap = if spaces == 0 {
+    spacing: Spacing = if spaces == 0 {
       :touching
     } else if spaces < wide_gap {
       :space
@@ -53,9 +53,9 @@ pub fn Screen.new(captured: Str) -> Screen {
       :new_segment
     }
 
-    if gap == :new_segment { segment += 1 }
+    if spacing == :new_segment { segment += 1 }
     is_lower_case = unicode.is_lower(c)
-    cells.push(Cell { char, is_lower_case, gap, segment, line, column, offset })
+    cells.push(Cell { char, is_lower_case, spacing, segment, line, column, offset })
     spaces = 0
   }
 
@@ -69,14 +69,14 @@ pub fn comparable(c: Char) -> Char? {
 
 // Returns whether a segment ends just before `at`.
 pub fn Screen.is_boundary(self, at: Size) -> Bool {
-  at == @cells.size or @cells[at].gap == :new_segment
+  at == @cells.size or @cells[at].spacing == :new_segment
 }
 
 // Returns the first position after `start` that's a boundary or has a mark.
 pub fn Screen.next_stop(self, start: Size) -> Size {
   claim start < result <= @cells.size
   claim every at in start + 1..result { @cells[at].char is not '⟦' | '⟧' }
-  claim every at in start + 1..result { @cells[at].gap != :new_segment }
+  claim every at in start + 1..result { @cells[at].spacing != :new_segment }
 
   var at = start + 1
   while not @is_boundary(at) and not alphabet.is_mark(@cells[at].char) { at += 1 }
@@ -117,7 +117,7 @@ pub fn split_words(cells: [Cell], is_in_word: fn(Size) -> Bool) -> List<Word> {
     }
 
     var end = start + 1
-    while end < cells.size and cells[end].gap == :touching and is_in_word(end) { end += 1 }
+    while end < cells.size and cells[end].spacing == :touching and is_in_word(end) { end += 1 }
     words.push(Word { start, end, cells: cells[start..end] })
     start = end
   }
@@ -141,7 +141,7 @@ pub fn Screen.quote(self, start: Size, end: Size) -> Text {
 fn Screen.shown(self, start: Size, end: Size) -> Text {
   var text = ""
   for at in start..end {
-    if at > start and @cells[at].gap != :touching { text.push(' ') }
+    if at > start and @cells[at].spacing != :touching { text.push(' ') }
     (char, _) = @text.bytes.decode_char(@cells[at].offset) else panic("a cell is at a character")
     text.push_char(char)
   }

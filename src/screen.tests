@@ -5,7 +5,7 @@ test "case, invisible characters and the way an accent is encoded make no differ
 }
 
 test "a line break, a tab or a wide gap starts a segment" {
-  expect Screen.new("ab c  d   e\tf\ng").cells.map(cell => cell.gap)
+  expect Screen.new("ab c  d   e\tf\ng").cells.map(cell => cell.spacing)
     == [:new_segment, :touching, :space, :space, :new_segment, :new_segment, :new_segment]
 }
 
@@ -34,5 +34,6 @@ test "the cells have the text's marks, whatever is around them" (pieces: List<(T
 // These are the mandatory breaks of Unicode's line breaking algorithm.
 test "every kind of line break starts a segment" {
   line_break = each("\n", "\r", "\r\n", "\u{b}", "\u{c}", "\u{85}", "\u{2028}", "\u{2029}")
-  expect Screen.new("a{line_break}b").cells.map(cell => cell.gap) == [:new_segment, :new_segment]
+  expect Screen.new("a{line_break}b").cells.map(cell => cell.spacing)
+    == [:new_segment, :new_segment]
 }

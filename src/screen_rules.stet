@@ -34,7 +34,7 @@ pub spec fn is_marked_off(screen: Screen, start: Int, end: Int) -> Bool {
   start + 1 < end
     and has_char(screen, start, '⟦')
     and has_char(screen, end - 1, '⟧')
-    and (every at in start + 1..end { screen.cells[at].gap != :new_segment })
+    and (every at in start + 1..end { screen.cells[at].spacing != :new_segment })
     and every at in start + 1..end - 1 {
       screen.cells[at].char is not '⟦' | '⟧' and not is_ellipsis(screen, at)
     }
@@ -47,7 +47,7 @@ pub spec fn is_ellipsis(screen: Screen, at: Int) -> Bool {
 }
 
 pub spec fn starts_segment(screen: Screen, at: Int) -> Bool {
-  not (0 <= at < screen.cells.size) or screen.cells[at].gap == :new_segment
+  not (0 <= at < screen.cells.size) or screen.cells[at].spacing == :new_segment
 }
 
 pub spec fn is_in_one_segment(screen: Screen, start: Int, end: Int) -> Bool {
@@ -59,15 +59,15 @@ pub spec fn is_cut(screen: Screen, at: Int) -> Bool {
   is_ellipsis(screen, at) and (starts_segment(screen, at + 1) or has_char(screen, at + 1, '⟦'))
 }
 
-// How some cells are taken to show a message.
-pub spec type Reading =
+// How much of a message some cells are taken to show.
+pub spec type Portion =
   | whole      // they're all of it
   | up_to_cut  // they're its start
   | past_cuts  // they're its start, and an ellipsis in a value may just have been typed there
 
-// A value can't have three imitation letters in a row. In most readings, it can't go on after a
-// cut either.
-pub spec fn place_in_value(screen: Screen, at: Int, reading: Reading) -> InValue {
+// A value can't have three imitation letters in a row. Unless the portion is `past_cuts`, it can't
+// go on after a cut either.
+pub spec fn place_in_value(screen: Screen, at: Int, portion: Portion) -> InValue {
   is_imitation = not starts_segment(screen, at)
     and not starts_segment(screen, at + 1)
     and at >= 1
@@ -75,7 +75,7 @@ pub spec fn place_in_value(screen: Screen, at: Int, reading: Reading) -> InValue
     and is_imitation_letter(Int(screen.cells[at].char))
     and is_imitation_letter(Int(screen.cells[at + 1].char))
   if is_imitation { return :nowhere }
-  if is_cut(screen, at) and reading != :past_cuts { :only_last } else { :anywhere }
+  if is_cut(screen, at) and portion != :past_cuts { :only_last } else { :anywhere }
 }
 
 // `in_value` is the cell's place. In a start that ends with the cell, any value may as well end
@@ -85,10 +85,10 @@ pub spec fn is_right_place(
   screen: Screen,
   at: Int,
   end: Int,
-  reading: Reading,
+  portion: Portion,
 ) -> Bool {
-  in_value == place_in_value(screen, at, reading)
-    or (in_value == :only_last and end == at + 1 and reading != :whole)
+  in_value == place_in_value(screen, at, portion)
+    or (in_value == :only_last and end == at + 1 and portion != :whole)
 }
 
 // For some choice of branches and values, the steps from `step` on show the cells in `at..end`.
@@ -98,26 +98,26 @@ pub spec fn can_read(
   screen: Screen,
   at: Int,
   end: Int,
-  reading: Reading,
+  portion: Portion,
 ) -> Bool {
   decreases (end - at, pattern.steps.size - step)
 
-  if at == end and (reading != :whole or step == pattern.steps.size) { return true }
+  if at == end and (portion != :whole or step == pattern.steps.size) { return true }
   if at > end or not (0 <= step < pattern.steps.size) { return false }
   match pattern.steps[step] {
     :char(c) => at < end
       and has_char(screen, at, c)
-      and can_read(pattern, step + 1, screen, at + 1, end, reading)
-    :value => can_read(pattern, step + 1, screen, at, end, reading)
-      or (at < end and match place_in_value(screen, at, reading) {
-        :anywhere => can_read(pattern, step, screen, at + 1, end, reading)
-        :only_last => can_read(pattern, step + 1, screen, at + 1, end, reading)
+      and can_read(pattern, step + 1, screen, at + 1, end, portion)
+    :value => can_read(pattern, step + 1, screen, at, end, portion)
+      or (at < end and match place_in_value(screen, at, portion) {
+        :anywhere => can_read(pattern, step, screen, at + 1, end, portion)
+        :only_last => can_read(pattern, step + 1, screen, at + 1, end, portion)
         :nowhere => false
       })
-    :fork(other) => can_read(pattern, step + 1, screen, at, end, reading)
-      or (step < other <= pattern.steps.size and can_read(pattern, other, screen, at, end, reading))
+    :fork(other) => can_read(pattern, step + 1, screen, at, end, portion)
+      or (step < other <= pattern.steps.size and can_read(pattern, other, screen, at, end, portion))
     :jump(target) =>
-      step < target <= pattern.steps.size and can_read(pattern, target, screen, at, end, reading)
+      step < target <= pattern.steps.size and can_read(pattern, target, screen, at, end, portion)
   }
 }
 
@@ -127,9 +127,9 @@ pub spec fn can_go_on(
   screen: Screen,
   at: Int,
   end: Int,
-  reading: Reading,
+  portion: Portion,
 ) -> Bool {
-  any step in progress.steps { can_read(pattern, step, screen, at, end, reading) }
+  any step in progress.steps { can_read(pattern, step, screen, at, end, portion) }
 }
 
 // A reading that began at `first` has got to `at`, and has kept the cells before `kept`. It can
