@@ -1,8 +1,13 @@
 // What an ellipsis does to the lines around a clipped message.
+import json
+import ./catalog
 import ./lookup { Lookup }
 import ./testing/diagnosis { diagnosed }
+import ./testing/rendering { render }
+import ./testing/samples { Sample }
+import ./testing/wrapping { cut }
 
-const english = """
+const cards_catalog = """
   \{
     "by": "Sold by \{seller\}",
     "review": "Review: \{text\}",
@@ -18,7 +23,7 @@ const sold_by = "⟦q8z·Ṡǒǒǒǒǒḻḋ ḃẏ"
 const review = "⟦pq9·Ṙẽẽẽṽǐǐẽẽẇ:"
 const home = "⟦zka·Ḣǒǒṁẽẽ⟧"
 
-fn cards() -> Lookup { Lookup.new(english, 40) }
+fn cards() -> Lookup { Lookup.new(cards_catalog, 40) }
 
 test "the wording below a value's dots is in doubt, down to the next mark" {
   dots = each("...", "…")
@@ -116,4 +121,48 @@ test "a full stop doesn't become an ellipsis because dots start the next line" {
     "3:1 doubtful Returns are free.",
     "4:1 doubtful ...more",
   ]
+}
+
+// What a hard-coded line may start or end with. Messages have most of these in their own wording.
+table Edge  | text: Str {
+  nothing   | ""
+  character | "…"
+  dots      | "..."
+  full_stop | "."
+  comma     | ", "
+  ampersand | "&"
+  korean    | " 서울 "
+}
+
+type Labels = List<(Edge, Edge)> where it.size <= 8
+
+// Puts two labels with no ellipsis below a clipped message, and then the given ones.
+fn expect_no_label_hidden(source: Str, picks: [u8], place: Size, labels: [(Edge, Edge)]) {
+  english = json.object().text("m", source).finish()
+  imitated = json.parse(catalog.imitate(english, 40)).at("m").text()
+  clipped = cut(render(imitated, picks, "Ann").words().list().join(" "), place)
+  var screen = "{clipped}\nContact us{each("", ".")}\nTerms of use{each("", ".")}"
+  for (first, last) in labels { screen.add("\n{first.text}Search{last.text}") }
+  found = diagnosed(screen, Lookup.new(english, 40)).lines_and_kinds()
+  expect (screen, found.map(((line, _)) => line))
+    == (screen, List.filled_by(labels.size + 3, index => index + 1))
+  expect found[0].1 == :clipped and found[1].1 is :doubtful | :untranslated
+  expect found[1..].all(((_, kind)) => kind == found[1].1)
+}
+
+test "dots more than two lines below a clipped message hide no wording" (
+  sample: Sample,
+  picks: List<u8>,
+  place: u8,
+  labels: Labels,
+) {
+  expect_no_label_hidden(sample.source(), picks, place, labels)
+}
+
+test "nor do they if they, or the signs after them, could be the message's own" {
+  own = each(Edge.all)
+  dots = each(Edge.character, :dots)
+  source = "\{a\}{own.text}" + each("", `{b}`)
+  labels: List<(Edge, Edge)> = [(:nothing, dots), (own, each(Edge.nothing, dots))]
+  expect_no_label_hidden(source, [], "⟦id0·Ann".char_count() - 2, labels)
 }

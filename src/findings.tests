@@ -257,3 +257,25 @@ test "a message that starts with an address in lower case goes on from a full st
   // The w is a value's here, though the message's own wording could start with one.
   expect diagnosed("{thanks} ⟦zka·wendy www.hanmall.kr⟧", lookup).kinds() == []
 }
+
+table Debris  | text: Str {
+  known_start | "⟦3j4·"
+  opening     | "⟦"
+  closing     | "⟧"
+  own_word    | "Ṡȧȧṽẽẽ"
+  other_word  | "ẇǒṙḋ"
+  name        | "Ann"
+  space       | " "
+  line_break  | "\n"
+  ellipsis    | "…"
+  dot         | "."
+}
+
+test "however garbled a screen is, each missing mark is reported as clipping" (
+  debris: List<Debris>,
+) {
+  screen = debris.map(piece => piece.text).join("")
+  english = each(`{"save": "Save"}`, `{"save": "{a}"}`, `{"save": "{a} Save {b}"}`)
+  expect diagnosed(screen, Lookup.new(english, 40)).kinds().count(kind => kind == :clipped)
+    >= (screen.count("⟦") - screen.count("⟧")).abs()
+}

@@ -1,5 +1,21 @@
 // Stands in for the portal, which turns a message into the text on a screen.
+import unicode
+import ../alphabet
 import ../message { Part }
+
+// What the portal may insert in a message.
+pub table Value | text: Str {
+  empty         | ""
+  english       | "Your cart"
+  korean        | "[특가] 김민준"
+  accented      | "José Ångström"
+  price         | "₩12,000"
+  date          | "1/9/2027"
+  sizes         | "Wool Coat S/M"
+  listing       | "남녀공용·빅사이즈 상ㆍ하의"
+  address       | "https://shop.example/cart"
+  product       | "Samsung Galaxy S24 Ultra Titanium Black with free cover and charger"
+}
 
 // Each choice uses up one of the picks, and takes its last branch once they've run out.
 pub fn render(source: Str, picks: [u8], value: Str) -> Text {
@@ -25,3 +41,6 @@ fn render_parts(parts: [Part], edit picks: List<u8>, value: Str) -> Text {
 
   text
 }
+
+// It may be in either case.
+pub fn is_imitation_letter(c: Char) -> Bool { alphabet.is_accented(unicode.fold_char(c)) }

@@ -3,6 +3,11 @@
 // A box is wide enough for an opening mark and an id.
 pub type Width = Int where 8 <= it <= 40
 
+pub table Ellipsis | text: Str {
+  character        | "…"
+  dots             | "..."
+}
+
 // Breaks lines between words, and inside a word that's longer than a line.
 pub fn wrap(text: Str, width: Width) -> List<Text> {
   var lines = List<Text>()
