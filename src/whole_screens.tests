@@ -1,4 +1,4 @@
-// Builds catalogs and screens whose faults are known, and expects exactly those to be found.
+// Builds catalogs and screens whose faults are known, and expects just those to be found.
 import json
 import unicode
 import ./catalog
@@ -24,24 +24,87 @@ data Row { message: u8, picks: List<u8>, value: Value, fault: Fault }
 type Rows = List<Row> where it.size <= 12
 type ModestGrowth = Int where 0 <= it <= 100
 
-fn catalog_of(samples: [Sample]) -> Text {
-  var writer = json.object().text("fragment", "and more")
-  for index, sample in samples { writer = writer.text("m{index}", sample.source()) }
-  writer.finish()
+// What may be found on one line. Each list in `allowed` is a right answer. The last two cases may
+// go either way, since that depends on just where a cut is, which cut_messages.tests and
+// doubts.tests work out exactly.
+table Expected             | allowed: List<List<Kind>> {
+  nothing                  | [[]]
+  clipped                  | [[:clipped]]
+  joined                   | [[:joined]]
+  untranslated             | [[:untranslated]]
+  untranslated_or_doubtful | [[:untranslated], [:doubtful]]
+  nothing_or_doubtful      | [[], [:doubtful]]
 }
 
-// The lines of a shortened message that needn't be part of its clipping, counted from 0. They're
-// those after its last imitation letter, if there are more than two or other dots come first.
-fn loose_lines(shortened: Str) -> List<Int> {
-  lines = shortened.lines()
+test "a screen gets one finding for each fault, and no others" (
+  first: Sample,
+  rest: List<Sample>,
+  rows: Rows,
+  growth: ModestGrowth,
+) {
+  samples = [first] + rest
+  english = catalog_of(samples)
+  imitated = catalog.imitate(english, growth)
+  var screen = "", expected = List<Expected>()
+  for index, row in rows {
+    text = row.text(imitated, samples)
+    screen.add("{text}\n")
+    expected.push(on_first_line(row.fault, is_within_reach(rows[..index], samples)))
+    expected.append(on_further_lines(row.fault, text))
+  }
+
+  var found = List.filled(expected.size, List<Kind>())
+  for (line, kind) in diagnosed(screen, Lookup.new(english, growth)).lines_and_kinds() {
+    found[line - 1].push(kind)
+  }
+
+  var wrong_lines = List<(Int, Expected, List<Kind>)>()
+  for index, kinds in found {
+    if not expected[index].allowed.has(kinds) {
+      wrong_lines.push((index + 1, expected[index], kinds))
+    }
+  }
+
+  expect (screen, wrong_lines) == (screen, [])
+}
+
+// A fault is found on its row's first line.
+table on_first_line(fault: Fault, is_in_reach: Bool) -> Expected {
+  :sound or :wrapped(_) or :restyled | _     => :nothing
+  :cut_at(_) or :shortened(..)       | _     => :clipped
+  :followed_by_fragment              | _     => :joined
+  :hard_coded                        | false => :untranslated
+  :hard_coded                        | true  => :untranslated_or_doubtful
+}
+
+// A shortened message needn't keep the lines after its last imitation letter, if there are more
+// than two or other dots come first. Any other line belongs to its message.
+fn on_further_lines(fault: Fault, text: Str) -> List<Expected> {
+  lines = text.split('\n').list()
   last_own = lines.find_last_where(line => line.chars.any(c => is_imitation_letter(c))) else 0
   has_other_dots = lines[last_own..lines.size - 1].any(line => line.ends_with("."))
-  count = lines.size - 1 - last_own
-  if count > 2 or has_other_dots {
-    List.filled_by(count, index => last_own + 1 + index)
-  } else {
-    []
+  may_lose_lines = fault is :shortened(..) and (lines.size - 1 - last_own > 2 or has_other_dots)
+
+  var expected = List<Expected>()
+  for index in 1..lines.size {
+    expected.push(if may_lose_lines and index > last_own { :nothing_or_doubtful } else { :nothing })
   }
+
+  expected
+}
+
+// Returns whether the last cut message in these rows may go on below them. To get past the messages
+// after it, it needs a placeholder for each of them, and one more.
+fn is_within_reach(above: [Row], samples: [Sample]) -> Bool {
+  last_cut =
+    above.find_last_where(row => row.fault is :cut_at(_) | :shortened(..)) else return false
+  messages = above[last_cut + 1..].sum(row => match row.fault {
+    :hard_coded => 0
+    :followed_by_fragment => 2
+    else => 1
+  })
+
+  messages == 0 or messages < most_values(samples[above[last_cut].number(samples)])
 }
 
 // The most placeholders that any choice of branches shows.
@@ -53,71 +116,30 @@ fn most_values(sample: Sample) -> Int {
   })
 }
 
-test "a screen gets one finding for each fault, and no others" (
-  first: Sample,
-  rest: List<Sample>,
-  rows: Rows,
-  growth: ModestGrowth,
-) {
-  samples = [first] + rest
-  english = catalog_of(samples)
-  imitated = json.parse(catalog.imitate(english, growth))
-  var screen = "", expected = List<(Int, Kind)>()
-  var below_a_cut = Set<Int>(), is_below_a_cut = false, loose = Set<Int>()
-  var values_left = 0  // in the last cut message, if each whole one since then was a value of it
-  for row in rows {
-    line = screen.count("\n") + 1
-    number = Int(row.message) % samples.size
-    source = imitated.at("m{number}").text()
-    shown = render(source, row.picks, row.value.text)
-    on_one_line = shown.words().list().join(" ")
-    match row.fault {
-      :sound => screen.add(shown)
-      :wrapped(width) => screen.add(wrap(shown, width).join("\n"))
-      :restyled => screen.add(unicode.nfd(unicode.upper(shown)))
-      :cut_at(place) => {
-        screen.add(cut(on_one_line, place))
-        expected.push((line, :clipped))
-      }
-      :shortened(place, width, ellipsis) => {
-        laid_out = if width is some(limit) { wrap(shown, limit).join("\n") } else { on_one_line }
-        shortened = cut(laid_out, place) + ellipsis.text
-        screen.add(shortened)
-        for index in loose_lines(shortened) { loose.add(line + index) }
-        expected.push((line, :clipped))
-      }
-      :hard_coded => {
-        screen.add("Contact us")
-        expected.push((line, :untranslated))
-        if is_below_a_cut { below_a_cut.add(line) }
-      }
-      :followed_by_fragment => {
-        screen.add("{shown} {row.value.text} {imitated.at("fragment").text()}")
-        expected.push((line, :joined))
-      }
-    }
+fn catalog_of(samples: [Sample]) -> Text {
+  var writer = json.object().text("fragment", "and more")
+  for index, sample in samples { writer = writer.text("m{index}", sample.source()) }
+  writer.finish()
+}
 
-    if row.fault is :cut_at(_) | :shortened(..) {
-      is_below_a_cut = true
-      values_left = most_values(samples[number])
-    } else if row.fault is not :hard_coded {
-      values_left -= if row.fault is :followed_by_fragment { 2 } else { 1 }
-      is_below_a_cut = values_left > 0
-    }
+// The number of its message.
+fn Row.number(self, samples: [Sample]) -> Int { Int(@message) % samples.size }
 
-    screen.add("\n")
+// What the screen shows for it. `imitated` is the catalog that make gives for the samples.
+fn Row.text(self, imitated: Str, samples: [Sample]) -> Text {
+  messages = json.parse(imitated)
+  shown = render(messages.at("m{@number(samples)}").text(), @picks, @value.text)
+  on_one_line = shown.words().list().join(" ")
+  match @fault {
+    :sound => shown
+    :wrapped(width) => wrap(shown, width).join("\n")
+    :restyled => unicode.nfd(unicode.upper(shown))
+    :cut_at(place) => cut(on_one_line, place)
+    :shortened(place, width, ellipsis) => {
+      laid_out = if width is some(limit) { wrap(shown, limit).join("\n") } else { on_one_line }
+      cut(laid_out, place) + ellipsis.text
+    }
+    :hard_coded => "Contact us"
+    :followed_by_fragment => "{shown} {@value.text} {messages.at("fragment").text()}"
   }
-
-  // Whether these lines could be a value depends on where the cut is, which the tests below try.
-  var reported = diagnosed(screen, Lookup.new(english, growth)).lines_and_kinds()
-  reported.retain(((line, kind)) => not (kind == :doubtful and loose.has(line)))
-  found = reported.map(((line, kind)) => {
-    if kind == :doubtful and below_a_cut.has(line) {
-      (line, Kind.untranslated)
-    } else {
-      (line, kind)
-    }
-  })
-
-  expect found == expected
 }
