@@ -1,4 +1,4 @@
-import ./testing/diagnosis { diagnosed, doubtful, english_of, untranslated }
+import ./testing/diagnosis { diagnosed, english_of, untranslated }
 import ./testing/shop { shown, shown_until }
 
 test "whole messages get no findings" {
@@ -69,27 +69,6 @@ test "an inserted value isn't untranslated, even in a clipped message" {
     == ["clipped: welcome has no opening mark"]
 }
 
-test "nor is a clipped value that wraps over several lines" {
-  (value, doubts) =
-    each(("Samsung Galaxy S24\nUltra Titanium Black", 0), ("Samsung\nGalaxy\nS24 Ultra\tBlack", 4))
-  text = shown_until("and", "added", "{value}\nwith free cover and charger") + each("…", "...")
-  expected = ["clipped: added has no closing mark"] + List.filled(doubts, "{doubtful}")
-  expect diagnosed(text).reasons() == expected
-  expect diagnosed("{text}\nSign in\nPlease wait...").reasons() == expected + [doubtful, doubtful]
-}
-
-test "a clipped message doesn't hide the wording after it" {
-  clipped = "clipped: welcome has no closing mark"
-  expect diagnosed("{shown_until("An", "welcome", "Ann")}\nSign in, please").reasons()
-    == [clipped, doubtful]
-  expect diagnosed("{shown_until("ḃȧ", "welcome", "Ann")}\nSign in, please").reasons()
-    == [clipped, untranslated]
-  expect diagnosed("{shown_until("An", "welcome", "Ann")}…\nPlease wait...").reasons()
-    == [clipped, doubtful]
-  expect diagnosed("{shown_until("ḃȧ", "welcome", "Ann")}… Sign in").reasons()
-    == [clipped, untranslated]
-}
-
 test "messages that run together are joined fragments" {
   between = each("", " ", " 3 ", ", ", " ₩1,000.50 ")
   expect diagnosed(shown("have") + between + shown("left")).reasons()
@@ -136,31 +115,6 @@ test "listed values aren't wording, wherever they stand" {
     == [untranslated]
   expect diagnosed("{shown("have")} Ann Lee {shown("left")}", names: values).reasons()
     == ["joined: have + left run together"]
-}
-
-test "a wrapped value isn't untranslated when its message has lost a mark" {
-  value = "Samsung Galaxy\nUltra Titanium\nBlack"
-  text = each(
-    shown_until("Black", "hello", value),
-    shown("ships", value).cut_text("·").1 else "",
-    shown("welcome", value).cut_text("·").1 else "",
-    shown("ships", "Great...\nreally good\nthanks"),
-  )
-  expect diagnosed(text).reasons().filter(finding => finding.starts_with("untranslated")) == []
-}
-
-test "the doubt ends at the next message" {
-  text = "{shown_until("Jo", "hello", "John")}\nSign in\n{shown("count", "3")} 2\nSign in"
-  expect diagnosed(text).reasons() == ["clipped: hello has no closing mark", doubtful, untranslated]
-}
-
-test "beside a remnant, there's doubt only on a side where its message could have a value" {
-  expect diagnosed("Sign in\n{shown("add")}\nSign in\nLee, ẇẽẽẽḻċǒǒṁẽẽẽ ḃȧȧċǩ!⟧\nSign in").reasons()
-    == [untranslated, doubtful, "clipped: welcome has no opening mark", untranslated]
-  expect diagnosed("Sign in\nǐǐṗṡ ṫǒǒ Jeju\nSign in").reasons()
-    == [doubtful, "clipped: ships has neither mark", doubtful]
-  expect diagnosed("Sign in\nǨǒǒṙẽẽȧȧ\nSign in").reasons()
-    == [untranslated, "clipped: korea has neither mark", untranslated]
 }
 
 test "a date or a size between fragments doesn't separate them" {

@@ -4,8 +4,7 @@ import unicode
 import ./addresses
 import ./lookup { Lookup }
 import ./testing/diagnosis { diagnosed, english_of }
-
-fn just_home() -> Lookup { Lookup.new(`{"home": "Home"}`, 40) }
+import ./testing/fixtures { just_home, separators }
 
 table Scrap  | text: Str {
   english    | "Email"
@@ -36,9 +35,6 @@ test "a screen is judged as if what make takes for addresses weren't there" (scr
   expect (screen, diagnosed(screen, just_home()).lines())
     == (screen, diagnosed(rest, just_home()).lines())
 }
-
-// NOTES.md's separators.
-const separators = "|｜•·ㆍ>›»/"
 
 test "no separator or emoji is wording, or makes one word of those beside it" {
   var signs = separators.char_list()

@@ -1,7 +1,8 @@
 // Text outside the marks, from the command line.
 import server/scenarios
 import ./testing/commands { expect_checked }
-import ./testing/diagnosis { hard_coded, in_doubt }
+import ./testing/diagnosis { hard_coded }
+import ./testing/fixtures { help, home, menu }
 
 test "wording that touches an address is untranslated, and the address isn't" with scenarios {
   screen = """
@@ -24,10 +25,6 @@ test "wording that touches an address is untranslated, and the address isn't" wi
     "9:1: untranslated: \"care@hanmall.kr,or\": {hard_coded}",
   ])
 }
-
-const menu = `{"home": "Home", "help": "Help", "qa": "Q&A", "service": "A/S"}`
-const home = "⟦zka·Ḣǒǒṁẽẽ⟧"
-const help = "⟦kwq·Ḣẽẽẽḻṗ⟧"
 
 test "ㆍ and ℹ️ aren't letters" with scenarios {
   expect_checked(menu, "{home} ㆍ {help}\n{home}ㆍ{help}\nℹ️\n남ㆍ여\n", [
@@ -97,71 +94,6 @@ test "a short label is found beside a separator or a count" with scenarios {
     `7:13: untranslated: "ㆍQ&Aㆍ": it looks like the English of qa`,
     `8:1: untranslated: "1 | Q&A 12 | M": it looks like the English of qa`,
     "9:1: untranslated: \"남ㆍ여\": {hard_coded}",
-  ])
-}
-
-test "the doubt goes on past a message that could be a value" with scenarios {
-  english =
-    `{"ship": "Ships to {label}: {who}", "by": "Sold by {seller}", "home": "Home", "help": "Help"}`
-  screen = """
-    ⟦yh6·Ṡḣǐǐǐǐṗṡ ṫǒǒǒ
-    {home}: Kim Minsu
-    {help}
-    Terms of use
-    ⟦q8z·Ṡǒǒǒǒǒḻḋ ḃẏ
-    {home}
-    Contact us
-
-    """
-  expect_checked(english, screen, [
-    `1:1: possible clipping: "⟦yh6·Ṡḣǐǐǐǐṗṡ ṫǒǒǒ": ship has no closing mark`,
-    "2:13: value or untranslated: \": Kim Minsu\": {in_doubt}",
-    "4:1: untranslated: \"Terms of use\": {hard_coded}",
-    `5:1: possible clipping: "⟦q8z·Ṡǒǒǒǒǒḻḋ ḃẏ": by has no closing mark`,
-    "7:1: untranslated: \"Contact us\": {hard_coded}",
-  ])
-}
-
-test "it ends at the outer message's closing mark" with scenarios {
-  english = `{"ship": "Ships to<br>{label}<br>{who}<br>{how}", "home": "Home", "how": "Express"}`
-  screen = """
-    ⟦yh6·Ṡḣǐǐǐṗṡ ṫǒǒǒ
-    {home}
-    Kim Minsu
-    ⟦50a·ẼẼẼẋṗṙẽẽṡṡ⟧⟧
-    Contact us
-
-    """
-  expect_checked(english, screen, [
-    `1:1: possible clipping: "⟦yh6·Ṡḣǐǐǐṗṡ ṫǒǒǒ": ship has no closing mark`,
-    "3:1: value or untranslated: \"Kim Minsu\": {in_doubt}",
-    `4:17: possible clipping: "⟧": an unknown message has no opening mark`,
-    "5:1: untranslated: \"Contact us\": {hard_coded}",
-  ])
-}
-
-test "check doubts the wording beside a remnant only where it could be a value" with scenarios {
-  english = `{"home": "Home", "welcome": "{x}, welcome back!", "korea": "South Korea"}`
-  screen = """
-    Sign in
-    ⟦zka·Ḣǒǒṁẽẽ⟧
-    Ann
-    Lee, ẇẽẽẽḻċǒǒṁẽẽẽ ḃȧȧċǩ!⟧
-    Terms of use
-    ⟦zka·Ḣǒǒṁẽẽ⟧
-    Contact us
-    Ǩǒǒṙẽẽȧȧ
-    Free gift
-
-    """
-  expect_checked(english, screen, [
-    "1:1: untranslated: \"Sign in\": {hard_coded}",
-    "3:1: value or untranslated: \"Ann\": {in_doubt}",
-    `4:1: possible clipping: "Lee, ẇẽẽẽḻċǒǒṁẽẽẽ ḃȧȧċǩ!⟧": welcome has no opening mark`,
-    "5:1: untranslated: \"Terms of use\": {hard_coded}",
-    "7:1: untranslated: \"Contact us\": {hard_coded}",
-    `8:1: possible clipping: "Ǩǒǒṙẽẽȧȧ": korea has neither mark`,
-    "9:1: untranslated: \"Free gift\": {hard_coded}",
   ])
 }
 

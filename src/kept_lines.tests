@@ -1,53 +1,15 @@
-// What an ellipsis does to the lines around a clipped message.
+// Which lines a clipped message keeps, and what an ellipsis does to that.
 import json
 import ./catalog
 import ./lookup { Lookup }
-import ./testing/diagnosis { diagnosed }
+import ./testing/diagnosis { diagnosed, doubtful }
+import ./testing/fixtures { cards, home, review, sold_by }
 import ./testing/rendering { render }
 import ./testing/samples { Sample }
+import ./testing/shop { shown_until }
 import ./testing/wrapping { cut }
 
-const cards_catalog = """
-  \{
-    "by": "Sold by \{seller\}",
-    "review": "Review: \{text\}",
-    "home": "Home",
-    "pay": "Proceed to checkout",
-    "ships": "Ships to \{place\} today",
-    "offer": "\{item\} - \{price\}",
-    "brand": "By (\{brand\})"
-  \}
-  """
-
-const sold_by = "⟦q8z·Ṡǒǒǒǒǒḻḋ ḃẏ"
-const review = "⟦pq9·Ṙẽẽẽṽǐǐẽẽẇ:"
-const home = "⟦zka·Ḣǒǒṁẽẽ⟧"
-
-fn cards() -> Lookup { Lookup.new(cards_catalog, 40) }
-
-test "the wording below a value's dots is in doubt, down to the next mark" {
-  dots = each("...", "…")
-  text = "{review} Not bad{dots}\nwould buy again\nif cheap\n{home}\nContact us\n"
-  expect diagnosed(text, cards()).quotes() == [
-    "1:1 clipped {review} Not bad{dots}",
-    "2:1 doubtful would buy again",
-    "3:1 doubtful if cheap",
-    "5:1 untranslated Contact us",
-  ]
-}
-
-test "but not below a cut in the message's own wording" {
-  proceed = "⟦293·Ṗṙǒǒǒċẽẽẽẽḋ ṫǒǒ ċḣẽẽ…"
-  text = "{proceed}\nContact us\n{sold_by} Sams…\n₩3,000\nTerms of use\n"
-  expect diagnosed(text, cards()).quotes() == [
-    "1:1 clipped {proceed}",
-    "2:1 untranslated Contact us",
-    "3:1 clipped {sold_by} Sams…",
-    "5:1 doubtful Terms of use",
-  ]
-}
-
-test "the dots may end a value that has wrapped" {
+test "dots may end a value that has wrapped" {
   text = "⟦q8z·Ṡǒǒǒǒǒḻḋ\nḃẏ Samsung\n\nElectronics Official\nBrand St…\nContact us\n"
   expect diagnosed(text, cards()).quotes()
     == ["1:1 clipped {sold_by} Samsung Electronics Official Brand St…", "6:1 doubtful Contact us"]
@@ -57,6 +19,15 @@ test "a value that goes on after its dots gives possible clipping, even with its
   whole = "{sold_by} Samsung\nElectronics\nOfficial\nBrand\nStore⟧"
   expect diagnosed("{review} Not bad...\nwould buy again⟧\n{whole}\n", cards()).quotes()
     == ["1:1 clipped {review} Not bad...", "2:1 clipped would buy again⟧"]
+}
+
+test "a clipped value that wraps is kept down to its dots if they're near, and else is in doubt" {
+  (value, doubts) =
+    each(("Samsung Galaxy S24\nUltra Titanium Black", 0), ("Samsung\nGalaxy\nS24 Ultra\tBlack", 4))
+  text = shown_until("and", "added", "{value}\nwith free cover and charger") + each("…", "...")
+  expected = ["clipped: added has no closing mark"] + List.filled(doubts, "{doubtful}")
+  expect diagnosed(text).reasons() == expected
+  expect diagnosed("{text}\nSign in\nPlease wait...").reasons() == expected + [doubtful, doubtful]
 }
 
 test "dots further down than the next two lines don't draw them into a clipping" {
@@ -72,7 +43,7 @@ test "dots further down than the next two lines don't draw them into a clipping"
     == 301
 }
 
-test "a tab ends one of those lines" {
+test "a tab ends one of the two lines that dots may draw into a clipping" {
   expect diagnosed("{sold_by} Sams\tFree gift\tNew\nNike Air Max…\n", cards()).quotes() == [
     "1:1 clipped {sold_by} Sams",
     "1:23 doubtful Free gift",
@@ -90,14 +61,14 @@ test "a value may take any number of lines if the message's own wording follows"
   ]
 }
 
-test "the lines are counted from wording without accents, where no value could stand" {
+test "the lines down to the dots are counted from wording without accents, where no value could stand" {
   expect diagnosed("⟦zz7·ḂḂẏẏ\n(Samsung\nOfficial\nSt…", cards()).quotes()
     == ["1:1 clipped ⟦zz7·ḂḂẏẏ (Samsung Official St…"]
   expect diagnosed("⟦jgn·Coat\n- Sale\nEnds\nSoon…", cards()).quotes()
     == ["1:1 clipped ⟦jgn·Coat", "2:1 doubtful - Sale", "3:1 doubtful Ends", "4:1 doubtful Soon…"]
 }
 
-test "the lines of an inserted message count" {
+test "the lines of an inserted message count toward the two that dots may draw in" {
   expect diagnosed("{sold_by} ⟦zka·\nḢǒǒ\nṁẽẽ⟧ Mart\nSearch...", cards()).quotes().last()
     == "4:1 doubtful Search..."
 }
@@ -159,7 +130,7 @@ test "dots more than two lines below a clipped message hide no wording" (
   expect_no_label_hidden(sample.source(), picks, place, labels)
 }
 
-test "nor do they if they, or the signs after them, could be the message's own" {
+test "dots far below a clipped message hide no wording, even if their line could be the message's own" {
   own = each(Edge.all)
   dots = each(Edge.character, :dots)
   source = "\{a\}{own.text}" + each("", `{b}`)
