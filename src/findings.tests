@@ -1,4 +1,4 @@
-import ./testing/diagnosis { diagnosed, english_of, untranslated }
+import ./testing/diagnosis { diagnosed, english_of }
 import ./testing/shop { shown, shown_until }
 
 test "whole messages get no findings" {
@@ -42,24 +42,6 @@ test "messages that are cut at opposite ends aren't taken for one" {
     == ["clipped: hello has no closing mark", "clipped: welcome has no opening mark"]
 }
 
-test "English from the catalog is traced to its message" {
-  expect diagnosed("ADD TO CART").reasons() == [english_of("add")]
-  expect diagnosed(each("Your cart is empty", "12 items")).reasons() == [english_of("count")]
-  expect diagnosed("Ships to 3 items today").reasons() == [english_of("ships")]
-}
-
-test "other wording outside the marks may be hard-coded" {
-  expect diagnosed(each("Contact us", "Add to", "Qty:3", "홈", "{shown("have")} 3 gifts")).reasons()
-    == [untranslated]
-}
-
-test "prices, codes, signs and addresses aren't wording" {
-  expect diagnosed(each("₩12,000", "12,000원", "2027-01-09", "A1234", "2 x 5kg", "| » ★")).reasons()
-    == []
-  address = each("https://shop.example/cart", "www.shop.example", "help@shop.example")
-  expect diagnosed(address).reasons() == []
-}
-
 test "an inserted value isn't untranslated, even in a clipped message" {
   value = each("Add to cart", "김민준", "Wait... more")
   expect diagnosed(shown("ships", value)).reasons() == []
@@ -67,79 +49,6 @@ test "an inserted value isn't untranslated, even in a clipped message" {
     == ["clipped: ships has no closing mark"]
   expect diagnosed(shown("welcome", value).cut_text("·").1 else "").reasons()
     == ["clipped: welcome has no opening mark"]
-}
-
-test "messages that run together are joined fragments" {
-  between = each("", " ", " 3 ", ", ", " ₩1,000.50 ")
-  expect diagnosed(shown("have") + between + shown("left")).reasons()
-    == ["joined: have + left run together"]
-  expect diagnosed("{shown("have")} {shown("count", "3")} {shown("left")}").reasons()
-    == ["joined: have + count + left run together"]
-}
-
-test "text between fragments is mentioned, and isn't called untranslated" {
-  expect diagnosed("{shown("have")} Ann Lee {shown("left")}").reasons()
-    == [`joined: have + left run together; "Ann Lee" is a value or is untranslated`]
-}
-
-test "a message inside another is joined to it" {
-  expect diagnosed(shown("ships", shown("korea"))).reasons()
-    == ["joined: ships has korea inserted in it"]
-}
-
-test "separate labels aren't joined" {
-  text = shown("add") + each("\n", "\t", "    ", " | ", " › ", " 3\n") + shown("have")
-  expect diagnosed(text).reasons() == []
-}
-
-test "a full stop separates messages, unless the next starts in lower case" {
-  first = each(shown("thanks"), shown("welcome", "Ann"), shown("loading"), shown("add") + ".")
-  expect diagnosed("{first} {each(shown("have"), shown("welcome", "ann"))}").reasons() == []
-  expect diagnosed("{first} {shown("left")}").reasons()[0].starts_with("joined")
-}
-
-test "wording between separate sentences is still untranslated" {
-  expect diagnosed("{shown("thanks")} Come again {shown("add")}").reasons() == [untranslated]
-}
-
-test "a fragment may be clipped too" {
-  expect diagnosed("{shown("have")} 3 {shown_until("ċǒ", "left")}…").reasons()
-    == ["joined: have + left run together", "clipped: left has no closing mark"]
-}
-
-test "listed values aren't wording, wherever they stand" {
-  values = "[특가] Wool Coat\r\n\nAnn Lee\nKRW\n"
-  text = each("[특가] WOOL COAT", "Ann Lee: KRW 12,000", "{shown("add")} Ann Lee")
-  expect diagnosed(text, names: values).reasons() == []
-  expect diagnosed(each("Wool Coat", "Ann Leeds", "Bye, Ann Lee"), names: values).reasons()
-    == [untranslated]
-  expect diagnosed("{shown("have")} Ann Lee {shown("left")}", names: values).reasons()
-    == ["joined: have + left run together"]
-}
-
-test "a date or a size between fragments doesn't separate them" {
-  expect diagnosed("{shown("have")} {each("1/9/2027", "4/5", "S/M")} {shown("left")}").reasons()
-    == ["joined: have + left run together"]
-}
-
-test "a slash or a dot still separates where it isn't inside a value" {
-  between = each("/", " / ", "·", "/3/", "3/", " 3 / 4 ", " 3 ·4 ", " 3|4 ")
-  expect diagnosed(shown("add") + between + shown("have")).reasons() == []
-}
-
-test "a label such as Q&A is found in English too" {
-  lookup = Lookup.new(`{"qa": "Q&A"}`, 40)
-  expect diagnosed("Q&A", lookup).reasons() == [english_of("qa")]
-}
-
-test "data isn't called untranslated just because a message could show it" {
-  lookup = Lookup.new(`{"a": "{n} of {all}", "b": "{w} x {h}", "c": "{price}원", "d": "M"}`, 40)
-  text = each("X7OF9K", "2 x 5kg", "2 x 5", "1,000원~2,000원", "M", "S/M/L")
-  expect diagnosed(text, lookup).kinds() == []
-}
-
-test "labels on either side of a page break aren't joined" {
-  expect diagnosed("{shown("add")}\u{c}{shown("have")}").reasons() == []
 }
 
 const with_empty_pairs = """

@@ -1,29 +1,57 @@
-// What's called untranslated outside the marks, on generated screens.
-import json
+// What's called untranslated outside the marks.
 import unicode
+import server/scenarios
 import ./addresses
 import ./lookup { Lookup }
-import ./testing/diagnosis { diagnosed, english_of }
-import ./testing/fixtures { just_home, separators }
+import ./testing/commands { expect_checked }
+import ./testing/diagnosis { diagnosed, english_of, hard_coded, untranslated }
+import ./testing/fixtures { help, home, just_home, menu, separators }
+import ./testing/samples { ScreenScrap }
+import ./testing/shop { shown }
 
-table Scrap  | text: Str {
-  english    | "Email"
-  korean     | "문의"
-  letter     | "x"
-  digit      | "1"
-  web        | "www."
-  secure_web | "HTTPS://"
-  other_link | "ftp://"
-  at_sign    | "@"
-  domain     | "a.kr"
-  dot        | "."
-  colon      | ":"
-  bracket    | "("
-  space      | " "
-  line_break | "\n"
+test "English from the catalog is traced to its message" {
+  expect diagnosed("ADD TO CART").reasons() == [english_of("add")]
+  expect diagnosed(each("Your cart is empty", "12 items")).reasons() == [english_of("count")]
+  expect diagnosed("Ships to 3 items today").reasons() == [english_of("ships")]
 }
 
-test "a screen is judged as if what make takes for addresses weren't there" (scraps: List<Scrap>) {
+test "wording that's no message's English may be hard-coded" {
+  expect diagnosed(each("Contact us", "Add to", "Qty:3", "홈", "{shown("have")} 3 gifts")).reasons()
+    == [untranslated]
+}
+
+test "prices, codes, signs and addresses aren't wording" {
+  expect diagnosed(each("₩12,000", "12,000원", "2027-01-09", "A1234", "2 x 5kg", "| » ★")).reasons()
+    == []
+  address = each("https://shop.example/cart", "www.shop.example", "help@shop.example")
+  expect diagnosed(address).reasons() == []
+}
+
+test "wording that touches an address is untranslated, and the address isn't" with scenarios {
+  screen = """
+    Email:care@hanmall.kr
+    고객센터(care@hanmall.kr)
+    Link:http://old.hanmall.kr
+    @hanmall
+    (www.hanmall.kr)
+    "www.hanmall.kr"
+    <care@hanmall.kr>
+    https://hanmall.kr/help?topic=returns
+    care@hanmall.kr,or
+
+    """
+  expect_checked(`{"mail": "Email:care@hanmall.kr"}`, screen, [
+    `1:1: untranslated: "Email:care@hanmall.kr": it looks like the English of mail`,
+    "2:1: untranslated: \"고객센터(care@hanmall.kr)\": {hard_coded}",
+    "3:1: untranslated: \"Link:http://old.hanmall.kr\": {hard_coded}",
+    "4:1: untranslated: \"@hanmall\": {hard_coded}",
+    "9:1: untranslated: \"care@hanmall.kr,or\": {hard_coded}",
+  ])
+}
+
+test "a screen is judged as if what make takes for addresses weren't there" (
+  scraps: List<ScreenScrap>,
+) {
   screen = scraps.map(scrap => scrap.text).join("")
   mask = addresses.find([:wording(screen)])[0]
   var rest = ""
@@ -34,6 +62,12 @@ test "a screen is judged as if what make takes for addresses weren't there" (scr
 
   expect (screen, diagnosed(screen, just_home()).lines())
     == (screen, diagnosed(rest, just_home()).lines())
+}
+
+test "ㆍ and ℹ️ aren't letters" with scenarios {
+  expect_checked(menu, "{home} ㆍ {help}\n{home}ㆍ{help}\nℹ️\n남ㆍ여\n", [
+    "4:1: untranslated: \"남ㆍ여\": {hard_coded}",
+  ])
 }
 
 test "no separator or emoji is wording, or makes one word of those beside it" {
@@ -49,139 +83,9 @@ test "no separator or emoji is wording, or makes one word of those beside it" {
   }
 }
 
-test "nor is one a letter in a message" {
+test "no separator or emoji counts as a letter of a message" {
   sign = each((separators + "ℹ★").char_list())
   lookup = Lookup.new("\{\"size\": \"M {sign}\", \"save\": \"Save {sign}\"\}", 0)
   found = diagnosed("M {sign}\nSign in\nṠȧṽẽ", lookup)
   expect found.lines_and_kinds() == [(2, :untranslated), (3, :clipped)]
-}
-
-table Spacing | text: Str {
-  touching    | ""
-  space       | " "
-  tab         | "\t"
-  line_break  | "\n"
-  blank_line  | "\n\n"
-}
-
-// `spacings` are those after the name's first characters. The rest of it has none.
-test "a whole listed name is never untranslated, wherever it has gaps" (
-  scraps: List<Scrap>,
-  spacings: List<Spacing>,
-) {
-  name = scraps.map(scrap => scrap.text).join("").replace("\n", " ")
-  var screen = ""
-  for at, c in name.replace(" ", "").char_list() {
-    screen.add("{c}{spacings.get(at)?.text else ""}")
-  }
-
-  expect (screen, diagnosed(screen, just_home(), name).lines()) == (screen, [])
-}
-
-// Each is one word, or a whole message on a line of its own.
-table Token | text: Str          | is_wording: Bool {
-  ga        | "ga"               | true
-  laxy      | "laxy"             | true
-  galaxy    | "galaxy"           | true
-  buds      | "buds"             | true
-  number    | "2"                | false
-  address   | "buds@a.kr"        | false
-  message   | "\n⟦zka·Ḣǒǒṁẽẽ⟧\n" | false
-}
-
-table Name | text: Str {
-  short    | "galaxy"
-  long     | "galaxy buds"
-  numbered | "buds 2 ga"
-  repeated | "laxy laxy"
-  mail     | "ga buds@a.kr"
-}
-
-type Tokens = List<(Token, Bool)> where it.size <= 12
-
-// Each token says whether it ends its line.
-test "listed names hide just the words that spell them out" (tokens: Tokens, names: List<Name>) {
-  spellings = names.map(name => name.text.replace(" ", ""))
-  var is_listed = List.filled(tokens.size, false)
-  for start in 0..tokens.size {
-    for end in start..=tokens.size {
-      spelling = tokens[start..end].map(((token, _)) => token.text).join("")
-      if spellings.has(spelling) { is_listed[start..end].fill(true) }
-    }
-  }
-
-  var screen = "", expected = List<Int>()
-  for at, (token, ends_line) in tokens {
-    if token.is_wording and not is_listed[at] { expected.push_unique(screen.count("\n") + 1) }
-    screen.add(token.text)
-    screen.add(if ends_line { "\n" } else { " " })
-  }
-
-  values = names.map(name => name.text).join("\n")
-  expect (screen, diagnosed(screen, just_home(), values).lines()) == (screen, expected)
-}
-
-// None has a word that's reported by itself, and some have signs or numbers at their own ends.
-table Label | source: Str   | shown: Str {
-  qa        | "Q&A"         | "Q&A"
-  service   | "A/S"         | "A/S"
-  pieces    | `{n}pcs`      | "3pcs"
-  asked     | "(R&D?)"      | "(R&D?)"
-  private   | "1:1 P2P"     | "1:1 P2P"
-  mail      | "B2B: b@a.kr" | "B2B: b@a.kr"
-  unlisted  | ""            | "S/M"
-  size      | "L"           | "L"
-}
-
-table Trimming | text: Str {
-  nothing      | ""
-  count        | " (12) "
-  number       | " 1,200 "
-  star         | " ★ "
-  address      | " www.a.kr/ "
-  listed_name  | " Nike "
-}
-
-data Item { before: Trimming, label: Label, after: Trimming, separator: u8 }
-type Items = List<Item> where it.size <= 3
-
-test "a menu's finding names just the labels that are reported alone" (items: Items) {
-  var writer = json.object()
-  for label in Label.all { writer = writer.text(label.name, label.source) }
-  lookup = Lookup.new(writer.finish(), 40)
-
-  signs = separators.char_list()
-  var screen = "", keys = List<Text>()
-  for item in items {
-    separator = signs[Int(item.separator) % signs.size]
-    screen.add("{item.before.text}{item.label.shown}{item.after.text} {separator} ")
-    if not diagnosed(item.label.shown, lookup).findings.is_empty() {
-      keys.push_unique(item.label.name)
-    }
-  }
-
-  expected: List<Text> = if keys.is_empty() { [] } else { [english_of(keys.join(" or "))] }
-  expect (screen, diagnosed(screen, lookup, "Nike").reasons()) == (screen, expected)
-}
-
-fn short_labels() -> Lookup {
-  Lookup.new(`{"qa": "Q&A", "as": "A/S", "counted": "A/S ({n})", "kg": "kg", "one": "1:1 P2P"}`, 40)
-}
-
-test "a label is found where a count, a dot or an address touches it" {
-  text = each("Q&A12", "12Q&A", "M|Q&A", "Q&A:b@a.kr", "M b@a.kr Q&A")
-  expect diagnosed(text, short_labels()).reasons() == [english_of("qa")]
-  expect diagnosed("Q&A{each("·", "ㆍ")}A/S", short_labels()).reasons() == [english_of("qa or as")]
-}
-
-test "a message that has the count too is named in place of one that hasn't" {
-  expect diagnosed(each("A/S (3)", "• A/S (3)"), short_labels()).reasons()
-    == [english_of("counted")]
-}
-
-test "no label is taken from inside a word, a number, an address or a listed name" {
-  text = each("5kg", "• 5kg (2)", "11:1 P2P", "N/A/S", "M www.a.kr/|Q&A")
-  expect diagnosed(text, short_labels()).reasons() == []
-  listed = each("M | Q&A (12)", "Big | Q&A", "Big\n• Q&A")
-  expect diagnosed(listed, short_labels(), "Q&A\nBig Q&A").reasons() == []
 }

@@ -1,4 +1,4 @@
-// Generated messages for the tests. Nothing here calls the program's own code.
+// Generated messages and text for the tests. Nothing here calls the program's own code.
 
 // Pieces of syntax, for text that's often malformed.
 pub table Scrap | text: Str {
@@ -65,4 +65,22 @@ pub fn Sample.source(self) -> Text {
       :select(her, other) => "\{g,select,her\{{her.source()}\}other\{{other.source()}\} \}"
     })
     .join("")
+}
+
+// Pieces of a screen's text, which often make an address.
+pub table ScreenScrap | text: Str {
+  english             | "Email"
+  korean              | "문의"
+  letter              | "x"
+  digit               | "1"
+  web                 | "www."
+  secure_web          | "HTTPS://"
+  other_link          | "ftp://"
+  at_sign             | "@"
+  domain              | "a.kr"
+  dot                 | "."
+  colon               | ":"
+  bracket             | "("
+  space               | " "
+  line_break          | "\n"
 }
