@@ -1,3 +1,6 @@
+import server/scenarios
+import ./testing/commands { expect_made }
+
 // Writes a message with brackets around the wording that's in an address.
 fn bracketed(source: Str) -> Text {
   parts = message.parse(source)
@@ -107,4 +110,68 @@ test "addresses may overlap" {
 
 test "a mail address doesn't go on past a placeholder, as a web address would" {
   expect_found(`[care@hanmall.kr]{x}now`)
+}
+
+test "make copies a web address" with scenarios {
+  expect_made("--growth 0", [
+    (
+      "help",
+      `See https://hanmall.kr/Help?topic=returns for more`,
+      `⟦kwq·Ṡẽẽ https://hanmall.kr/Help?topic=returns ḟǒṙ ṁǒṙẽ⟧`,
+    ),
+    ("home", `Our home (WWW.HanMall.kr) is open`, `⟦zka·Ǒǔṙ ḣǒṁẽ (WWW.HanMall.kr) ǐṡ ǒṗẽṅ⟧`),
+    (
+      "old",
+      `Link:http://old.hanmall.kr or www.hanmall.kr, today`,
+      `⟦2dy·Ḻǐṅǩ:http://old.hanmall.kr ǒṙ www.hanmall.kr, ṫǒḋȧẏ⟧`,
+    ),
+  ])
+}
+
+test "make copies a web address past a placeholder, but not past a tag or another entity"
+    with scenarios {
+  expect_made("--growth 0", [
+    (
+      "track",
+      `Track it at https://hanmall.kr/orders/{id}/track?a=1&amp;lang=en now`,
+      `⟦kze·Ṫṙȧċǩ ǐṫ ȧṫ https://hanmall.kr/orders/{id}/track?a=1&amp;lang=en ṅǒẇ⟧`,
+    ),
+    ("bold", `Visit <b>www.hanmall.kr</b>or call`, `⟦8hp·Ṽǐṡǐṫ <b>www.hanmall.kr</b>ǒṙ ċȧḻḻ⟧`),
+    ("space", `Visit www.hanmall.kr&nbsp;today`, `⟦dad·Ṽǐṡǐṫ www.hanmall.kr&nbsp;ṫǒḋȧẏ⟧`),
+  ])
+}
+
+test "make copies a mail address" with scenarios {
+  expect_made("--growth 0", [
+    (
+      "care",
+      `Email:Care.team+kr@hanmall.co.kr,or call`,
+      `⟦hc2·Ẽṁȧǐḻ:Care.team+kr@hanmall.co.kr,ǒṙ ċȧḻḻ⟧`,
+    ),
+    ("you", `You are {user}@hanmall.kr now`, `⟦k9b·Ẏǒǔ ȧṙẽ {user}@hanmall.kr ṅǒẇ⟧`),
+  ])
+}
+
+test "an address ends with its branch, or at a choice" with scenarios {
+  expect_made("--growth 0", [
+    (
+      "ask",
+      `{who, select, seller {Write to sell@hanmall.kr} other {See www.hanmall.kr/help}}today`,
+      `⟦akq·{who, select, seller {Ẇṙǐṫẽ ṫǒ sell@hanmall.kr} other {Ṡẽẽ www.hanmall.kr/help}}ṫǒḋȧẏ⟧`,
+    ),
+    (
+      "go",
+      `Open www.hanmall.kr/{who, select, seller {as a seller} other {as a guest}}`,
+      `⟦e95·Ǒṗẽṅ www.hanmall.kr/{who, select, seller {ȧṡ ȧ ṡẽḻḻẽṙ} other {ȧṡ ȧ ǧǔẽṡṫ}}⟧`,
+    ),
+  ])
+}
+
+test "what only looks like an address is imitated" with scenarios {
+  expect_made("", [
+    ("bare", `Shop at hanmall.kr`, `⟦sr2·Ṡḣǒǒǒṗ ȧȧȧṫ ḣȧȧȧṅṁȧȧȧḻḻ.ǩṙ⟧`),
+    ("handle", `Follow @hanmall. Win prizes`, `⟦s9h·Ḟǒǒǒḻḻǒǒǒẇ @ḣȧȧṅṁȧȧȧḻḻ. Ẇǐǐṅ ṗṙǐǐǐẑẽẽṡ⟧`),
+    ("sad", `Awww.Sold out`, `⟦wge·ȦȦȦẇẇẇ.Ṡǒǒḻḋ ǒǒǒǔǔṫ⟧`),
+    ("each", `Socks@3.50 each`, `⟦aaj·Ṡǒǒǒċǩṡ@3.50 ẽẽẽȧȧȧċḣ⟧`),
+  ])
 }

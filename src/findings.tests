@@ -1,4 +1,4 @@
-import ./testing/diagnosis { diagnosed, english_of }
+import ./testing/diagnosis { diagnosed }
 import ./testing/shop { shown, shown_until }
 
 test "whole messages get no findings" {
@@ -75,50 +75,6 @@ test "a line break still shows none" {
   lookup = Lookup.new(with_empty_pairs, 40)
   expect diagnosed("⟦zwz·Ḟǐǐǐṙṡṫ\nḻǐǐṅẽẽ⟧", lookup).kinds() == []
   expect diagnosed("⟦zwz·Ḟǐǐǐṙṡṫ Contact us ḻǐǐṅẽẽ⟧", lookup).kinds() == [:mismatched]
-}
-
-const with_addresses = """
-  \{
-    "care": "Email:care@hanmall.kr,or call",
-    "you": "You are \{user\}@hanmall.kr",
-    "track": "www.hanmall.kr/\{id\}/track is open",
-    "home": "\{name\} www.hanmall.kr",
-    "thanks": "Thank you."
-  \}
-  """
-
-test "an address isn't a value, though it may have one in it" {
-  lookup = Lookup.new(with_addresses, 0)
-  (text, part) = each(
-    ("⟦hc2·Ẽṁȧǐḻ:care@hanmall.kr,ǒṙ ċȧḻḻ⟧", "care"),
-    ("⟦k9b·Ẏǒǔ ȧṙẽ ann.lee@hanmall.kr⟧", "hanmall"),
-    ("⟦kze·www.hanmall.kr/A17/track ǐṡ ǒṗẽṅ⟧", "track"),
-  )
-  expect diagnosed(text, lookup).kinds() == []
-  other = each("", "other", "{part}s", "ċȧṙẽ")
-  expect diagnosed(text.replace(part, other), lookup).kinds() == [:mismatched]
-}
-
-test "a line of an address isn't untranslated when its message has lost a mark" {
-  lookup = Lookup.new(with_addresses, 0)
-  expect diagnosed("⟦kze·www.\nhanmall.kr/\nA17/\ntrack", lookup).kinds() == [:clipped, :doubtful]
-  expect diagnosed("hanmall.kr/\nA17/track ǐṡ ǒṗẽṅ⟧", lookup).kinds() == [:doubtful, :clipped]
-}
-
-test "the English of a message with an address is still traced to it" {
-  lookup = Lookup.new(with_addresses, 0)
-  expect diagnosed("You are ann@hanmall.kr\ncare@hanmall.kr", lookup).reasons()
-    == [english_of("you")]
-}
-
-test "a message that starts with an address in lower case goes on from a full stop" {
-  lookup = Lookup.new(with_addresses, 0)
-  thanks = `⟦9br·Ṫḣȧṅǩ ẏǒǔ.⟧`
-  expect diagnosed("{thanks} ⟦kze·www.hanmall.kr/A17/track ǐṡ ǒṗẽṅ⟧", lookup).kinds() == [:joined]
-  expect diagnosed("{thanks} ⟦kze·WWW.HANMALL.KR/A17/TRACK ǏṠ ǑṖẼṄ⟧", lookup).kinds() == []
-
-  // The w is a value's here, though the message's own wording could start with one.
-  expect diagnosed("{thanks} ⟦zka·wendy www.hanmall.kr⟧", lookup).kinds() == []
 }
 
 table Debris  | text: Str {

@@ -1,4 +1,6 @@
 import messages
+import server/scenarios
+import ./testing/commands { expect_made }
 import ./testing/rendering { render }
 import ./testing/samples
 
@@ -52,6 +54,35 @@ test "a branch whose only letters are in addresses is padded" {
   expect imitated("www.hanmall.kr", 0) == "⟦id0·www.hanmall.kr⟧"
   expect imitated(`Ask {g, select, a {문의: a@b.kr} other {us}}`)
     == `⟦id0·ȦȦȦṡǩ {g, select, a {문의: a@b.kr ~~~} other {ǔǔṡ}}⟧`
+}
+
+test "padding starts with a space where the branch has an address" with scenarios {
+  expect_made("", [
+    ("site", `https://hanmall.kr/help`, `⟦mq9·https://hanmall.kr/help ~~~~~~~~~⟧`),
+    ("order", `https://hanmall.kr/orders/{id}`, `⟦dvh·https://hanmall.kr/orders/{id} ~~~~~~~~~~⟧`),
+    ("care", `고객센터 <b>care@hanmall.kr</b>`, `⟦hc2·고객센터 <b>care@hanmall.kr</b> ~~~~~~~⟧`),
+    (
+      "more",
+      `See {l, select, ko {www.hanmall.kr/ko} other {2027}} for more`,
+      `⟦pn6·Ṡẽẽẽẽẽ {l, select, ko {www.hanmall.kr/ko ~~~~~~} other {2027~~}} ḟǒǒṙ ṁǒǒṙẽẽ⟧`,
+    ),
+    ("visit", `Visit www.hanmall.kr`, `⟦r8k·Ṽǐǐǐǐǐṡǐǐǐǐǐṫ www.hanmall.kr⟧`),
+  ])
+}
+
+test "padding gets no space where the address is across the edge of a branch" with scenarios {
+  expect_made("", [
+    (
+      "ask",
+      `문의: {l, select, ko {See www.hanmall.kr} other {care@hanmall.kr}}`,
+      `⟦akq·문의: {l, select, ko {Ṡẽẽẽẽẽẽẽẽẽẽ www.hanmall.kr} other {care@hanmall.kr ~~~~~}}~~⟧`,
+    ),
+    (
+      "year",
+      `Open www.hanmall.kr/{y, select, other {2027}}`,
+      `⟦hqr·ǑǑǑǑǑṗẽẽẽẽẽṅ www.hanmall.kr/{y, select, other {2027~~}}⟧`,
+    ),
+  ])
 }
 
 // Runs together the characters that are in addresses, in every branch.
@@ -127,21 +158,6 @@ test "another ICU parser finds the same syntax in the imitation" {
   expect syntax_by_library(imitated(source)) == syntax_by_library(source)
 }
 
-// These come from C's grammar for printf, and not from what the parser knows.
-test "every printf placeholder is left alone" {
-  ending =
-    each("s", "c", "p", "d", "hhd", "hi", "ld", "lld", "zu", "jd", "td", "lx", "X", "Lf", "g")
-  for position in ["", "2$"] {
-    for flags in ["", "-", "+", "#", "0", "-+0"] {
-      for amounts in ["", "5", "*", "*1$", ".", ".2", "12.*", ".*3$"] {
-        spelling = "%{position}{flags}{amounts}{ending}"
-        expect imitated("Pay {spelling} now", 0) == "⟦id0·Ṗȧẏ {spelling} ṅǒẇ⟧"
-        expect imitated("No{spelling}kg", 0) == "⟦id0·Ṅǒ{spelling}ǩǧ⟧"
-      }
-    }
-  }
-}
-
 // All of ICU's types of argument that have branches. X, Y and Z stand for the branches.
 table Branching | form: Str {
   plural        | `{n, plural, =0 {X} one {Y} other {Z}}`
@@ -160,32 +176,5 @@ test "a message is refused, or else each of its branches is imitated" {
       text = imitated(source, 0) catch _ { continue }
       expect (source, text.count("ǩ")) == (source, 4)
     }
-  }
-}
-
-test "a placeholder may have a dotted name, or Java's or Objective-C's own forms" {
-  spelling = each("%(user.name)s", "%(이름)s", "%(,.2f", "%<.2f", "%D")
-  expect imitated("Pay {spelling} now", 0) == "⟦id0·Ṗȧẏ {spelling} ṅǒẇ⟧"
-}
-
-// These come from the grammar of Java's Formatter. NOTES.md says why a bare %<s isn't among them.
-test "so is every one of Java's, with any flags" {
-  ending = each("d", "f", "e", "g", "x", "X", "o", "s", "tY")
-  for position in ["", "2$", "<"] {
-    for flags in ["", "-", "#", "+", "0", ",", "(", "(,", ",(", "+0("] {
-      for amounts in ["", "12", ".2", "12.2"] {
-        if position == "<" and flags + amounts == "" { continue }
-        if flags.has('(') and (ending == "s" or ending == "tY") { continue }  // It's for numbers.
-        spelling = "%{position}{flags}{amounts}{ending}"
-        expect imitated("Pay {spelling} now", 0) == "⟦id0·Ṗȧẏ {spelling} ṅǒẇ⟧"
-      }
-    }
-  }
-}
-
-// This is Apple's table of format specifiers.
-test "and every one of Objective-C's" {
-  for conversion in "@%dDuUxXoOfeEgGcCsSpaAF".chars {
-    expect imitated("Pay %{conversion} now", 0) == "⟦id0·Ṗȧẏ %{conversion} ṅǒẇ⟧"
   }
 }

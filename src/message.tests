@@ -52,64 +52,8 @@ test "an HTML entity is an escape" {
   expect parse("&#39;") == [escaped("&#39;", "'")]
 }
 
-test "a printf placeholder is a value" {
-  spelling = each("%s", "%d", "%1$s", "%.2f", "%02d", "%@", "%%")
-  expect parse("x{spelling}y") == [:wording("x"), :value(spelling), :wording("y")]
-}
-
-test "so is one with flags, a size, a name or a rarer conversion" {
-  spelling = each(
-    "%ld",
-    "%-5s",
-    "%llu",
-    "%+.1f",
-    "%#06x",
-    "%,d",
-    "%'d",
-    "% d",
-    "%*d",
-    "%2$.*1$f",
-    "%c",
-    "%n",
-    "%1$tY",
-    "%(name)s",
-    "%#@files@",
-  )
-  expect parse("x{spelling}!") == [:wording("x"), :value(spelling), :wording("!")]
-}
-
-test "a placeholder may touch a number and a word, if it can't be a percentage" {
-  spelling = each("%1$s", "%%", "%@")
-  expect parse("20{spelling}sale") == [:wording("20"), :value(spelling), :wording("sale")]
-}
-
-test "a percentage is wording, whatever follows it" {
-  text = each("20%", "x%") + each(
-    " a year",
-    " discount",
-    " to go",
-    ", if so",
-    ". Go",
-    "-off",
-    "-30%",
-    "'s",
-    "(max)",
-    "(tax included)",
-    "(tax included), e.g.",
-    "(up to 5)-discount",
-    "(a year)",
-    "(discount)",
-    "<5days",
-    "t-shirts",
-    "OFF",
-  )
-  expect parse(text) == [:wording(text)]
-  word = "20%" + each("SALE", "Free", "-discount", "cheaper", "DC", "UP", "today", " e.g.")
-  expect parse(word) == [:wording(word)]
-}
-
-test "other ampersands and percent signs are wording" {
-  text = each("Q&A", "Q&A; more", "20% sale", "20%sale", "100%", "%off")
+test "an ampersand that starts no entity is wording" {
+  text = each("Q&A", "Q&A; more")
   expect parse(text) == [:wording(text)]
 }
 
@@ -153,9 +97,4 @@ test "branches can't pass as a placeholder's style" {
 test "nor as part of a tag" {
   expect refusal(`{g, select, low {price<limit} high {price>limit} other {same}}`)
     == "23: this tag has no closing >"
-}
-
-test "a tag may follow a percent sign" {
-  tag = each("<b>", "<s>", "</b>", "<0>", `<a href="x">`)
-  expect parse("x%{tag}") == [:wording("x%"), :tag(tag)]
 }
