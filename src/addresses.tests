@@ -29,11 +29,11 @@ test "a web address starts at its prefix, in any case" {
   expect_found("{before}[{prefix}]")
 }
 
-test "but not after an English letter or a digit" {
+test "no web address starts after an English letter or a digit" {
   expect_found(each("a", "Z", "w", "0", "9") + each("http://", "https://", "www.") + "hanmall.kr")
 }
 
-test "it ends at white space, a tag, a choice or an entity" {
+test "a web address ends at white space, a tag, a choice or an entity" {
   end = each(
     " ",
     "\n",
@@ -55,7 +55,7 @@ test "it ends at white space, a tag, a choice or an entity" {
   expect_found("[www.hanmall.kr/]\{id\}{end}now")
 }
 
-test "it goes on past a placeholder, &amp; or quoted text" {
+test "a web address goes on past a placeholder, &amp; or quoted text" {
   inside = each(`{id}`, `{n, number}`, "%1$s", "%<.2f", "&amp;", "''", `'{a}'`, "'<b>'")
   expect_found("[www.hanmall.kr/]{inside}[/track]{inside}\{id\}[end] now")
   expect_found("www{inside}.hanmall.kr/{inside}/track")
@@ -77,7 +77,7 @@ test "a mail address has all that adjoins its @" {
   )
 }
 
-test "anything else is wording" {
+test "a bare domain, a handle or an incomplete address is wording" {
   expect_found(
     each(
       "",

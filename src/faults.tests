@@ -54,7 +54,7 @@ test "a message that's only known by its wording is compared by its text" {
   expect times(["Ann, ẇẽẽẽḻċǒǒṁẽẽẽ ḃȧȧċǩ!⟧", "Bo, ẇẽẽẽḻċǒǒṁẽẽẽ ḃȧȧċǩ!⟧"]) == [1, 1]
 }
 
-test "so is a finding that names an unknown message, even beside a known one" {
+test "a finding that names an unknown message is compared by its text, even beside a known one" {
   expect times(["⟦zzz·Ṅẽẇ⟧", "⟦zzz·Ǒḻḋ⟧", "⟦ZZZ·ṄẼẆ⟧", "⟦k3…", "⟦k4…"]) == [2, 1, 1, 1]
   lines = [1, 2, 2].map(count => "{shown("have")} {count} ⟦zzz·Ṅẽẇ⟧")
   expect times(lines) == [1, 3, 2]

@@ -71,7 +71,7 @@ test "an empty pair of tags may show any text, or none" {
   expect diagnosed(text, lookup).kinds() == []
 }
 
-test "a line break still shows none" {
+test "an empty pair of br tags shows no text" {
   lookup = Lookup.new(with_empty_pairs, 40)
   expect diagnosed("⟦zwz·Ḟǐǐǐṙṡṫ\nḻǐǐṅẽẽ⟧", lookup).kinds() == []
   expect diagnosed("⟦zwz·Ḟǐǐǐṙṡṫ Contact us ḻǐǐṅẽẽ⟧", lookup).kinds() == [:mismatched]

@@ -132,12 +132,17 @@ test "whichever branches are chosen, the text has grown and has one pair of mark
   expect inside.char_count() * 100 >= english.char_count() * (100 + growth)
 }
 
-test "a written imitation has the syntax of its source" (sample: samples.Sample, growth: Growth) {
+test "the imitation of a well-formed message has the syntax of its source" (
+  sample: samples.Sample,
+  growth: Growth,
+) {
   expect syntax_of(message.parse(imitated(sample.source(), growth)))
     == syntax_of(message.parse(sample.source()))
 }
 
-test "so does that of any odd text that's accepted" (scraps: List<samples.Scrap>) {
+test "the imitation of any odd text that's accepted has the syntax of its source" (
+  scraps: List<samples.Scrap>,
+) {
   source = scraps.map(scrap => scrap.text).join("")
   parts = message.parse(source) catch _ { return }
   expect syntax_of(message.parse(imitated(source))) == syntax_of(parts)

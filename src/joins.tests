@@ -51,7 +51,7 @@ test "wording between separate sentences is untranslated" {
   expect diagnosed("{shown("thanks")} Come again {shown("add")}").reasons() == [untranslated]
 }
 
-test "a fragment may be clipped too" {
+test "a joined fragment may be clipped too" {
   expect diagnosed("{shown("have")} 3 {shown_until("ċǒ", "left")}…").reasons()
     == ["joined: have + left run together", "clipped: left has no closing mark"]
 }

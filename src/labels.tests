@@ -78,7 +78,7 @@ test "a label is found where a count, a dot or an address touches it" {
   expect diagnosed("Q&A{each("·", "ㆍ")}A/S", short_labels()).reasons() == [english_of("qa or as")]
 }
 
-test "a message that has the count too is named in place of one that hasn't" {
+test "a label with a count is traced to a message that has the count, in place of one that hasn't" {
   expect diagnosed(each("A/S (3)", "• A/S (3)"), short_labels()).reasons()
     == [english_of("counted")]
 }

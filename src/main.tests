@@ -88,7 +88,7 @@ test "make refuses what it can't do, and changes no file" with scenarios {
   })
 }
 
-test "whatever fails, the output is the old one or the new one" with scenarios {
+test "whatever fails, make's output file is the old one or the new one" with scenarios {
   with_catalog(english, () => {
     write_file("xa.json", "earlier")
     check_all_or_nothing("make en.json -o xa.json")

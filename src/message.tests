@@ -31,7 +31,7 @@ test "a self-closing component is a value" {
   expect parse(spelling) == [:value(spelling)]
 }
 
-test "so is the opening tag of an empty pair" {
+test "the opening tag of an empty pair is a value" {
   expect parse("<0></0>") == [:value("<0>"), :tag("</0>")]
   expect parse("<0></0") == [:tag("<0>"), :wording("</0")]
 }
@@ -83,7 +83,7 @@ test "any white space after a selector is kept" {
   expect write(parse(text)) == text
 }
 
-test "any other text is refused, or written back as it was" (scraps: List<samples.Scrap>) {
+test "any text is refused, or else written back as it was" (scraps: List<samples.Scrap>) {
   text = scraps.map(scrap => scrap.text).join("")
   parts = parse(text) catch _ { return }
   expect write(parts) == text
@@ -94,7 +94,7 @@ test "branches can't pass as a placeholder's style" {
     == "1: choice isn't supported, so write this as a plural"
 }
 
-test "nor as part of a tag" {
+test "branches can't pass as part of a tag" {
   expect refusal(`{g, select, low {price<limit} high {price>limit} other {same}}`)
     == "23: this tag has no closing >"
 }
