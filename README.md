@@ -176,8 +176,10 @@ Screen text doesn't say which branch was chosen. So `report` takes all the **rea
 ### What make misses
 
 - `:name`, `$name` and `%name%` aren't placeholders, and get no warning.
-- Anything like `<Sold out>` is taken for a tag.
-- Wording in a tag's attributes isn't imitated.
+- Anything like `<Sold out>` is taken for a tag, and is expected to show nothing. An HTML comment is imitated, and is expected on the screen. Either can make a good screen a `mismatch`, with no warning.
+- Wording in a tag's attributes isn't imitated, even if it has branches, so it's never tested for clipping.
+- An address that a placeholder or a tag splits may be partly imitated. That happens to all of `care@{shop}.hanmall.kr`, to the `help` of `help-{shop}@hanmall.kr`, and to the path of `www.hanmall.kr<wbr>/help`.
+- A long address makes the words beside it grow more than a translation would, which may cause clipping.
 - Padding gets no space where the address is across the edge of a branch. So `문의: {l, select, other {See www.hanmall.kr}}` shows `www.hanmall.kr~~`, which a tester can't follow as shown.
 
 ### What screen text can't tell check
@@ -187,19 +189,24 @@ About clipping, it has these limits.
 - Dots in a value may be typed, or may mark a cut. If the message has no closing mark, the wording below them is `value or untranslated`.
 - That doubt, with or without dots, goes on past a whole message that could be all of one placeholder's value, as far as the unclosed message could then go. Any other mark ends it. So `Contact us` below `⟦Sold by` and `⟦Home⟧` is `untranslated`, even if it's really more of the seller's name.
 - A value that goes on after an ellipsis at the end of any line gives possible clipping, even if its closing mark follows. A false alarm is better than a missed cut.
-- A stray closing mark, such as a later line `000⟧`, may complete a message that's cut in a value with no ellipsis.
+- A stray closing mark, such as a later line `000⟧` or the tail of an address, may complete a message that's cut in a value with no ellipsis.
+- A clipped value takes the rest of its line, even past its ellipsis and any separators. So a label there gets no finding of its own, and a message there may be called inserted.
 - If a message inside another is clipped, the outer one may be blamed.
 
 About joins and mismatches, it has these.
 - A sentence that wraps between its fragments isn't called joined, since a line break also separates labels.
+- An address that ends in `/` between two fragments is taken for a separator, and hides their join.
+- The end of a sentence may be misjudged. `Thanks! 🎉` is called joined to a message after it, while a value such as `Acme Inc.` hides a join and is called untranslated.
 - A message that wraps and has other wording, or another address, may give possible clipping instead of a `mismatch`.
 - A value beside an address may be any text, so extra characters on that side are taken for part of it.
-- Only one catalog is read.
+- Some different addresses pass. Their case is ignored, and a percent escape that looks like a printf placeholder, such as `%20b` or `%2F`, may show any text.
+- Only one catalog is read. A key has the same id in every catalog, so a message from another may give a `mismatch`.
 
 About untranslated wording, it has these.
-- A word with a digit passes, even `3일전`. So does one English letter that's added after a message, such as a plural `s`.
+- A word with a digit passes, even `3일전`. So does one English letter that's added after a message, such as a plural `s` or `(s)`.
 - A `/` inside a word isn't a separator, so the short labels in `Q&A/A/S` are missed.
 - A listed name that's cut is called untranslated.
+- A message's English passes if it's also a listed name, such as `Gift card`.
 - Only the last `--values` is read.
 
 ### What report can't tell
@@ -211,4 +218,4 @@ About untranslated wording, it has these.
 
 Checking a screen that shows all of a catalog's 50,000 messages takes about a second. With that catalog, each thousand lines that lack an opening mark take about three seconds more, and each thousand hard-coded lines of common words take about six. A thousand lines such as `A1234`, whose only letter is a common word, take about two.
 
-A report on 1,000 screens that show 50,000 messages with plurals takes about a second, and so does one on 1,000 showings of a message with 40 choices in a row. Hard-coded lines slow `report` as they do `check`, on every screen that has them.
+A report on 1,000 screens that show 50,000 messages with plurals takes about a second, and so does one on 1,000 showings of a message with 40 choices in a row. Hard-coded lines slow `report` as they do `check`, on every screen that has them. With 50,000 messages, a footer of ten such lines on 1,000 screens takes about half a minute.
