@@ -76,6 +76,7 @@ fn imitate(parts: [Part], growth: Growth) -> List<Part> {
       rules.keeps_part(parts[i], address_rules.mask(parts, i), imitated[i])
     }
 
+    // The branches inside have grown, and this one's own growth is either added or still owed.
     invariant every i in 0..at { rules.part_has_grown(parts[i], imitated[i], growth) }
     invariant rules.branch_length(imitated) + stretcher.owed
       == rules.branch_length(parts[..at]) + extra

@@ -25,7 +25,6 @@ proof fn in_first_parts(source: [Part], imitated: [Part], count: Int) {
   if count == 0 { return }
   last = count - 1
   in_first_parts(source, imitated, last)
-  prove source_of(imitated[..count]) == source_of(imitated[..last]) + source_of_part(imitated[last])
   if last < source.size {
     in_part(source[last], address_rules.mask(source, last), imitated[last])
     joined(
