@@ -2,7 +2,7 @@
 
 ## Rules that must always hold
 1. Placeholders, branch selectors and tags stay exactly as they were, and in the same order.
-2. Whichever branches are chosen, a message grows by at least the required amount, and shows one opening mark, which no other message has, and one closing mark.
+2. Every possible branch grows by at least the required amount. Whichever branches are chosen, a message shows one opening mark, which no other message has, and one closing mark.
 3. An imitation still reads as its English, and has no brace, tag or mark of its own inside the outer marks.
 4. Every web or mail address reads in the imitation exactly as it does in the English, at any growth and in any branch. Padding never runs on from one in its own branch or message.
 5. The English catalog is never overwritten, and a catalog with a broken message gives no output.

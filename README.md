@@ -159,7 +159,7 @@ An address counts toward its branch's length, but gets no accents or repeated le
 
 ### Screens
 
-A **line** ends at a line or page break, at a tab, or at three or more spaces. Blank lines don't count. The **separators** are `| ｜ • · ㆍ > › » /`, but a `/`, `·` or `ㆍ` isn't one inside a word or a number, as in `1/9/2027`.
+In the rules and limits on this page, a **line** ends at a line or page break, at a tab, or at three or more spaces, and blank lines don't count. The **separators** are `| ｜ • · ㆍ > › » /`, but a `/`, `·` or `ㆍ` isn't one inside a word or a number, as in `1/9/2027`.
 
 An address in a message isn't a value, so a different one is a `mismatch`. Outside the marks, addresses and separators are never called untranslated, but wording that touches one is. A **short label** such as `Q&A` is reported if it's the English of a message, even beside a separator or a count. A **listed name**, from `--values`, passes however it's spaced or wrapped, if it's whole, has no other word or mark between its parts, and starts and ends where words do.
 
